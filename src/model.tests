@@ -1,0 +1,27 @@
+// The spec's join, done the slow and obvious way. It calls none of the engine's code.
+
+// Times are few, so that generated intervals often touch, tie and nest.
+pub type Tick = Int where 0 <= it <= 24
+pub data Interval { start: Tick, length: Tick }
+pub data Window { start: Int, end: Int, rows: List<Int> }
+
+// Tries every combination of one row from each table.
+pub fn windows(tables: [List<Interval>], min_length: Int) -> List<Window> {
+  var partial = [Window { start: -1000, end: 1000, rows: [] }].map(window => window)
+  for table in tables {
+    var longer = List<Window>()
+    for window in partial {
+      for row, interval in table {
+        longer.push(Window {
+          start: max(window.start, interval.start),
+          end: min(window.end, interval.start + interval.length),
+          rows: window.rows + [row],
+        })
+      }
+    }
+
+    partial = longer
+  }
+
+  partial.filter(window => window.start < window.end and window.end - window.start >= min_length)
+}

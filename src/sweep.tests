@@ -1,0 +1,48 @@
+import ./model { Interval, Tick, Window }
+
+type Intervals = List<Interval> where it.size <= 8
+type Tables = List<Intervals> where 2 <= it.size <= 4
+
+fn swept(tables: [List<Interval>], slice: Span, min_length: MinLength) -> List<Window> {
+  as_spans =
+    tables.map(table => table.map(row => Span { start: row.start, end: row.start + row.length }))
+  var found = List<Window>()
+  each_window(as_spans, slice, min_length, (window, rows) => {
+    found.push(Window { start: window.start, end: window.end, rows: rows.map(row => Int(row)) })
+  })
+
+  found
+}
+
+fn in_order(windows: [Window]) -> List<Window> { windows.sorted_by(window => copy window.rows) }
+
+test "two slices together report what the model does, each in order of start" (
+  generated: Tables,
+  cut: Tick,
+  extra_length: Tick,
+) {
+  tables = generated.map(table => table.map(row => row))
+  min_length = 1 + extra_length / 4
+  before = swept(tables, Span { start: 0, end: cut }, min_length)
+  after = swept(tables, Span { start: cut, end: 100 }, min_length)
+  expect in_order(before + after) == in_order(model.windows(tables, min_length))
+  expect (before + after).map(window => window.start).is_sorted()
+}
+
+test "records that start together are combined once" {
+  same = Interval { start: 3, length: 2 }
+  expect swept([[same, same], [same], [same]], spans.all_time, 2)
+    == [Window { start: 3, end: 5, rows: [0, 0, 0] }, Window { start: 3, end: 5, rows: [1, 0, 0] }]
+}
+
+test "it isn't enough that each pair overlaps with a third" {
+  early = Interval { start: 0, length: 5 }
+  late = Interval { start: 5, length: 5 }
+  whole = Interval { start: 0, length: 10 }
+  expect swept([[early], [whole], [late]], spans.all_time, 1).is_empty()
+}
+
+test "two crowded tables cost little while the third has nothing" {
+  crowd = List.filled(50_000, Interval { start: 0, length: 5 })
+  expect swept([crowd, crowd, [Interval { start: 5, length: 1 }]], spans.all_time, 1).is_empty()
+}
