@@ -1,0 +1,81 @@
+// The numbered files that hold records and results. Each is written once, and never changed.
+import io
+import ./frames
+import ./problems { Problem }
+
+const max_buffered_bytes = 4 << 20
+
+pub type FileNumber = Size
+
+// A run of whole frames in one file.
+pub data Extent { file: FileNumber, offset: Size, size: Size }
+
+pub data DataFolder { path: Path }
+
+fn DataFolder.path_of(self, file: FileNumber) -> Path { "{@path}/{file}.frames" }
+
+pub fn DataFolder.damage_in(self, file: FileNumber) -> Problem { :damaged("{@path_of(file)}") }
+
+// Passes on the body of each frame, once its checksum has been checked.
+pub fn DataFolder.each_frame<E>(self, extent: Extent, handle: fn([u8]) fails E) {
+  file = io.open(@path_of(extent.file))
+  var reader = file.reader(at: extent.offset, max_bytes: extent.size), left = Int(extent.size)
+  while left > 0 {
+    _ = reader.fill(frames.max_header_size)
+    size = frames.size_of_first(reader.buffered(), left) else fail @damage_in(extent.file)
+    if reader.fill(size) < size { fail @damage_in(extent.file) }
+    handle(frames.body_of(reader.buffered()[..size]) else fail @damage_in(extent.file))
+    reader.skip(size)
+    left -= size
+  }
+}
+
+// Fills a new file, which has one or more extents that grow side by side.
+pub type Writer { file: io.File, lanes: List<Lane>, buffered_bytes: Int = 0 }
+type Lane { written: Extent, buffer: List<u8> = [] }
+
+// The file has an extent at each of `offsets`. The caller has to leave each one room to grow.
+pub fn DataFolder.create(self, number: FileNumber, offsets: [Size] = [0]) -> Writer {
+  path = @path_of(number)
+  io.remove(path, durable: false)  // A run that was killed may have begun this file.
+  Writer {
+    file: io.create_new(path, replacing: none),
+    lanes: offsets.map(offset => Lane { written: Extent { file: number, offset, size: 0 } }),
+  }
+}
+
+pub fn Writer.add_frame(edit self, body: [u8], lane: Size = 0) {
+  frames.put(edit @lanes[lane].buffer, body)
+  @buffered_bytes += frames.size_for(body.size)
+  if @buffered_bytes >= max_buffered_bytes { @flush() }
+}
+
+fn Writer.flush(edit self) {
+  for edit lane in @lanes {
+    if lane.buffer.is_empty() { continue }
+    @file.write_at(lane.written.offset + lane.written.size, lane.buffer)
+    lane.written.size += lane.buffer.size
+    lane.buffer = []  // If each lane kept its capacity, together they'd exceed the limit.
+  }
+
+  @buffered_bytes = 0
+}
+
+// Makes the file and its name durable, and only then gives out its extents.
+pub fn DataFolder.finish(self, take writer: Writer) -> List<Extent> {
+  claim if succeeds { io.File.sync returned _ and io.sync returned _ }
+
+  writer.flush()
+  writer.file.sync()
+  io.sync(@path)
+  writer.lanes.map(lane => lane.written)
+}
+
+// The numbers of the data files that are on disk.
+pub fn DataFolder.list(self) -> List<FileNumber> {
+  io.list_names(@path).filter_map(name => {
+    FileNumber.of(try (try name.strip_suffix(".frames")).parse_digits(10))
+  })
+}
+
+pub fn DataFolder.remove(self, file: FileNumber) { io.remove(@path_of(file), durable: false) }

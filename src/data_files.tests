@@ -1,0 +1,55 @@
+import system { FakeDisk }
+
+with Fs, Disk, FileInfo, FileControl = FakeDisk.new()
+
+fn new_folder() -> DataFolder {
+  io.make_folders("data")
+  DataFolder { path: "data" }
+}
+
+fn bodies(folder: DataFolder, extent: Extent) -> List<Text> {
+  var found = List<Text>()
+  folder.each_frame(extent, body => found.push(body.utf8_lossy()))
+  found
+}
+
+fn write_all(folder: DataFolder, texts: [Text]) -> Extent {
+  var writer = folder.create(1)
+  for text in texts { writer.add_frame(text) }
+  folder.finish(writer)[0]
+}
+
+test "extents that are written side by side read back apart, across a flush" {
+  folder = new_folder()
+  large = "x".repeat(max_buffered_bytes)
+  var writer = folder.create(1, [0, 100])
+  writer.add_frame("a", lane: 0)
+  writer.add_frame(large, lane: 1)
+  writer.add_frame("b", lane: 0)
+  writer.add_frame("c", lane: 1)
+  extents = folder.finish(writer)
+  expect bodies(folder, extents[0]) == ["a", "b"]
+  expect bodies(folder, extents[1]) == [large, "c"]
+}
+
+test "a file that's cut short anywhere is damaged, even between frames" {
+  folder = new_folder()
+  extent = write_all(folder, ["one", "two"])
+  io.save("data/1.frames", io.read("data/1.frames")[..each(0..16)])
+  expect bodies(folder, extent) fails Problem.damaged(_)
+}
+
+test "a file that a killed run began is replaced" {
+  folder = new_folder()
+  io.save("data/1.frames", "what a killed run left behind")
+  extent = write_all(folder, ["new"])
+  expect bodies(folder, extent) == ["new"]
+  expect io.read("data/1.frames").size == extent.size
+}
+
+test "only data files are listed" {
+  folder = new_folder()
+  _ = write_all(folder, [])
+  io.save("data/notes.txt", "")
+  expect folder.list() == [1]
+}
