@@ -1,0 +1,86 @@
+// A store is a folder with a catalog and the data files that it names.
+//
+// A change writes new data files, syncs them and then replaces the catalog, so a crash leaves at
+// most some files that nothing names. The next writer removes those.
+import bytes
+import io
+import ./catalog { Catalog }
+import ./data_files { DataFolder }
+import ./frames
+import ./problems { Problem }
+
+// A store that this run alone may change.
+pub type Store {
+  folder: Path,
+  writer_lock: io.Lock,
+  pub readonly files: DataFolder,
+  pub readonly catalog: Catalog,
+}
+
+fn catalog_path(folder: Path) -> Path { "{folder}/catalog" }
+fn data_folder(folder: Path) -> DataFolder { DataFolder { path: "{folder}/data" } }
+
+// Makes an empty store, unless the folder has one already.
+pub fn create(folder: Path) {
+  files = data_folder(folder)
+  io.make_folders(folder)
+  _lock = io.lock("{folder}/")
+  io.make_folders(files.path)
+  if io.exists(catalog_path(folder)) {
+    _ = read_catalog(folder)
+    io.sync(folder)
+    return
+  }
+
+  // With an empty catalog, the next writer would remove all that's left of the data.
+  if not files.list().is_empty() { fail Problem.damaged("{catalog_path(folder)}") }
+  save_catalog(folder, Catalog {})
+}
+
+// The latest committed catalog. This doesn't wait for a writer.
+pub fn read_catalog(folder: Path) -> Catalog {
+  path = catalog_path(folder)
+  saved = io.read(path) catch io.Error { reason: :missing, .. } { fail no_store(folder) }
+  body = frames.body_of(saved) else fail Problem.damaged("{path}")
+  bytes.try_decode<Catalog>(body) else fail Problem.damaged("{path}")
+}
+
+fn no_store(folder: Path) -> Problem { :refused("there's no store in {folder}: run init first") }
+
+fn save_catalog(folder: Path, catalog: Catalog) {
+  var frame = List<u8>()
+  frames.put(edit frame, bytes.encode(catalog))
+  io.save(catalog_path(folder), frame)
+}
+
+// Waits for any other writer to finish, and clears up after one that crashed.
+pub fn open_to_change(folder: Path) -> Store {
+  writer_lock = io.lock("{folder}/") catch io.Error { reason: :missing, .. } {
+    fail no_store(folder)
+  }
+
+  catalog = read_catalog(folder)
+
+  // The last writer may have been killed before its catalog was durable. If a power cut brought
+  // back the one before, that would name files that are about to be removed.
+  io.sync(folder)
+  store = Store { folder, writer_lock, files: data_folder(folder), catalog }
+  store.remove_unused_files()
+  store
+}
+
+// Commits whatever `change` does to the catalog, or nothing if it fails.
+pub fn Store.commit<E>(edit self, change: fn(edit Catalog, DataFolder) fails E) {
+  var changed = copy @catalog
+  change(edit changed, @files)
+  save_catalog(@folder, changed)
+  @catalog = changed
+  @remove_unused_files()
+}
+
+fn Store.remove_unused_files(self) {
+  in_use = @catalog.files_in_use()
+  for file in @files.list() {
+    if not in_use.has(file) { @files.remove(file) }
+  }
+}
