@@ -1,0 +1,71 @@
+// Reads CSV into a table.
+import csv
+import io
+import streams
+import system
+import time
+import ./catalog { Table }
+import ./data_files { DataFolder, FileNumber }
+import ./problems { Problem }
+import ./records { Record }
+import ./spans { Instant, Span }
+
+// Writes the input's rows to a new data file. The first bad row refuses the whole input.
+pub fn write_table(edit input: io.Reader, files: DataFolder, file: FileNumber) -> Table {
+  var lines = streams.LineReader.new(system.no_limit), rows = csv.named_line_reader(',')
+  rows.max_row_bytes = system.no_limit
+  var writer = files.create(file), record_count = Size(0), row = "", body = List<u8>()
+  while next_line(edit lines, edit input) {
+    match rows.add_line(lines.line_with_ending()) {
+      :need_input => {}
+      :invalid(reason) => fail bad_line(rows.error_line(), "{reason.message()}")
+      :row => {
+        row.clear()
+        csv.add_exact_row(edit row, rows.row, ',', line_ending: :lf)
+        Record { span: span_of(rows), row: row.trim_suffix("\n") }.encode(edit body)
+        writer.add_frame(body)
+        record_count += 1
+      }
+    }
+  }
+
+  if rows.end() is :invalid(reason) { fail bad_line(rows.error_line(), "{reason.message()}") }
+  if not (rows.names.has("start") and rows.names.has("end")) { fail missing_columns() }
+  Table { columns: rows.names, record_count, records: files.finish(writer)[0] }
+}
+
+fn next_line(edit lines: streams.LineReader, edit input: io.Reader) -> Bool {
+  lines.next(() => input.next()) catch streams.LineTooLong(_) { panic("lines have no limit") }
+}
+
+fn span_of(rows: csv.LineReader) -> Span {
+  start = time_in(rows, "start")
+  end = time_in(rows, "end")
+  if end < start { fail bad_line(rows.line, "end is before start") }
+  Span { start, end }
+}
+
+fn time_in(rows: csv.LineReader, column: Str) -> Instant {
+  text = rows.get(column) else fail missing_columns()
+  moment = time.parse(text)
+    else fail bad_line(rows.line, "{column} isn't a time such as 2027-01-07T09:30:00Z")
+
+  // Rounding could make two records that overlap touch instead.
+  if is_finer_than_microseconds(text) {
+    fail bad_line(rows.line, "{column} is finer than a microsecond")
+  }
+
+  Instant.of(moment.micros()) else panic("a parsed time is in the years 0 to 9999")
+}
+
+fn is_finer_than_microseconds(timestamp: [u8]) -> Bool {
+  (_, some(fraction)) = timestamp.cut('.') else return false
+  digit_count = fraction.find_where(byte => not byte.is_digit()) else fraction.size
+  digit_count > 6 and fraction[6..digit_count].any(digit => digit != '0')
+}
+
+fn bad_line(line: Int, reason: Str) -> Problem { :refused("line {line}: {reason}") }
+
+fn missing_columns() -> Problem {
+  :refused("the first line has to name the columns start and end")
+}
