@@ -1,13 +1,26 @@
 // What a store holds. The catalog is saved whole, so saving it commits a change.
 import bytes { Bytes }
 import ./data_files { Extent, FileNumber }
+import ./problems { Problem }
+import ./progress { Pile, Progress }
+import ./spans { MinLength }
 
 pub type Name = Text where not it.is_empty(), "can't be empty"
 
-pub data Catalog { tables: Map<Name, Table> = Map(), next_file: FileNumber = 1 }
+// A name belongs to a table or to a join, and never to both.
+pub data Catalog {
+  tables: Map<Name, Table> = Map(),
+  joins: Map<Name, Join> = Map(),
+  next_file: FileNumber = 1,
+}
+
 pub Catalog is Bytes { is_saved = true }
 
 pub data Table { columns: List<Text>, record_count: Size, records: Extent }
+pub data Query { tables: List<Name>, min_length: MinLength }
+
+// `sources` are the query's tables as they were when the join began.
+pub data Join { query: Query, sources: List<Table>, progress: Progress }
 
 // A committed file's number is never used again, so a reader can't open the wrong file.
 pub fn Catalog.new_file_number(edit self) -> FileNumber {
@@ -16,5 +29,41 @@ pub fn Catalog.new_file_number(edit self) -> FileNumber {
 }
 
 pub fn Catalog.files_in_use(self) -> Set<FileNumber> {
-  Set.of(@tables.map((_, table) => table.records.file))
+  var files = Set.of(@tables.map((_, table) => table.records.file))
+  for _, join in @joins { files.extend(join.progress.files_in_use()) }
+  files
+}
+
+// Whether none of the join's tables has changed since it began.
+pub fn Catalog.is_current(self, join: Join) -> Bool {
+  every i in 0..join.sources.size { @tables.get(join.query.tables[i]) == join.sources[i] }
+}
+
+// A join carries on from its last commit, unless that would give an answer about old tables.
+pub fn Catalog.needs_fresh_start(self, name: Name, query: Query) -> Bool {
+  if @tables.has(name) {
+    fail Problem.refused("{name} is a table, so it can't name a join")
+  }
+
+  join = @joins.get(name) else return true
+  if join.query != query {
+    fail Problem.refused("the join {name} has other tables or another --min: drop it first")
+  }
+
+  not @is_current(join)
+}
+
+pub fn Catalog.start_join(edit self, name: Name, query: Query) {
+  var sources = List<Table>(), piles = List<Pile>()
+  for position, table_name in query.tables {
+    table = @tables.get(table_name) else fail Problem.refused("there's no table {table_name}")
+    sources.push(table)
+    piles.push(Pile { table: position, records: table.records })
+  }
+
+  @joins[name] = Join { query, sources, progress: Progress.new(piles) }
+}
+
+pub fn Catalog.join_named(self, name: Name) -> read Join {
+  @joins.get(name) else fail Problem.refused("there's no join {name}")
 }

@@ -2,7 +2,8 @@
 import cli
 import io
 import system
-import ./catalog { Name }
+import ./catalog { Name, Query }
+import ./joining
 import ./loading
 import ./problems { Problem }
 import ./reports
@@ -12,17 +13,59 @@ import ./store
 data Options { store: cli.File, command: Command }
 
 type Command =
-  | init                                     // make an empty store in the folder STORE
-  | load(table: Name, file: cli.FileOrDash)  // make or replace a table from CSV
-  | list                                     // list the tables
+  | init                                               // make an empty store in the folder STORE
+  | load(table: Name, file: cli.FileOrDash)            // make or replace a table from CSV
+  | join(name: Name, tables: TableNames, JoinOptions)  // run a join, or resume it
+  | show(join: Name)                                   // print a join's windows as CSV
+  | list                                               // list the tables and joins
+
+type TableNames = List<Name>
+  where it.size >= 2 and Set.of(it).size == it.size, "must be two or more different tables"
+
+type Length = Duration where it >= 0s, "can't be negative"
+
+data JoinOptions {
+  min: Length = 0s,  // the shortest window to report, such as 10m
+}
 
 Options is cli.Cli { store as "STORE", command as "COMMAND" }
+JoinOptions is cli.Cli { min as "--min LENGTH" }
 
 fn load(folder: Path, name: Name, source: Path?) {
   var input = io.reader_or_stdin(source)
   var opened = store.open_to_change(folder)
   opened.commit((edit catalog, files) => {
+    if catalog.joins.has(name) {
+      fail Problem.refused("{name} is a join, so it can't name a table")
+    }
+
     catalog.tables[name] = loading.write_table(edit input, files, catalog.new_file_number())
+  })
+}
+
+fn join(folder: Path, name: Name, tables: TableNames, options: JoinOptions) {
+  // Even with no minimum, a window has to have some length.
+  query = Query { tables, min_length: max(options.min.micros(), 1) }
+  var opened = store.open_to_change(folder)
+  joining.run(edit opened, name, query)
+  Console.print(reports.summary(opened.catalog.joins[name]))
+}
+
+fn show(folder: Path, name: Name) {
+  store.with_snapshot(folder, (catalog, files) => {
+    shown = catalog.join_named(name)
+    if not shown.progress.is_finished() {
+      fail Problem.refused("the join {name} is unfinished: run it again")
+    }
+
+    if not catalog.is_current(shown) {
+      io.print_error("overlap: the tables have changed since the join {name} ran")
+    }
+
+    io.with_stdout(print => {
+      print(reports.header(shown))
+      for outcome in shown.progress.outcomes { files.each_frame(outcome.windows, print) }
+    })
   })
 }
 
@@ -31,6 +74,8 @@ fn run(options: Options) {
   match options.command {
     :init => store.create(folder)
     :load(table, file) => load(folder, table, file.path())
+    :join(name, tables, join_options) => join(folder, name, tables, join_options)
+    :show(name) => show(folder, name)
     :list => io.write_stdout(reports.contents(store.read_catalog(folder)))
   }
 }

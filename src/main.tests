@@ -98,3 +98,79 @@ test "load happens wholly or not at all" with scenarios {
     check_all_or_nothing("db load passes -", input: passes, reads: ["db list"])
   })
 }
+
+const antennas = """
+  antenna,start,end
+  north,2027-01-07T08:00:00Z,2027-01-07T12:00:00Z
+  south,2027-01-07T09:12:00Z,2027-01-07T18:00:00Z
+  """
+
+const staff = "end,start,name\r\n2027-01-07T17:00:00Z,2027-01-07T09:02:00Z,Ann\r\n"
+
+fn with_station(scene: fn()) {
+  with_store(() => {
+    _ = output_of("db load passes -", passes)
+    _ = output_of("db load antennas -", antennas)
+    _ = output_of("db load staff -", staff)
+    scene()
+  })
+}
+
+test "a join gives each shared window with its source records" with scenarios {
+  with_station(() => {
+    expect output_of("db join plan passes antennas staff --min 10m") == "3 windows from 1 slice\n"
+    ann = "2027-01-07T17:00:00Z,2027-01-07T09:02:00Z,Ann"
+    north = "north,2027-01-07T08:00:00Z,2027-01-07T12:00:00Z"
+    south = "south,2027-01-07T09:12:00Z,2027-01-07T18:00:00Z"
+    rows = passes.lines()
+    expect output_of("db show plan").lines() == [
+      "start,end,passes.satellite,passes.start,passes.end,"
+        + "antennas.antenna,antennas.start,antennas.end,staff.end,staff.start,staff.name",
+      "2027-01-07T09:02:00Z,2027-01-07T09:12:00Z,{rows[1]},{north},{ann}",
+      "2027-01-07T11:55:00Z,2027-01-07T12:10:00Z,{rows[2]},{south},{ann}",
+      "2027-01-07T14:00:00Z,2027-01-07T14:14:30.5Z,{rows[3]},{south},{ann}",
+    ]
+  })
+}
+
+test "a window has to last for the minimum, and touching never counts" with scenarios {
+  // AQUA's pass ends just as the south antenna comes free.
+  (options, count) = each(("", 4), ("--min 0s", 4), ("--min 5m", 4), ("--min 300.000001s", 3))
+  with_station(() => {
+    expect output_of("db join plan passes antennas staff {options}")
+      == "{count} windows from 1 slice\n"
+  })
+}
+
+test "a join starts over when a table has been replaced" with scenarios {
+  with_station(() => {
+    _ = output_of("db join plan passes staff")
+    before = output_of("db show plan")
+    _ = output_of("db load passes -", one_row)
+    expect output_of("db list").ends_with("3 windows from 1 slice, out of date\n")
+    expect run_command("db show plan") == CommandResult {
+      stdout: before,
+      stderr: "overlap: the tables have changed since the join plan ran\n",
+    }
+
+    expect output_of("db join plan passes staff") == "1 window from 1 slice\n"
+    expect output_of("db show plan").lines().size == 2
+  })
+}
+
+test "a request that makes no sense is refused" with scenarios {
+  with_station(() => {
+    _ = output_of("db join plan passes staff")
+    expect run_command("db join plan passes staff --min 1m")
+      == failure(1, "the join plan has other tables or another --min: drop it first")
+    expect run_command("db join new passes crew") == failure(1, "there's no table crew")
+    expect run_command("db show new") == failure(1, "there's no join new")
+    expect run_command("db join staff passes antennas")
+      == failure(1, "staff is a table, so it can't name a join")
+    expect run_command("db load plan -", input: one_row)
+      == failure(1, "plan is a join, so it can't name a table")
+    for tables in ["passes", "staff staff", "passes staff --min=-1s"] {
+      expect run_command("db join new {tables}").exit_code == 2
+    }
+  })
+}

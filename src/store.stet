@@ -45,6 +45,16 @@ pub fn read_catalog(folder: Path) -> Catalog {
   bytes.try_decode<Catalog>(body) else fail Problem.damaged("{path}")
 }
 
+// Passes on the latest committed catalog, whose files stay in place until `use` returns.
+pub fn with_snapshot<E>(folder: Path, use: fn(Catalog, DataFolder) fails E) {
+  files = data_folder(folder)
+  _reader_lock = io.lock("{files.path}/", shared: true) catch io.Error { reason: :missing, .. } {
+    fail no_store(folder)
+  }
+
+  use(read_catalog(folder), files)
+}
+
 fn no_store(folder: Path) -> Problem { :refused("there's no store in {folder}: run init first") }
 
 fn save_catalog(folder: Path, catalog: Catalog) {
@@ -79,6 +89,8 @@ pub fn Store.commit<E>(edit self, change: fn(edit Catalog, DataFolder) fails E) 
 }
 
 fn Store.remove_unused_files(self) {
+  // A reader may be using files that an earlier catalog named, so leave those to a later commit.
+  _no_readers = io.lock("{@files.path}/", wait: 0s) catch io.Error { reason: :busy, .. } { return }
   in_use = @catalog.files_in_use()
   for file in @files.list() {
     if not in_use.has(file) { @files.remove(file) }
