@@ -1,10 +1,12 @@
 // Runs a join to its end, with a commit for each step, so that another run can take it up.
 import ./catalog { Join, Name, Query }
 import ./data_files { DataFolder, FileNumber }
+import ./progress { SliceSize }
 import ./slice_join
+import ./splitting
 import ./store { Store }
 
-pub fn run(edit opened: Store, name: Name, query: Query) {
+pub fn run(edit opened: Store, name: Name, query: Query, slice_size: SliceSize) {
   if opened.catalog.needs_fresh_start(name, query) {
     opened.commit((edit catalog, _) => catalog.start_join(name, query))
   }
@@ -12,12 +14,21 @@ pub fn run(edit opened: Store, name: Name, query: Query) {
   while not opened.catalog.joins[name].progress.is_finished() {
     opened.commit((edit catalog, files) => {
       file = catalog.new_file_number()
-      take_step(edit catalog.joins[name], files, file)
+      take_step(edit catalog.joins[name], slice_size, files, file)
     })
   }
 }
 
-fn take_step(edit join: Join, files: DataFolder, file: FileNumber) {
+// Splits the next slice or joins it. Either way, what's written goes in `file`.
+fn take_step(edit join: Join, slice_size: SliceSize, files: DataFolder, file: FileNumber) {
   work = join.progress.next_work()
+  if work.load() > slice_size {
+    plan = splitting.plan(work, join.query.min_length, slice_size, files, file)
+    if join.progress.try_split_next(plan.split(), slice_size) {
+      plan.write(work, join.query.min_length, files)
+      return
+    }
+  }
+
   join.progress.finish_next(slice_join.join(work, join.query, files, file))
 }

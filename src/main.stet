@@ -1,11 +1,13 @@
 // The command that drives the engine.
 import cli
 import io
+import settings
 import system
 import ./catalog { Name, Query }
 import ./joining
 import ./loading
 import ./problems { Problem }
+import ./progress { SliceSize }
 import ./reports
 import ./store
 
@@ -26,10 +28,26 @@ type Length = Duration where it >= 0s, "can't be negative"
 
 data JoinOptions {
   min: Length = 0s,  // the shortest window to report, such as 10m
+  // the records to hold in memory, such as 64M
+  slice_size: ByteCount = ByteCount { bytes: 32 << 20 },
+}
+
+data ByteCount { bytes: SliceSize }
+
+ByteCount is Shown {
+  fn text(self) -> Text { "{@bytes}" }
+}
+
+ByteCount is FromText {
+  misfit = "must be a size such as 64M"
+
+  fn read(text: Str) -> ByteCount? {
+    ByteCount { bytes: try SliceSize.of(try settings.SizeBase.binary.parse_size(text)) }
+  }
 }
 
 Options is cli.Cli { store as "STORE", command as "COMMAND" }
-JoinOptions is cli.Cli { min as "--min LENGTH" }
+JoinOptions is cli.Cli { min as "--min LENGTH", slice_size as "--slice-size BYTES" }
 
 fn load(folder: Path, name: Name, source: Path?) {
   var input = io.reader_or_stdin(source)
@@ -47,7 +65,7 @@ fn join(folder: Path, name: Name, tables: TableNames, options: JoinOptions) {
   // Even with no minimum, a window has to have some length.
   query = Query { tables, min_length: max(options.min.micros(), 1) }
   var opened = store.open_to_change(folder)
-  joining.run(edit opened, name, query)
+  joining.run(edit opened, name, query, options.slice_size.bytes)
   Console.print(reports.summary(opened.catalog.joins[name]))
 }
 

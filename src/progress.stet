@@ -3,6 +3,9 @@ import bytes { Bytes }
 import ./data_files { Extent, FileNumber }
 import ./spans { Span }
 
+// The bytes of records that a slice should hold. One with more is overfull.
+pub type SliceSize = Int where it >= 1
+
 // Some records of one table. `table` is its position in the query.
 pub data Pile { table: Size, records: Extent }
 
@@ -15,6 +18,9 @@ pub data LongPile { span: Span, pile: Pile }
 
 // Loads are the bytes of records that the slice had.
 pub data Outcome { own_load: Size, long_load: Size, window_count: Size, windows: Extent }
+
+// What would take the place of one slice.
+pub data Split { parts: List<Slice>, long_piles: List<LongPile> }
 
 // All that a slice is joined from.
 pub data Work { span: Span, own: List<Pile>, long: List<Pile> }
@@ -71,9 +77,43 @@ pub fn Progress.is_finished(self) -> Bool { @outcomes.size == @slices.size }
 pub fn Progress.next_work(self) -> Work {
   require not @is_finished()
 
-  slice = @slices[@outcomes.size]
-  crossing = @long_piles.filter(long => long.span.has(slice.span.start))
+  work_for(@slices[@outcomes.size], @long_piles)
+}
+
+fn work_for(slice: Slice, long_piles: [LongPile]) -> Work {
+  crossing = long_piles.filter(long => long.span.has(slice.span.start))
   Work { span: slice.span, own: slice.own, long: crossing.map(long => long.pile) }
+}
+
+// Puts the split's parts in place of the next slice, if that's worth it, and says whether it did.
+pub fn Progress.try_split_next(edit self, split: Split, slice_size: SliceSize) -> Bool {
+  require not @is_finished(), tiles(split.parts, @slices[@outcomes.size].span)
+
+  // A slice is split only if it's overfull, and each of its parts will have less to read.
+  claim if result {
+    (old self).next_work().load() > slice_size and every part in split.parts {
+      work_for(part, @long_piles).load() < (old self).next_work().load()
+    }
+  }
+
+  claim if not result { identical(self, old self) }
+
+  load = @next_work().load()
+  long_piles = @long_piles + split.long_piles
+  for part in split.parts {
+    if not is_relief(load, work_for(part, long_piles).load(), slice_size) { return false }
+  }
+
+  next = @outcomes.size
+  @slices = @slices[..next] + split.parts + @slices[next + 1..]
+  @long_piles = long_piles
+  true
+}
+
+// A smaller saving than a quarter of a slice doesn't count. Otherwise nested records would be split
+// down to single instants, each of which would read nearly all of them again.
+fn is_relief(load: Size, part_load: Size, slice_size: SliceSize) -> Bool {
+  load > slice_size and load - part_load > slice_size / 4
 }
 
 // Records the next slice's outcome, and lets go of the records that no later slice needs.

@@ -1,5 +1,6 @@
 // How records are kept in data files: one to a frame, as two times and then the source row.
 import ./data_files { DataFolder, Extent }
+import ./frames
 import ./spans { Instant, Span }
 
 const times_size = 16
@@ -14,6 +15,9 @@ pub fn Record.encode(self, edit body: List<u8>) {
   body.put_le64(u64.wrap(@span.end))
   body.extend(@row)
 }
+
+// The bytes that the record takes in a file. Loads are counted in these.
+pub fn Record.stored_size(self) -> Int { frames.size_for(times_size + @row.size) }
 
 fn decode(body: [u8]) -> Record? {
   start = try Instant.of(Int.wrap(try body.le64(0)))
