@@ -22,7 +22,7 @@ pub fn run(edit opened: Store, name: Name, query: Query, slice_size: SliceSize) 
 // Splits the next slice or joins it. Either way, what's written goes in `file`.
 fn take_step(edit join: Join, slice_size: SliceSize, files: DataFolder, file: FileNumber) {
   work = join.progress.next_work()
-  if work.load() > slice_size {
+  if work.load() > slice_size and work.has_every_table(join.query.tables.size) {
     plan = splitting.plan(work, join.query.min_length, slice_size, files, file)
     if join.progress.try_split_next(plan.split(), slice_size) {
       plan.write(work, join.query.min_length, files)
@@ -30,5 +30,5 @@ fn take_step(edit join: Join, slice_size: SliceSize, files: DataFolder, file: Fi
     }
   }
 
-  join.progress.finish_next(slice_join.join(work, join.query, files, file))
+  join.progress.finish_next(slice_join.join(work, join.query, slice_size, files, file))
 }

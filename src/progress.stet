@@ -17,7 +17,13 @@ pub data Slice { span: Span, own: List<Pile> }
 pub data LongPile { span: Span, pile: Pile }
 
 // Loads are the bytes of records that the slice had.
-pub data Outcome { own_load: Size, long_load: Size, window_count: Size, windows: Extent }
+pub data Outcome {
+  own_load: Size,
+  long_load: Size,
+  pass_count: Size,
+  window_count: Size,
+  windows: Extent,
+}
 
 // What would take the place of one slice.
 pub data Split { parts: List<Slice>, long_piles: List<LongPile> }
@@ -143,4 +149,9 @@ pub fn Work.load(self) -> Size { load_of(@own) + load_of(@long) }
 
 pub fn Work.piles_of(self, table: Size) -> List<Pile> {
   (@own + @long).filter(pile => pile.table == table)
+}
+
+// A slice in which some table has no records has no windows, however full it is.
+pub fn Work.has_every_table(self, table_count: Size) -> Bool {
+  every table in 0..table_count { load_of(@piles_of(table)) > 0 }
 }

@@ -1,7 +1,7 @@
 fn extent(file: FileNumber) -> Extent { Extent { file, offset: 0, size: 10 } }
 
 fn outcome_in(file: FileNumber) -> Outcome {
-  Outcome { own_load: 0, long_load: 0, window_count: 2, windows: extent(file) }
+  Outcome { own_load: 0, long_load: 0, pass_count: 1, window_count: 2, windows: extent(file) }
 }
 
 test "a finished join holds on to its windows, and not its tables" {

@@ -1,22 +1,35 @@
 // Joins one slice, from its records on disk to a file of windows.
+//
+// A slice that's overfull and can't be split is joined in several passes. Each table is read in
+// batches that fit, and each choice of one batch from every table is swept once. A record is in one
+// batch, so a combination is in one pass.
 import time
 import ./catalog { Query }
 import ./data_files { DataFolder, FileNumber }
-import ./progress { Outcome, Work, load_of }
+import ./progress { Outcome, SliceSize, Work, load_of }
 import ./records { Record }
-import ./spans { Instant, Span }
+import ./spans { Instant, MinLength, Span }
 import ./sweep
 
 // Windows are saved as lines of CSV, with about this many bytes in a frame.
 const frame_bytes = 64 << 10
 
 // One table's records, in memory. The rows lie end to end, so that each needs no allocation.
-type Batch { spans: List<Span> = [], rows: List<u8> = [], row_bounds: List<Size> = [0] }
+type Batch {
+  spans: List<Span> = [],
+  rows: List<u8> = [],
+  row_bounds: List<Size> = [0],
+  load: Int = 0,
+  hull: Span? = none,  // The only times at which a window with one of these records could start.
+}
 
-fn Batch.add(edit self, record: Record) {
+fn Batch.add(edit self, record: Record, starts: Span) {
   @spans.push(record.span)
   @rows.extend(record.row)
   @row_bounds.push(@rows.size)
+  @load += record.stored_size()
+  hull = @hull else starts
+  @hull = Span { start: min(hull.start, starts.start), end: max(hull.end, starts.end) }
 }
 
 fn Batch.row(self, index: Size) -> [u8] { @rows[@row_bounds[index]..@row_bounds[index + 1]] }
@@ -44,26 +57,78 @@ pub fn timestamp(instant: Instant) -> time.Timestamp {
   time.Timestamp.of(Moment.checked_from_micros(instant) else panic("every Instant is a Moment"))
 }
 
-// Writes the windows that start in the slice to a new file.
-pub fn join(work: Work, query: Query, files: DataFolder, file: FileNumber) -> Outcome {
-  var batches = query.tables.map(_ => Batch {})
-  for pile in work.own + work.long {
-    records.each_record(files, pile.records, record => batches[pile.table].add(record))
+type Passes {
+  work: Work,
+  min_length: MinLength,
+  files: DataFolder,
+  batches: List<Batch>,
+  output: Output,
+  count: Size = 0,
+}
+
+// Finds the windows that start in `span`, for the batches in memory and every batch of the `unread`
+// tables. Those have `room` bytes between them, or one record each if that's more.
+fn Passes.run(edit self, unread: [Size], span: Span, room: Int) {
+  table = unread.first() else return @sweep_batches(span)
+  share = room / unread.size
+  files = copy @files
+  for pile in @work.piles_of(table) {
+    records.each_record(files, pile.records, record => {
+      reach = record.span.reach(@min_length) else return
+      starts = reach.shared_with(span) else return
+      if @batches[table].load + record.stored_size() > share { @use_batch(unread, room, share) }
+      @batches[table].add(record, starts)
+    })
   }
 
-  var output = Output { writer: files.create(file) }
-  sweep.each_window(
-    batches.map(batch => batch.spans),
-    work.span,
-    query.min_length,
-    (window, rows) => { output.add(window, batches, rows) },
-  )
+  @use_batch(unread, room, share)
+}
 
-  output.end_frame()
+// Joins the first unread table's batch with the other tables, and then empties it.
+fn Passes.use_batch(edit self, unread: [Size], room: Int, share: Int) {
+  table = unread[0]
+  hull = @batches[table].hull else return
+  @run(unread[1..], hull, room - min(@batches[table].load, share))
+  @batches[table] = Batch {}
+}
+
+fn Passes.sweep_batches(edit self, span: Span) {
+  @count += 1
+  tables = @batches.map(batch => batch.spans)
+  sweep.each_window(
+    tables,
+    span,
+    @min_length,
+    (window, rows) => @output.add(window, @batches, rows),
+  )
+}
+
+// Writes the windows that start in the slice to a new file.
+pub fn join(
+  work: Work,
+  query: Query,
+  slice_size: SliceSize,
+  files: DataFolder,
+  file: FileNumber,
+) -> Outcome {
+  var passes = Passes {
+    work,
+    min_length: query.min_length,
+    files,
+    batches: query.tables.map(_ => Batch {}),
+    output: Output { writer: files.create(file) },
+  }
+
+  // Each table leaves the room that it doesn't need to those after it. So with the lightest first,
+  // a slice that isn't overfull takes one pass.
+  tables = List.filled_by(query.tables.size, table => Size(table))
+  passes.run(tables.sorted_by(table => load_of(work.piles_of(table))), work.span, slice_size)
+  passes.output.end_frame()
   Outcome {
     own_load: load_of(work.own),
     long_load: load_of(work.long),
-    window_count: output.window_count,
-    windows: files.finish(take output.writer)[0],
+    pass_count: passes.count,
+    window_count: passes.output.window_count,
+    windows: files.finish(take passes.output.writer)[0],
   }
 }
