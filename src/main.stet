@@ -19,6 +19,7 @@ type Command =
   | load(table: Name, file: cli.FileOrDash)            // make or replace a table from CSV
   | join(name: Name, tables: TableNames, JoinOptions)  // run a join, or resume it
   | show(join: Name)                                   // print a join's windows as CSV
+  | explain(join: Name)                                // print a join's slices
   | list                                               // list the tables and joins
 
 type TableNames = List<Name>
@@ -94,6 +95,7 @@ fn run(options: Options) {
     :load(table, file) => load(folder, table, file.path())
     :join(name, tables, join_options) => join(folder, name, tables, join_options)
     :show(name) => show(folder, name)
+    :explain(name) => io.write_stdout(reports.slices(store.read_catalog(folder).join_named(name)))
     :list => io.write_stdout(reports.contents(store.read_catalog(folder)))
   }
 }

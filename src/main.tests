@@ -230,3 +230,73 @@ test "a join matches the model, however it's sliced" (
     expect_model_windows(tables, min_minutes)
   })
 }
+
+data SliceFigures { own_bytes: Int, long_bytes: Int, passes: Int, windows: Int }
+
+fn explained() -> List<SliceFigures> {
+  output_of("db explain plan").lines()[1..].map(line => {
+    numbers = line.words().list()[2..].map(word => word.to_int() else panic("it's finished"))
+    SliceFigures {
+      own_bytes: numbers[0],
+      long_bytes: numbers[1],
+      passes: numbers[2],
+      windows: numbers[3],
+    }
+  })
+}
+
+fn one_each_minute() -> List<Interval> {
+  List.filled_by(24, start => Interval { start, length: 1 })
+}
+
+test "explain shows each slice" with scenarios {
+  with_station(() => {
+    _ = output_of("db join plan passes antennas staff --slice-size 200")
+    expect output_of("db explain plan") == """
+      from                    until                   own bytes  long bytes  passes  windows
+      -                       2027-01-07T09:02:00Z          135           0       0        0
+      2027-01-07T09:02:00Z    2027-01-07T09:12:00Z          133          68       1        1
+      2027-01-07T09:12:00Z    2027-01-07T11:55:00Z           68         134       0        0
+      2027-01-07T11:55:00Z    2027-01-07T12:10:00Z          136         134       2        2
+      2027-01-07T12:10:00Z    2027-01-07T14:14:30.5Z         96         134       1        1
+      2027-01-07T14:14:30.5Z  2027-01-07T18:00:00Z          134           0       0        0
+      2027-01-07T18:00:00Z    -                               0           0       0        0
+
+      """
+  })
+}
+
+test "a long record is copied only to the slices at its ends" with scenarios {
+  tables: List<List<Interval>> = [one_each_minute(), [Interval { start: 0, length: 24 }]]
+  with_store(() => {
+    _ = output_of("db join plan {load_all(tables)} --slice-size 400")
+    expect_model_windows(tables, 0)
+
+    slices = explained().filter(slice => slice.own_bytes > 0)  // The time after the data has none.
+    long_size = 64
+    short_sizes = 10 * 64 + 14 * 65
+    expect slices.size >= 6
+      and slices[1..slices.size - 1].all(slice => slice.long_bytes == long_size)
+    expect slices.sum(slice => slice.own_bytes) == short_sizes + 2 * long_size
+    expect slices.all(slice => slice.passes == 1)
+  })
+}
+
+test "records that all overlap aren't split, however overfull their slice is" with scenarios {
+  nested = List.filled_by(12, start => Interval { start, length: 24 - 2 * start })
+  with_store(() => {
+    _ = output_of("db join plan {load_all([nested, nested])} --slice-size 400")
+    expect_model_windows([nested, nested], 0)
+    expect explained() is [only] and only.passes > 1 and only.windows == 144
+  })
+}
+
+test "a slice that's still overfull is split again" with scenarios {
+  // One split makes at most 32 parts.
+  rows = List.filled_by(59, at => "{minute(at)},{minute(at + 1)}\n").join("")
+  with_store(() => {
+    for table in ["a", "b"] { _ = output_of("db load {table} -", "start,end\n{rows}") }
+    expect output_of("db join plan a b --slice-size 130") == "59 windows from 59 slices\n"
+    expect explained().all(slice => slice.own_bytes <= 130 and slice.windows == 1)
+  })
+}

@@ -2,6 +2,7 @@
 import csv
 import unicode
 import ./catalog { Catalog, Join }
+import ./spans { Instant }
 
 pub fn contents(catalog: Catalog) -> Text {
   var rows = List<List<Text>>()
@@ -22,6 +23,29 @@ pub fn summary(join: Join) -> Text {
   slices = join.progress.slices.size.with_noun("slice", "slices")
   if join.progress.is_finished() { return "{windows} from {slices}" }
   "unfinished, with {windows} from {join.progress.outcomes.size} of {slices}"
+}
+
+// A line for each slice, with what it held and what it gave.
+pub fn slices(join: Join) -> Text {
+  var rows: List<List<Text>> = [["from", "until", "own bytes", "long bytes", "passes", "windows"]]
+  for index, slice in join.progress.slices {
+    figures: List<Text> = if join.progress.outcomes.get(index) is some(outcome) {
+      [outcome.own_load, outcome.long_load, outcome.pass_count, outcome.window_count].map(
+        n => "{n}"
+      )
+    } else {
+      ["pending"]
+    }
+
+    rows.push([boundary(slice.span.start), boundary(slice.span.end)] + figures)
+  }
+
+  unicode.format_table(rows, [:left, :left, :right, :right, :right, :right])
+}
+
+fn boundary(instant: Instant) -> Text {
+  if instant == spans.all_time.start or instant == spans.all_time.end { return "-" }
+  "{spans.timestamp(instant)}"
 }
 
 // The line of CSV that goes above a join's windows.

@@ -39,7 +39,7 @@ pub fn Sample.offer(edit self, reach: Span, size: Int) {
 
   @bytes_to_skip -= size
   if weight == 0 { return }
-  for at in [reach.start, reach.end - 1] {
+  for at in [reach.start, reach.end] {
     if @slice.has(at) { @points.push(Point { at, weight }) }
   }
 }

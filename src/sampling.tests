@@ -28,10 +28,11 @@ test "a huge slice gets no more than the most parts" {
 
 test "a crowded instant gets a part to itself" {
   instants = List.filled(1000, 50) + [10, 60]
-  expect partition_of(instants, 1000).bounds[1..3] == [50, 60]
+  expect partition_of(instants, 1000).bounds[1..4] == [50, 51, 60]
 }
 
-test "there's nowhere to cut one instant, or no records" {
-  expect partition_of(List.filled(1000, 50), 1000).count() == 1
-  expect partition_of([], 1000).count() == 1
+test "records that are all alike are cut only where they end" {
+  expect partition_of(List.filled(1000, 50), 1000).bounds[1..] == [51, spans.all_time.end]
 }
+
+test "no records make one part" { expect partition_of([], 1000).count() == 1 }

@@ -3,12 +3,11 @@
 // A slice that's overfull and can't be split is joined in several passes. Each table is read in
 // batches that fit, and each choice of one batch from every table is swept once. A record is in one
 // batch, so a combination is in one pass.
-import time
 import ./catalog { Query }
 import ./data_files { DataFolder, FileNumber }
 import ./progress { Outcome, SliceSize, Work, load_of }
 import ./records { Record }
-import ./spans { Instant, MinLength, Span }
+import ./spans { MinLength, Span, timestamp }
 import ./sweep
 
 // Windows are saved as lines of CSV, with about this many bytes in a frame.
@@ -51,10 +50,6 @@ fn Output.add(edit self, window: Span, batches: [Batch], rows: [Size]) {
 fn Output.end_frame(edit self) {
   if not @lines.is_empty() { @writer.add_frame(@lines) }
   @lines.clear()
-}
-
-pub fn timestamp(instant: Instant) -> time.Timestamp {
-  time.Timestamp.of(Moment.checked_from_micros(instant) else panic("every Instant is a Moment"))
 }
 
 type Passes {

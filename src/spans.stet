@@ -1,4 +1,5 @@
 // Periods of time, and what it means for them to overlap.
+import time
 
 // Microseconds since 1970. The range is that of RFC 3339, the years 0 to 9999.
 pub type Instant = Int where first_instant <= it <= end_of_time
@@ -13,6 +14,10 @@ pub type MinLength = Int where it >= 1
 pub data Span { start: Instant, end: Instant } where start <= end
 
 pub const all_time = Span { start: first_instant, end: end_of_time }
+
+pub fn timestamp(instant: Instant) -> time.Timestamp {
+  time.Timestamp.of(Moment.checked_from_micros(instant) else panic("every Instant is a Moment"))
+}
 
 pub fn Span.has(self, instant: Int) -> Bool { @start <= instant < @end }
 
