@@ -67,3 +67,13 @@ pub fn Catalog.start_join(edit self, name: Name, query: Query) {
 pub fn Catalog.join_named(self, name: Name) -> read Join {
   @joins.get(name) else fail Problem.refused("there's no join {name}")
 }
+
+// A join keeps its windows when its tables are dropped, since it has its own copy of their rows.
+pub fn Catalog.remove(edit self, name: Name) {
+  if not @tables.has(name) and not @joins.has(name) {
+    fail Problem.refused("there's no table or join {name}")
+  }
+
+  @tables.retain((other, _) => other != name)
+  @joins.retain((other, _) => other != name)
+}

@@ -20,6 +20,7 @@ type Command =
   | join(name: Name, tables: TableNames, JoinOptions)  // run a join, or resume it
   | show(join: Name)                                   // print a join's windows as CSV
   | explain(join: Name)                                // print a join's slices
+  | drop(name: Name)                                   // remove a table or a join
   | list                                               // list the tables and joins
 
 type TableNames = List<Name>
@@ -88,6 +89,11 @@ fn show(folder: Path, name: Name) {
   })
 }
 
+fn drop(folder: Path, name: Name) {
+  var opened = store.open_to_change(folder)
+  opened.commit((edit catalog, _) => catalog.remove(name))
+}
+
 fn run(options: Options) {
   folder = options.store.path()
   match options.command {
@@ -96,6 +102,7 @@ fn run(options: Options) {
     :join(name, tables, join_options) => join(folder, name, tables, join_options)
     :show(name) => show(folder, name)
     :explain(name) => io.write_stdout(reports.slices(store.read_catalog(folder).join_named(name)))
+    :drop(name) => drop(folder, name)
     :list => io.write_stdout(reports.contents(store.read_catalog(folder)))
   }
 }

@@ -1,6 +1,8 @@
 // These tests run the real main on a simulated machine.
 import random
-import server/scenarios { CommandResult, check_all_or_nothing, read_file, run_command, write_file }
+import server/scenarios {
+  CommandResult, check_all_or_nothing, read_file, read_file_bytes, run_command, write_file,
+}
 import ./model { Interval }
 
 fn with_machine(scene: fn()) { scenarios.run(main, autostart: false, scene) }
@@ -298,5 +300,23 @@ test "a slice that's still overfull is split again" with scenarios {
     for table in ["a", "b"] { _ = output_of("db load {table} -", "start,end\n{rows}") }
     expect output_of("db join plan a b --slice-size 130") == "59 windows from 59 slices\n"
     expect explained().all(slice => slice.own_bytes <= 130 and slice.windows == 1)
+  })
+}
+
+fn data_file_count() -> Int {
+  List.filled_by(100, n => read_file_bytes("db/data/{n}.frames")).count(file => file is not none)
+}
+
+test "a join outlives its tables, and dropping everything frees every file" with scenarios {
+  with_station(() => {
+    _ = output_of("db join plan passes antennas staff --slice-size 200")
+    before = output_of("db show plan")
+    for table in ["passes", "antennas", "staff"] { _ = output_of("db drop {table}") }
+    expect run_command("db show plan").stdout == before
+    expect data_file_count() == explained().size
+
+    _ = output_of("db drop plan")
+    expect output_of("db list") == "" and data_file_count() == 0
+    expect run_command("db drop plan") == failure(1, "there's no table or join plan")
   })
 }
