@@ -1,22 +1,11 @@
 // These tests run the real main on a simulated machine.
-import random
 import server/scenarios {
   CommandResult, check_all_or_nothing, read_file, read_file_bytes, run_command, write_file,
 }
+import ./commands { expect_model_windows, failure, load_all, minute, output_of, random_tables }
 import ./model { Interval }
 
 fn with_machine(scene: fn()) { scenarios.run(main, autostart: false, scene) }
-
-// Runs a command that has to succeed, and returns what it printed.
-fn output_of(arguments: Str, input: Str = "") -> Text {
-  result = run_command(arguments, input: input)
-  expect (result.exit_code, result.stderr) == (0, "")
-  result.stdout
-}
-
-fn failure(exit_code: Int, message: Str) -> CommandResult {
-  CommandResult { exit_code, stderr: "overlap: {message}\n" }
-}
 
 test "init makes an empty store, and can be repeated" with scenarios {
   with_machine(() => {
@@ -177,41 +166,6 @@ test "a request that makes no sense is refused" with scenarios {
       expect run_command("db join new {tables}").exit_code == 2
     }
   })
-}
-
-fn minute(tick: Int) -> Text { "2027-01-07T09:{tick.zero_pad(2)}:00Z" }
-
-fn csv_row(id: Int, interval: Interval) -> Text {
-  "{id},{minute(interval.start)},{minute(interval.start + interval.length)}"
-}
-
-// Loads the tables as t0, t1 and so on, and returns those names.
-fn load_all(tables: [List<Interval>]) -> Text {
-  for position, table in tables {
-    rows = List.filled_by(table.size, id => csv_row(id, table[id]) + "\n")
-    _ = output_of("db load t{position} -", "id,start,end\n" + rows.join(""))
-  }
-
-  List.filled_by(tables.size, position => "t{position}").join(" ")
-}
-
-fn expect_model_windows(tables: [List<Interval>], min_minutes: Int) {
-  expected = model.windows(tables, min_minutes).map(window => {
-    sources = List.filled_by(tables.size, i => csv_row(window.rows[i], tables[i][window.rows[i]]))
-    "{minute(window.start)},{minute(window.end)},{sources.join(",")}"
-  })
-
-  shown = output_of("db show plan")
-  expect shown.lines()[1..].map(line => "{line}").sorted() == expected.sorted()
-}
-
-// Mostly short intervals, and some that are long.
-fn random_tables(seed: Int, table_count: Size, row_count: Size) -> List<List<Interval>> {
-  var rng = random.new(seed)
-  List.filled_by(table_count, _ => List.filled_by(row_count, _ => {
-    longest = if rng.below(4) == 0 { 24 } else { 4 }
-    Interval { start: rng.between(0, 24), length: rng.between(0, longest) }
-  }))
 }
 
 type TableCount = Int where 2 <= it <= 4

@@ -22,10 +22,9 @@ fn data_folder(folder: Path) -> DataFolder { DataFolder { path: "{folder}/data" 
 
 // Makes an empty store, unless the folder has one already.
 pub fn create(folder: Path) {
-  files = data_folder(folder)
   io.make_folders(folder)
   _lock = io.lock("{folder}/")
-  io.make_folders(files.path)
+  io.make_folders(data_folder(folder).path)
   if io.exists(catalog_path(folder)) {
     _ = read_catalog(folder)
     io.sync(folder)
@@ -33,14 +32,17 @@ pub fn create(folder: Path) {
   }
 
   // With an empty catalog, the next writer would remove all that's left of the data.
-  if not files.list().is_empty() { fail Problem.damaged("{catalog_path(folder)}") }
+  if has_data(folder) { fail Problem.damaged("{catalog_path(folder)}") }
   save_catalog(folder, Catalog {})
 }
 
 // The latest committed catalog. This doesn't wait for a writer.
 pub fn read_catalog(folder: Path) -> Catalog {
   path = catalog_path(folder)
-  saved = io.read(path) catch io.Error { reason: :missing, .. } { fail no_store(folder) }
+  saved = io.read(path) catch io.Error { reason: :missing, .. } {
+    fail if has_data(folder) { Problem.damaged("{path}") } else { no_store(folder) }
+  }
+
   body = frames.body_of(saved) else fail Problem.damaged("{path}")
   bytes.try_decode<Catalog>(body) else fail Problem.damaged("{path}")
 }
@@ -53,6 +55,11 @@ pub fn with_snapshot<E>(folder: Path, use: fn(Catalog, DataFolder) fails E) {
   }
 
   use(read_catalog(folder), files)
+}
+
+fn has_data(folder: Path) -> Bool {
+  files = data_folder(folder)
+  io.exists(files.path) and not files.list().is_empty()
 }
 
 fn no_store(folder: Path) -> Problem { :refused("there's no store in {folder}: run init first") }

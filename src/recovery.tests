@@ -1,0 +1,192 @@
+// Kills, power cuts, failing disks, damage and commands that run at the same time.
+import sim
+import server/scenarios {
+  check_all_or_nothing, check_concurrent, kill, power_loss, read_file_bytes, remove_file,
+  run_command, write_file,
+}
+import ./commands { expect_model_windows, failure, load_all, output_of }
+import ./main as tool
+import ./model { Interval }
+
+// With this slice size there are several slices, long records, and a slice with several passes.
+const join_command = "db join plan t0 t1 t2 --min 1m --slice-size 400"
+
+const tables: List<List<Interval>> = [
+  [span(0, 3), span(4, 9), span(9, 12), span(15, 20)],
+  [span(0, 24), span(5, 6), span(8, 16)],
+  [span(1, 5), span(5, 10), span(5, 10), span(11, 22)],
+]
+
+fn span(start: Int, end: Int) -> Interval { Interval { start, length: end - start } }
+
+fn with_tables(scene: fn()) {
+  scenarios.run(tool.main, autostart: false, () => {
+    _ = output_of("db init")
+    _ = load_all(tables)
+    scene()
+  })
+}
+
+// The lines of `explain` for the slices that have been committed, without their padding.
+fn finished_slices() -> List<Text> {
+  lines = run_command("db explain plan").stdout.lines().map(line => line.words().list().join(" "))
+  lines.filter(line => not line.starts_with("from") and not line.ends_with("pending"))
+}
+
+// `show` has to give the whole answer, or none of it.
+fn expect_whole_or_refused() {
+  shown = run_command("db show plan")
+  if shown.exit_code == 0 {
+    expect_model_windows(tables, 1)
+  } else {
+    expect shown == failure(1, "there's no join plan")
+      or shown == failure(1, "the join plan is unfinished: run it again")
+  }
+}
+
+test "whatever interrupts a join and its retry, the next run gives each window once"
+    with scenarios {
+  set_time_limit(300s)
+  with_tables(() => {
+    simulate(() => {
+      if run_command(join_command).exit_code != 0 { _ = run_command(join_command) }
+    })
+
+    expect_whole_or_refused()
+    _ = output_of(join_command)
+    power_loss()
+    expect_model_windows(tables, 1)
+  })
+}
+
+// Returns false if the join ended before it came to that file operation.
+fn interrupt_join(operation: Int, cuts_power: Bool) -> Bool {
+  (_, committed) = sim.pause_at_file_operation(
+    operation,
+    1m,
+    () => run_command(join_command),
+    _ => {
+      if cuts_power { power_loss() } else { kill() }
+    },
+  )
+
+  committed is not none
+}
+
+test "a join that's stopped again and again keeps its slices and gives the same answer"
+    with scenarios {
+  set_time_limit(300s)
+  cuts_power = each(false, true)
+  with_tables(() => {
+    _ = output_of(join_command)
+    uninterrupted = output_of("db show plan")
+    _ = output_of("db drop plan")
+
+    var operation = 1, slices = List<Text>(), stops_partway = 0
+    while interrupt_join(operation, cuts_power) {
+      expect_whole_or_refused()
+      now = finished_slices()
+      expect now.size >= slices.size and now[..slices.size] == slices
+      stops_partway += Int(now.size > slices.size)
+      slices = now
+      operation += 1
+    }
+
+    expect stops_partway >= 3
+    expect output_of("db show plan") == uninterrupted
+  })
+}
+
+test "a resumed join doesn't redo its committed slices, even with another slice size"
+    with scenarios {
+  slice_size = each("1", "1G")
+  with_tables(() => {
+    var operation = 10
+    while finished_slices().size < 2 {
+      expect interrupt_join(operation, cuts_power: false)
+      operation += 5
+    }
+
+    committed = finished_slices()
+    expect output_of("db list").contains("unfinished")
+    _ = output_of("db join plan t0 t1 t2 --min 1m --slice-size {slice_size}")
+    expect finished_slices()[..committed.size] == committed
+    expect_model_windows(tables, 1)
+  })
+}
+
+test "a join that's resumed after a table was replaced doesn't mix the two" with scenarios {
+  with_tables(() => {
+    var operation = 10
+    while finished_slices().size < 2 {
+      expect interrupt_join(operation, cuts_power: false)
+      operation += 5
+    }
+
+    replaced: List<List<Interval>> = [[span(2, 23)], tables[1], tables[2]]
+    _ = load_all(replaced[..1])
+    _ = output_of(join_command)
+    expect_model_windows(replaced, 1)
+  })
+}
+
+test "drop happens wholly or not at all" with scenarios {
+  name = each("plan", "t0")
+  with_tables(() => {
+    _ = output_of(join_command)
+    check_all_or_nothing("db drop {name}", reads: ["db list", "db show plan"])
+  })
+}
+
+type Harm = flip_a_bit | cut_short | remove
+
+test "harm to any file is reported, and never changes the answer" (
+  position: u16,
+  harm: Harm,
+  file_choice: u8,
+) with scenarios {
+  with_tables(() => {
+    _ = output_of(join_command)
+    all_names = List.filled_by(30, n => "db/data/{n}.frames") + ["db/catalog"]
+    names = all_names.filter(name => read_file_bytes(name) is some(held) and not held.is_empty())
+    name = names[Int(file_choice) % names.size]
+    var contents = read_file_bytes(name) else panic("it's there")
+    at = Int(position) % contents.size
+    match harm {
+      :flip_a_bit => {
+        contents[at] ^= 1
+        write_file(name, contents)
+      }
+      :cut_short => write_file(name, contents[..at])
+      :remove => remove_file(name)
+    }
+
+    // Between them, these two read every file.
+    results = [run_command("db show plan"), run_command("db join other t0 t1 t2")]
+    expect results.any(result => result.exit_code == 3 and result.stderr.contains(name))
+    if results[0].exit_code == 0 { expect_model_windows(tables, 1) }
+  })
+}
+
+table Concurrent | arguments: Str {
+  init           | "db init"
+  load           | "db load t0 new.csv"
+  join           | "db join second t0 t1"
+  drop_join      | "db drop plan"
+  drop_table     | "db drop t1"
+  show           | "db show plan"
+}
+
+test "two commands at once act as if one ran after the other" (
+  first: Concurrent,
+  second: Concurrent,
+) with scenarios {
+  set_time_limit(300s)
+  with_tables(() => {
+    write_file("new.csv", "start,end\n2027-01-07T09:00:00Z,2027-01-07T09:06:00Z\n")
+    _ = output_of("db join plan t0 t1 t2")
+    check_concurrent(first.arguments, second.arguments, reads: [
+      "db list", "db show plan", "db show second",
+    ])
+  })
+}
