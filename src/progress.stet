@@ -105,6 +105,8 @@ pub fn Progress.try_split_next(edit self, split: Split, slice_size: SliceSize) -
   claim if not result { identical(self, old self) }
 
   load = @next_work().load()
+  if load <= slice_size { return false }
+
   long_piles = @long_piles + split.long_piles
   for part in split.parts {
     if not is_relief(load, work_for(part, long_piles).load(), slice_size) { return false }
@@ -119,7 +121,7 @@ pub fn Progress.try_split_next(edit self, split: Split, slice_size: SliceSize) -
 // A smaller saving than a quarter of a slice doesn't count. Otherwise nested records would be split
 // down to single instants, each of which would read nearly all of them again.
 fn is_relief(load: Size, part_load: Size, slice_size: SliceSize) -> Bool {
-  load > slice_size and load - part_load > slice_size / 4
+  load - part_load > slice_size / 4
 }
 
 // Records the next slice's outcome, and lets go of the records that no later slice needs.
