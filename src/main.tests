@@ -74,6 +74,7 @@ test "bad input is refused, and the table stays as it was" with scenarios {
     _ = output_of("db load passes -", passes)
     expect run_command("db load passes -", input: input) == failure(1, message)
     expect output_of("db list") == "table  passes  3 records\n"
+    expect data_file_count() == 1
   })
 }
 
@@ -272,5 +273,17 @@ test "a join outlives its tables, and dropping everything frees every file" with
     _ = output_of("db drop plan")
     expect output_of("db list") == "" and data_file_count() == 0
     expect run_command("db drop plan") == failure(1, "there's no table or join plan")
+  })
+}
+
+test "quotes, line breaks, repeated rows and the ends of time survive a join" with scenarios {
+  forever = "0000-01-01T00:00:00Z,9999-12-31T23:59:59.999999Z"
+  odd = "\"two\nlines, \"\"é\"\"\",{forever}"
+  with_store(() => {
+    _ = output_of("db load a -", "\u{feff}note,start,end\n{odd}\n{odd}\n")
+    _ = output_of("db load b -", "start,end\n{forever}\n")
+    _ = output_of("db join plan a b --slice-size 1")
+    expect output_of("db show plan")
+      == "start,end,a.note,a.start,a.end,b.start,b.end\n" + "{forever},{odd},{forever}\n".repeat(2)
   })
 }

@@ -89,7 +89,12 @@ pub fn open_to_change(folder: Path) -> Store {
 // Commits whatever `change` does to the catalog, or nothing if it fails.
 pub fn Store.commit<E>(edit self, change: fn(edit Catalog, DataFolder) fails E) {
   var changed = copy @catalog
-  change(edit changed, @files)
+  change(edit changed, @files) catch e {
+    // The disk may be full of what the change wrote. If this fails too, the next writer tries.
+    @remove_unused_files() catch _ {}
+    fail e
+  }
+
   save_catalog(@folder, changed)
   @catalog = changed
   @remove_unused_files()
