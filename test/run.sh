@@ -1,6 +1,30 @@
 #!/bin/sh
-# Runs the built program, $PROGRAM, on a real disk.
+# Runs the README's example with the built program, $PROGRAM, in an empty folder.
 set -eu
 
-"$PROGRAM" db init
-test -z "$("$PROGRAM" db list)"
+cat > passes.csv <<END
+satellite,start,end
+AQUA,2027-01-07T09:00:00Z,2027-01-07T09:12:00Z
+TERRA,2027-01-07T11:55:00Z,2027-01-07T12:10:00Z
+END
+cat > antennas.csv <<END
+antenna,start,end
+north,2027-01-07T08:00:00Z,2027-01-07T12:00:00Z
+END
+cat > staff.csv <<END
+name,start,end
+Ann,2027-01-07T09:02:00Z,2027-01-07T17:00:00Z
+END
+
+"$PROGRAM" station init
+for table in passes antennas staff; do "$PROGRAM" station load $table $table.csv; done
+test "$("$PROGRAM" station join plan passes antennas staff --min 10m)" = "1 window from 1 slice"
+"$PROGRAM" station show plan > windows.csv
+cut -d, -f1-3,6,9 windows.csv > shown
+diff - shown <<END
+start,end,passes.satellite,antennas.antenna,staff.name
+2027-01-07T09:02:00Z,2027-01-07T09:12:00Z,AQUA,north,Ann
+END
+
+# Output that can't be written isn't a success.
+if [ -w /dev/full ] && "$PROGRAM" station show plan > /dev/full 2> error; then exit 1; fi
