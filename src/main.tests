@@ -287,3 +287,15 @@ test "quotes, line breaks, repeated rows and the ends of time survive a join" wi
       == "start,end,a.note,a.start,a.end,b.start,b.end\n" + "{forever},{odd},{forever}\n".repeat(2)
   })
 }
+
+test "a join that fits in one slice matches the model, in order of start" (
+  seed: Int,
+  min_minutes: MinMinutes,
+) with scenarios {
+  tables = random_tables(seed, 3, 12)
+  with_store(() => {
+    _ = output_of("db join plan {load_all(tables)} --min {min_minutes}m")
+    expect_model_windows(tables, min_minutes)
+    expect output_of("db show plan").lines()[1..].map(line => line.cut(',').0).is_sorted()
+  })
+}
