@@ -16,3 +16,20 @@
 5. A long record isn't copied into each slice that it crosses.
 6. An overfull slice is split only when that reduces its load.
 7. An unfinished or damaged answer is never passed off as a whole one.
+
+## Other rules
+- An interval includes its start and excludes its end. An empty one is stored, and overlaps nothing.
+- A time needs an offset, and one that's finer than a microsecond is refused. Windows are printed
+  in UTC, and source cells as they were loaded.
+- One bad row refuses a whole load. Rows that are alike count as different records.
+- A join takes two or more different tables. A table and a join can't have the same name.
+- Windows come in order of their start, except within a slice that took several passes.
+- `show` refuses an unfinished join. If it meets damage, it stops there and exits with 3.
+- Running a finished join again does nothing. If one of its tables has been loaded again, it starts
+  over, finished or not, and until then `show` gives the old answer with a warning.
+- A join's name can't be reused with other tables or another `--min` until it's dropped. Its slice
+  size may change from one run to the next.
+- A split has to save more than a quarter of the slice size in every part. A slice in which some
+  table has no records is never split, since it has no windows.
+- Commands that change a store wait for each other, so a load waits for a running join. `show`,
+  `explain` and `list` don't wait for them.
