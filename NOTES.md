@@ -27,6 +27,7 @@
 - `show` refuses an unfinished join. If it meets damage, it stops there and exits with 3.
 - Running a finished join again does nothing. If one of its tables has been loaded again, it starts
   over, finished or not, and until then `show` gives the old answer with a warning.
+- A finished join keeps its windows when its tables are dropped.
 - A join's name can't be reused with other tables or another `--min` until it's dropped. Its slice
   size may change from one run to the next.
 - A split has to save more than a quarter of the slice size in every part. A slice in which some

@@ -71,7 +71,8 @@ Proved, for all inputs:
   one that's finished.
 - A split's routing gives a record exactly once to each part that it reaches, and to no other. One
   shared copy serves all the parts that it runs right across.
-- A split is accepted only if the slice is overfull and every part will have less to read.
+- A split is accepted only if the slice is overfull and every part will have a smaller load. Adding
+  up a slice's load, and that a useful split is found, are only tested.
 - Finishing a data file succeeds only after syncs of the file and its folder have.
 
 Checked as it runs: every checksum, and that a split writes just the bytes that it counted.
