@@ -3,8 +3,8 @@ import ./spans { Instant, MinLength, Span }
 
 data Arrival { reach: Span, table: Size, row: Size }
 
-// The records of one table that have arrived and may still be in reach.
-type Waiting { arrivals: List<Arrival> = [], until: Instant = spans.all_time.start }
+// The rows of one table that have arrived and may still be in reach.
+type Waiting { rows: List<Size> = [], until: Instant = spans.all_time.start }
 
 // Calls `report` for each combination of one span from every table whose window is long enough and
 // starts in `slice`, in order of that start. It passes the window, and a row for each table.
@@ -12,7 +12,7 @@ type Waiting { arrivals: List<Arrival> = [], until: Instant = spans.all_time.sta
 // A window starts in just one slice, so no other slice reports it. Here it's found just once, when
 // the last of its records arrives.
 pub fn each_window<E>(
-  tables: [List<Span>],
+  tables: [[Span]],
   slice: Span,
   min_length: MinLength,
   report: fn(Span, [Size]) fails E,
@@ -25,18 +25,14 @@ pub fn each_window<E>(
       // Lists are pruned only when there's output to pay for it, or the sweep could be quadratic.
       for table in 0..tables.size {
         if table != arrival.table {
-          waiting[table].arrivals.retain(other => other.reach.end > now)
+          waiting[table].rows.retain(row => tables[table][row].end - now >= min_length)
         }
       }
 
       loop {
         var end = spans.all_time.end
         for table, position in positions {
-          row = if table == arrival.table {
-            arrival.row
-          } else {
-            waiting[table].arrivals[position].row
-          }
+          row = if table == arrival.table { arrival.row } else { waiting[table].rows[position] }
 
           rows[table] = row
           end = min(end, tables[table][row].end)
@@ -48,13 +44,14 @@ pub fn each_window<E>(
     }
 
     edit own = waiting[arrival.table]
-    own.arrivals.push(arrival)
+    own.rows.push(arrival.row)
     own.until = max(own.until, arrival.reach.end)
   }
 }
 
-fn arrivals(tables: [List<Span>], min_length: MinLength) -> List<Arrival> {
+fn arrivals(tables: [[Span]], min_length: MinLength) -> List<Arrival> {
   var found = List<Arrival>()
+  found.reserve(tables.sum(rows => rows.size))  // Growing it would add to the join's peak memory.
   for table, rows in tables {
     for row, span in rows {
       if span.reach(min_length) is some(reach) { found.push(Arrival { reach, table, row }) }
@@ -78,7 +75,7 @@ fn advance(edit positions: [Size], waiting: [Waiting], fixed_table: Size) -> Boo
   for table in reverse 0..positions.size {
     if table == fixed_table { continue }
     positions[table] += 1
-    if positions[table] < waiting[table].arrivals.size { return true }
+    if positions[table] < waiting[table].rows.size { return true }
     positions[table] = 0
   }
 
