@@ -17,30 +17,15 @@ pub fn each_window<E>(
   min_length: MinLength,
   report: fn(Span, [Size]) fails E,
 ) {
-  var waiting = tables.map(_ => Waiting {})
-  var positions = List.filled(tables.size, Size(0)), rows = List.filled(tables.size, Size(0))
+  var waiting = tables.map(_ => Waiting {}), rows = List.filled(tables.size, Size(0))
   for arrival in arrivals(tables, min_length) {
     now = arrival.reach.start
     if slice.has(now) and has_partners(waiting, arrival) {
       // Lists are pruned only when there's output to pay for it, or the sweep could be quadratic.
-      for table in 0..tables.size {
-        if table != arrival.table {
-          waiting[table].rows.retain(row => tables[table][row].end - now >= min_length)
-        }
-      }
-
-      loop {
-        var end = spans.all_time.end
-        for table, position in positions {
-          row = if table == arrival.table { arrival.row } else { waiting[table].rows[position] }
-
-          rows[table] = row
-          end = min(end, tables[table][row].end)
-        }
-
-        report(Span { start: now, end }, rows)
-        if not advance(edit positions, waiting, arrival.table) { break }
-      }
+      prune(edit waiting, tables, arrival, min_length)
+      rows[arrival.table] = arrival.row
+      window = tables[arrival.table][arrival.row]
+      each_choice(tables, waiting, arrival.table, 0, window, edit rows, report)
     }
 
     edit own = waiting[arrival.table]
@@ -69,15 +54,31 @@ fn has_partners(waiting: [Waiting], arrival: Arrival) -> Bool {
   }
 }
 
-// Moves to the next choice of partners, as an odometer does. After the last, it returns false and
-// leaves every position at 0.
-fn advance(edit positions: [Size], waiting: [Waiting], fixed_table: Size) -> Bool {
-  for table in reverse 0..positions.size {
-    if table == fixed_table { continue }
-    positions[table] += 1
-    if positions[table] < waiting[table].rows.size { return true }
-    positions[table] = 0
+// Lets go of the other tables' rows that end too soon to share a window with this arrival.
+fn prune(edit waiting: [Waiting], tables: [[Span]], arrival: Arrival, min_length: MinLength) {
+  for table, records in tables {
+    if table != arrival.table {
+      waiting[table].rows.retain(row => records[row].end - arrival.reach.start >= min_length)
+    }
   }
+}
 
-  false
+// Reports each way to choose a waiting row of every table from `first` on, apart from `fixed`.
+// `rows` has the other tables' rows already, and `window` is the time that those share.
+fn each_choice<E>(
+  tables: [[Span]],
+  waiting: [Waiting],
+  fixed: Size,
+  first: Size,
+  window: Span,
+  edit rows: [Size],
+  report: fn(Span, [Size]) fails E,
+) {
+  table = if first == fixed { first + 1 } else { first }
+  if table == tables.size { return report(window, rows) }
+  for row in waiting[table].rows {
+    rows[table] = row
+    shared = Span { start: window.start, end: min(window.end, tables[table][row].end) }
+    each_choice(tables, waiting, fixed, table + 1, shared, edit rows, report)
+  }
 }
