@@ -90,7 +90,7 @@ fn Passes.use_batch(edit self, unread: [Size], room: Int, share: Int) {
 fn Passes.sweep_batches(edit self, span: Span) {
   @count += 1
   tables = @batches.map(batch => batch.spans[..])
-  sweep.each_window(
+  _ = sweep.each_window(
     tables,
     span,
     @min_length,

@@ -7,7 +7,7 @@ fn swept(tables: [List<Interval>], slice: Span, min_length: MinLength) -> List<W
   as_spans =
     tables.map(table => table.map(row => Span { start: row.start, end: row.start + row.length }))
   var found = List<Window>()
-  each_window(as_spans.map(table => table[..]), slice, min_length, (window, rows) => {
+  _ = each_window(as_spans.map(table => table[..]), slice, min_length, (window, rows) => {
     found.push(Window { start: window.start, end: window.end, rows: rows.map(row => Int(row)) })
   })
 
