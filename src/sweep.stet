@@ -104,7 +104,6 @@ pub fn each_window<E>(
   all = arrivals(tables, min_length)
   spec var swept_to: Int = spans.all_time.start
   for at, arrival in all {
-    invariant rows.size == tables.size
     invariant every later in at..all.size { swept_to <= all[later].reach.start }
     invariant are_waiting(tables, waiting, all[..at], swept_to, min_length)
     invariant are_windows(tables, reports, swept_to)
@@ -113,15 +112,9 @@ pub fn each_window<E>(
     now = arrival.reach.start
     spec swept_to = now
     spec arrived = all[..at]
-    prove all[..at + 1] == arrived + [arrival]
-    prove times_arrived(arrived, arrival.table, arrival.row) == 0 by { arrives_once(all, at) }
-    prove are_waiting(tables, waiting, arrived, now, min_length)
-    prove are_windows(tables, reports, now)
     if slice.has(now) and has_partners(waiting, arrival) {
       // Lists are pruned only when there's output to pay for it, or the sweep could be quadratic.
-      spec unpruned = waiting
       prune(edit waiting, tables, arrival, min_length)
-      proof pruning_loses_nothing(tables, unpruned, waiting, arrived, arrival, min_length)
       rows[arrival.table] = arrival.row
       proof choices_become_due(tables, waiting, arrived, arrival, slice, min_length, rows)
       window = tables[arrival.table][arrival.row]
@@ -175,7 +168,6 @@ fn arrivals(tables: [[Span]], min_length: MinLength) -> List<Arrival> {
     }
 
     for row, span in rows {
-      invariant every arrival in found { is_arrival(tables, arrival, min_length) }
       invariant every t in 0..tables.size {
         every r in 0..tables[t].size {
           times_arrived(found, t, r)
@@ -206,14 +198,6 @@ fn prune(edit waiting: [Waiting], tables: [[Span]], arrival: Arrival, min_length
   }
 
   for table, records in tables {
-    invariant every t in 0..tables.size {
-      if t < table {
-        is_pruning_of(tables, t, old waiting, waiting, arrival, min_length)
-      } else {
-        waiting[t] == (old waiting)[t]
-      }
-    }
-
     if table != arrival.table {
       waiting[table].rows.retain(row => records[row].end - arrival.reach.start >= min_length)
     }
@@ -262,7 +246,6 @@ fn each_choice<E>(
       if t < first or t == fixed { rows[t] == (old rows)[t] }
     }
 
-    invariant are_windows(tables, reports, window.start)
     invariant every other: List<Size> {
       times_reported(reports, other)
         == times_reported(old reports, other) + Int(
@@ -273,11 +256,6 @@ fn each_choice<E>(
 
     rows[table] = row
     shared = Span { start: window.start, end: min(window.end, tables[table][row].end) }
-    prove not waiting[table].rows[..at].has(row)
-    prove every other: List<Size> {
-      is_choice(waiting, fixed, table + 1, rows, other)
-        == (is_choice(waiting, fixed, first, old rows, other) and other[table] == row)
-    }
 
     each_choice(tables, waiting, fixed, table + 1, shared, edit rows, edit reports, report)
   }

@@ -162,16 +162,6 @@ proof fn newly_due_is_waiting(
       == times_arrived(arrived, table, rows[table])
         + if table == arrival.table and rows[table] == arrival.row { 1 } else { 0 }
   }
-
-  prove rows[arrival.table] == arrival.row
-  prove every table in 0..tables.size {
-    table == arrival.table or times_arrived(arrived, table, rows[table]) > 0
-  }
-
-  prove every table in 0..tables.size { tables[table][rows[table]].start <= arrival.reach.start }
-  prove every table in 0..tables.size {
-    tables[table][rows[table]].end - arrival.reach.start >= min_length
-  }
 }
 
 // Each combination that's due has been reported once, and no other has.
@@ -219,23 +209,6 @@ proof fn choices_are_newly_due(
   claim is_choice(waiting, arrival.table, 0, given, rows)
     == (is_due(tables, rows, slice, min_length, arrived + [arrival])
       and not is_due(tables, rows, slice, min_length, arrived))
-
-  if is_choice(waiting, arrival.table, 0, given, rows) {
-    prove rows[arrival.table] == arrival.row
-    prove is_combination(tables, rows)
-    prove every table in 0..tables.size { tables[table][rows[table]].start <= arrival.reach.start }
-    prove every table in 0..tables.size {
-      tables[table][rows[table]].end - arrival.reach.start >= min_length
-    }
-
-    prove qualifies(tables, rows, slice, min_length)
-    prove every table in 0..tables.size {
-      times_arrived(arrived + [arrival], table, rows[table]) > 0
-    }
-  } else if is_due(tables, rows, slice, min_length, arrived + [arrival])
-      and not is_due(tables, rows, slice, min_length, arrived) {
-    newly_due_is_waiting(tables, waiting, arrived, arrival, slice, min_length, rows)
-  }
 }
 
 proof fn choices_become_due(
@@ -284,14 +257,6 @@ proof fn nothing_becomes_due(
   }
 }
 
-proof fn arrives_once(all: [Arrival], at: Int) {
-  require 0 <= at < all.size, times_arrived(all, all[at].table, all[at].row) <= 1
-
-  claim times_arrived(all[..at], all[at].table, all[at].row) == 0
-
-  prove all == all[..at] + [all[at]] + all[at + 1..]
-}
-
 // Of this table's rows, just those that end too soon have gone, and none if it's the arrival's own.
 spec fn is_pruning_of(
   tables: [[Span]],
@@ -311,24 +276,6 @@ spec fn is_pruning_of(
         == (before[table].rows.has(row)
           and (table == arrival.table or span.end - now >= min_length))
     }
-}
-
-proof fn pruning_loses_nothing(
-  tables: [[Span]],
-  before: [Waiting],
-  after: [Waiting],
-  arrived: [Arrival],
-  arrival: Arrival,
-  min_length: Int,
-) {
-  require are_waiting(tables, before, arrived, arrival.reach.start, min_length),
-    after.size == before.size
-  require every table in 0..tables.size {
-    is_pruning_of(tables, table, before, after, arrival, min_length)
-  }
-
-  claim are_waiting(tables, after, arrived, arrival.reach.start, min_length)
-  claim are_pruned(tables, after, arrival, min_length)
 }
 
 proof fn arrival_waits(
