@@ -38,10 +38,18 @@ pub type Progress {
 }
   claim tiles(@slices, spans.all_time)
   claim @outcomes.size <= @slices.size
+  claim are_aligned(@long_piles, @slices)
   // A finished slice is never redone, dropped or moved.
   claim every method {
     @outcomes.size >= old @outcomes.size and every i in 0..old @outcomes.size {
       @outcomes[i] == (old @outcomes)[i] and @slices[i].span == (old @slices)[i].span
+    }
+  }
+  // A long pile is kept until the last slice that it crosses is finished.
+  claim every method {
+    every long in old @long_piles {
+      @long_piles.has(long)
+        or every i in @outcomes.size..@slices.size { long.span.end <= @slices[i].span.start }
     }
   }
 
@@ -53,6 +61,42 @@ fn tiles(slices: [Slice], whole: Span) -> Bool {
     and slices[0].span.start == whole.start
     and slices[slices.size - 1].span.end == whole.end
     and every i in 1..slices.size { slices[i - 1].span.end == slices[i].span.start }
+}
+
+// Whether no long pile begins or ends partway through a slice.
+fn are_aligned(long_piles: [LongPile], slices: [Slice]) -> Bool {
+  long_piles.all(long => {
+    slices.all(slice => {
+      not (slice.span.start < long.span.start < slice.span.end)
+        and not (slice.span.start < long.span.end < slice.span.end)
+    })
+  })
+}
+
+// The long piles whose records run across this instant.
+pub spec fn long_piles_at(long_piles: [LongPile], instant: Int) -> [Pile] {
+  long_piles.filter(long => long.span.start <= instant < long.span.end).map(long => long.pile)
+}
+
+proof fn tiles_are_in_order(slices: [Slice], whole: Span, at: Int) {
+  require tiles(slices, whole), 0 <= at < slices.size
+
+  claim every i in 0..at { slices[i].span.end <= slices[at].span.start }
+  claim every i in at + 1..slices.size { slices[at].span.end <= slices[i].span.start }
+  claim whole.start <= slices[at].span.start and slices[at].span.end <= whole.end
+}
+
+proof fn ended_piles_are_not_missed(long_piles: [LongPile], until: Int) {
+  claim every instant: Int {
+    if instant >= until {
+      long_piles_at(long_piles.filter(long => long.span.end > until), instant)
+        == long_piles_at(long_piles, instant)
+    }
+  }
+
+  if long_piles.size > 0 {
+    ended_piles_are_not_missed(long_piles[..long_piles.size - 1], until)
+  }
 }
 
 // Whatever instant a window starts at, exactly one slice has it.
@@ -83,6 +127,13 @@ pub fn Progress.is_finished(self) -> Bool { @outcomes.size == @slices.size }
 pub fn Progress.next_work(self) -> Work {
   require not @is_finished()
 
+  claim result.span == @slices[@outcomes.size].span and result.own == @slices[@outcomes.size].own
+
+  // The slice gets every long pile that crosses any instant of it, once, and no other.
+  claim every instant: Int {
+    if result.span.has(instant) { result.long == long_piles_at(@long_piles, instant) }
+  }
+
   work_for(@slices[@outcomes.size], @long_piles)
 }
 
@@ -94,12 +145,31 @@ fn work_for(slice: Slice, long_piles: [LongPile]) -> Work {
 // Puts the split's parts in place of the next slice, if that's worth it, and says whether it did.
 pub fn Progress.try_split_next(edit self, split: Split, slice_size: SliceSize) -> Bool {
   require not @is_finished(), tiles(split.parts, @slices[@outcomes.size].span)
+  require are_aligned(split.long_piles, split.parts)
+  require every long in split.long_piles {
+    @slices[@outcomes.size].span.start <= long.span.start
+      and long.span.end <= @slices[@outcomes.size].span.end
+  }
 
   // A slice is split only if it's overfull, and each of its parts will have less to read.
   claim if result {
     (old self).next_work().load() > slice_size and every part in split.parts {
       work_for(part, @long_piles).load() < (old self).next_work().load()
     }
+  }
+
+  // One that saves more than a quarter of a slice in every part is never turned down.
+  claim if not result {
+    (old self).next_work().load() <= slice_size or any part in split.parts {
+      4 * ((old self).next_work().load() - work_for(part, @long_piles + split.long_piles).load())
+        <= slice_size
+    }
+  }
+
+  // The parts get their own piles and the new long ones, and no other slice gains or loses any.
+  claim if result {
+    @slices == (old @slices)[..@outcomes.size] + split.parts + (old @slices)[@outcomes.size + 1..]
+      and @long_piles == old @long_piles + split.long_piles
   }
 
   claim if not result { identical(self, old self) }
@@ -113,6 +183,14 @@ pub fn Progress.try_split_next(edit self, split: Split, slice_size: SliceSize) -
   }
 
   next = @outcomes.size
+  proof tiles_are_in_order(@slices, spans.all_time, next)
+  prove every i in 0..split.parts.size {
+    @slices[next].span.start <= split.parts[i].span.start
+      and split.parts[i].span.end <= @slices[next].span.end
+  } by {
+    tiles_are_in_order(split.parts, @slices[next].span, i)
+  }
+
   @slices = @slices[..next] + split.parts + @slices[next + 1..]
   @long_piles = long_piles
   true
@@ -130,9 +208,19 @@ pub fn Progress.finish_next(edit self, outcome: Outcome) {
 
   claim @outcomes == old @outcomes + [outcome]
 
+  // The later slices will be given just what they would have been before.
+  claim @slices[@outcomes.size..] == (old @slices)[@outcomes.size..]
+  claim every instant: Int {
+    if instant >= @slices[@outcomes.size - 1].span.end {
+      long_piles_at(@long_piles, instant) == long_piles_at(old @long_piles, instant)
+    }
+  }
+
+  proof tiles_are_in_order(@slices, spans.all_time, @outcomes.size)
   edit slice = @slices[@outcomes.size]
   slice.own = []
   finished_until = slice.span.end
+  proof ended_piles_are_not_missed(@long_piles, finished_until)
   @long_piles.retain(long => long.span.end > finished_until)
   @outcomes.push(outcome)
 }
@@ -147,9 +235,18 @@ pub fn Progress.files_in_use(self) -> List<FileNumber> {
 
 pub fn load_of(piles: [Pile]) -> Size { piles.sum(pile => pile.records.size) }
 
-pub fn Work.load(self) -> Size { load_of(@own) + load_of(@long) }
+pub fn Work.load(self) -> Size {
+  claim result == (@own + @long).sum(pile => pile.records.size)
+
+  load_of(@own) + load_of(@long)
+}
 
 pub fn Work.piles_of(self, table: Size) -> List<Pile> {
+  claim every pile: Pile {
+    result.count_of(pile)
+      == if pile.table == table { @own.count_of(pile) + @long.count_of(pile) } else { 0 }
+  }
+
   (@own + @long).filter(pile => pile.table == table)
 }
 

@@ -56,3 +56,20 @@ test "a long pile is read by the slices that it crosses, and then let go" {
 
   expect loads == [1, 102, 3] and is_held == [true, false, false]
 }
+
+test "a long pile is read by each slice that it crosses, even one that's split again" {
+  var progress = Progress.new([pile(1, 1000)]), loads = List<Int>()
+  expect progress.try_split_next(split_with([1, 500, 3], 100), 100)
+  progress.finish_next(outcome_in(4))
+  parts = [Span { start: 0, end: 4 }, Span { start: 4, end: 5 }, Span { start: 5, end: 10 }]
+  expect progress.try_split_next(
+    Split { parts: parts.map(span => Slice { span, own: [] }), long_piles: [] },
+    100,
+  )
+  while not progress.is_finished() {
+    loads.push(progress.next_work().load())
+    progress.finish_next(outcome_in(4))
+  }
+
+  expect loads == [100, 100, 100, 3]
+}

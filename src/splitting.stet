@@ -4,7 +4,7 @@
 // nothing is written for a split that wouldn't help, and one file can hold every pile.
 import ./data_files { DataFolder, Extent, FileNumber }
 import ./partition { Partition, Shelf }
-import ./progress { LongPile, Pile, Slice, Split, Work, load_of }
+import ./progress { LongPile, Pile, Slice, Split, Work, load_of, long_piles_at }
 import ./records { Record }
 import ./sampling { Sample }
 import ./spans { MinLength, Span }
@@ -63,12 +63,57 @@ pub fn plan(
   Plan { partition, file, extents }
 }
 
+spec fn own_piles_for(entries: [MapEntry<PileKey, Extent>], index: Int) -> [Pile] {
+  entries
+    .filter(entry => entry.key.shelf is :own(part) and part == index)
+    .map(entry => Pile { table: entry.key.table, records: entry.value })
+}
+
+spec fn long_piles_for(entries: [MapEntry<PileKey, Extent>], index: Int) -> [Pile] {
+  entries
+    .filter(entry => entry.key.shelf is :long(first, last) and first <= index <= last)
+    .map(entry => Pile { table: entry.key.table, records: entry.value })
+}
+
 // The slices and long piles that there would be once the plan was written.
 pub fn Plan.split(self) -> Split {
+  claim result.parts.size == @partition.count()
+
+  // Each part will read just the piles whose shelves serve it, which is where `route` puts the
+  // records that reach it.
+  claim every index, part in result.parts {
+    part.span == @partition.part(index) and part.own == own_piles_for(@extents.entry_list(), index)
+  }
+
+  claim every index, part in result.parts {
+    every instant: Int {
+      if part.span.has(instant) {
+        long_piles_at(result.long_piles, instant) == long_piles_for(@extents.entry_list(), index)
+      }
+    }
+  }
+
   var parts =
     List.filled_by(@partition.count(), index => Slice { span: @partition.part(index), own: [] })
   var long_piles = List<LongPile>()
+  spec var done = 0
   for key, extent in @extents {
+    invariant 0 <= done <= @extents.size and _rest.entry_list() == @extents.entry_list()[done..]
+    invariant parts.size == @partition.count()
+    invariant every index, part in parts {
+      part.span == @partition.part(index)
+        and part.own == own_piles_for(@extents.entry_list()[..done], index)
+    }
+
+    invariant every index, part in parts {
+      every instant: Int {
+        if part.span.has(instant) {
+          long_piles_at(long_piles, instant) == long_piles_for(@extents.entry_list()[..done], index)
+        }
+      }
+    }
+
+    spec done += 1
     pile = Pile { table: key.table, records: extent }
     match key.shelf {
       :own(index) => parts[index].own.push(pile)
