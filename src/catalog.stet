@@ -28,7 +28,15 @@ pub fn Catalog.new_file_number(edit self) -> FileNumber {
   @next_file - 1
 }
 
+// Whether the file holds a table, or something that a join needs, whether or not that's finished.
+pub spec fn Catalog.needs(self, file: FileNumber) -> Bool {
+  (any _, table in @tables { table.records.file == file })
+    or any _, join in @joins { join.progress.needs(file) }
+}
+
 pub fn Catalog.files_in_use(self) -> Set<FileNumber> {
+  claim every file: FileNumber { result.has(file) == @needs(file) }
+
   var files = Set.of(@tables.map((_, table) => table.records.file))
   for _, join in @joins { files.extend(join.progress.files_in_use()) }
   files

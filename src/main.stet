@@ -4,12 +4,30 @@ import io
 import settings
 import system
 import ./catalog { Name, Query }
+import ./data_files { DataFolder, Writer }
 import ./joining
 import ./loading
 import ./problems { Problem }
 import ./progress { SliceSize }
 import ./reports
-import ./store
+import ./store { Store }
+
+// These are the only ways to change a file, so the claims in store and data_files cover every one.
+claim never uses files except [
+  files.read,
+  io.lock,
+  io.sync,
+  io.make_folders,
+  store.save_catalog,
+  DataFolder.create,
+  Writer.flush,
+  io.File.sync,
+  DataFolder.remove,
+]
+
+claim never uses DataFolder.remove except [Store.remove_unused_files]
+claim never uses Store.remove_unused_files except [store.open_to_change, Store.commit]
+claim never uses store.save_catalog except [store.create, Store.commit]
 
 // Finds the time windows that records from several tables share.
 data Options { store: cli.File, command: Command }

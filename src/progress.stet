@@ -227,7 +227,27 @@ pub fn Progress.finish_next(edit self, outcome: Outcome) {
 
 pub fn Progress.window_count(self) -> Int { @outcomes.sum(outcome => outcome.window_count) }
 
+// Whether the file has windows that were found, or records that some slice has yet to read.
+pub spec fn Progress.needs(self, file: FileNumber) -> Bool {
+  (any outcome in @outcomes { outcome.windows.file == file })
+    or (any slice in @slices {
+      any pile in slice.own { pile.records.file == file }
+    })
+    or any long in @long_piles { long.pile.records.file == file }
+}
+
+// Whatever a slice is given to read is in a file that's kept.
+pub proof fn next_work_is_needed(progress: Progress) {
+  require not progress.is_finished()
+
+  claim every pile in progress.next_work().own + progress.next_work().long {
+    progress.needs(pile.records.file)
+  }
+}
+
 pub fn Progress.files_in_use(self) -> List<FileNumber> {
+  claim every file: FileNumber { result.has(file) == @needs(file) }
+
   @outcomes.map(outcome => outcome.windows.file)
     + @slices.flat_map(slice => slice.own.map(pile => pile.records.file))
     + @long_piles.map(long => long.pile.records.file)

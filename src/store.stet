@@ -72,6 +72,19 @@ fn save_catalog(folder: Path, catalog: Catalog) {
 
 // Waits for any other writer to finish, and clears up after one that crashed.
 pub fn open_to_change(folder: Path) -> Store {
+  // It removes only what the catalog doesn't need, having read that under a lock and
+  // made it durable.
+  claim before read_catalog(_) { io.lock(shared: false) returned _ }
+  claim before DataFolder.remove(_, file) {
+    io.sync(path: folder) returned _
+      and last read_catalog(_) returned found
+      and not found.needs(file)
+  }
+
+  claim if succeeds {
+    last read_catalog(_) returned found and identical(result.catalog, found)
+  }
+
   writer_lock = io.lock("{folder}/") catch io.Error { reason: :missing, .. } {
     fail no_store(folder)
   }
@@ -88,6 +101,19 @@ pub fn open_to_change(folder: Path) -> Store {
 
 // Commits whatever `change` does to the catalog, or nothing if it fails.
 pub fn Store.commit<E>(edit self, change: fn(edit Catalog, DataFolder) fails E) {
+  // A file that was needed is removed only once a catalog that doesn't need it has been saved.
+  claim before DataFolder.remove(_, file) {
+    if save_catalog called {
+      last save_catalog(_, saved) returned _ and not saved.needs(file)
+    } else {
+      not (old @catalog).needs(file)
+    }
+  }
+
+  claim if succeeds {
+    last save_catalog(_, saved) returned _ and identical(@catalog, saved)
+  }
+
   var changed = copy @catalog
   change(edit changed, @files) catch e {
     // The disk may be full of what the change wrote. If this fails too, the next writer tries.
@@ -101,6 +127,10 @@ pub fn Store.commit<E>(edit self, change: fn(edit Catalog, DataFolder) fails E) 
 }
 
 fn Store.remove_unused_files(self) {
+  claim before DataFolder.remove(_, file) {
+    io.lock(shared: false) returned _ and not @catalog.needs(file)
+  }
+
   // A reader may be using files that an earlier catalog named, so leave those to a later commit.
   _no_readers = io.lock("{@files.path}/", wait: 0s) catch io.Error { reason: :busy, .. } { return }
   in_use = @catalog.files_in_use()
