@@ -36,6 +36,13 @@ type Lane { written: Extent, buffer: List<u8> = [] }
 
 // The file has an extent at each of `offsets`. The caller has to leave each one room to grow.
 pub fn DataFolder.create(self, number: FileNumber, offsets: [Size] = [0]) -> Writer {
+  claim before io.remove(removed, _) { removed == @path_of(number) }
+  claim if succeeds {
+    any io.create_new(made, _) returned file {
+      made == @path_of(number) and identical(result.file, file)
+    }
+  }
+
   path = @path_of(number)
   io.remove(path, durable: false)  // A run that was killed may have begun this file.
   Writer {
@@ -50,8 +57,40 @@ pub fn Writer.add_frame(edit self, body: [u8], lane: Size = 0) {
   if @buffered_bytes >= max_buffered_bytes { @flush() }
 }
 
+// What the lane's extent will be once its buffer has been written.
+spec fn is_whole(lane: Lane, extent: Extent) -> Bool {
+  extent.file == lane.written.file
+    and extent.offset == lane.written.offset
+    and extent.size == lane.written.size + lane.buffer.size
+}
+
+// Whether the lane's buffer has been written to the file, just after what was there already.
+spec fn is_written(file: io.File, lane: Lane) -> Bool {
+  lane.buffer.is_empty() or any io.File.write_at(to, at, written) returned _ {
+    identical(to, file) and at == lane.written.offset + lane.written.size and written == lane.buffer
+  }
+}
+
 fn Writer.flush(edit self) {
-  for edit lane in @lanes {
+  claim if succeeds {
+    @lanes.size == (old @lanes).size and every index, lane in old @lanes {
+      is_written(@file, lane)
+        and is_whole(lane, @lanes[index].written)
+        and @lanes[index].buffer.is_empty()
+    }
+  }
+
+  for done, edit lane in @lanes {
+    invariant every index, was in old @lanes {
+      if index < done {
+        is_written(@file, was)
+          and is_whole(was, @lanes[index].written)
+          and @lanes[index].buffer.is_empty()
+      } else {
+        @lanes[index] == was
+      }
+    }
+
     if lane.buffer.is_empty() { continue }
     @file.write_at(lane.written.offset + lane.written.size, lane.buffer)
     lane.written.size += lane.buffer.size
@@ -63,7 +102,20 @@ fn Writer.flush(edit self) {
 
 // Makes the file and its name durable, and only then gives out its extents.
 pub fn DataFolder.finish(self, take writer: Writer) -> List<Extent> {
-  claim if succeeds { io.File.sync returned _ and io.sync returned _ }
+  claim if succeeds {
+    any io.File.sync(file) returned _ { identical(file, (old writer).file) }
+  }
+
+  claim if succeeds { io.sync(path: @path) returned _ }
+
+  // Nothing is written after the sync, and nothing that was buffered is left out.
+  claim before io.File.write_at(_, _, _) { io.File.sync never called }
+  claim never uses files except [io.File.write_at, io.File.sync, io.sync]
+  claim if succeeds {
+    result.size == (old writer).lanes.size and every index, lane in (old writer).lanes {
+      is_written((old writer).file, lane) and is_whole(lane, result[index])
+    }
+  }
 
   writer.flush()
   writer.file.sync()
@@ -78,4 +130,8 @@ pub fn DataFolder.list(self) -> List<FileNumber> {
   })
 }
 
-pub fn DataFolder.remove(self, file: FileNumber) { io.remove(@path_of(file), durable: false) }
+pub fn DataFolder.remove(self, file: FileNumber) {
+  claim before io.remove(removed, _) { removed == @path_of(file) }
+
+  io.remove(@path_of(file), durable: false)
+}

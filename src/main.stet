@@ -12,6 +12,11 @@ import ./progress { SliceSize }
 import ./reports
 import ./store { Store }
 
+// A catalog is never saved between beginning a data file and finishing it.
+claim before store.save_catalog(_, _) {
+  after DataFolder.create(_, _, _) returned _ { DataFolder.finish returned _ }
+}
+
 // These are the only ways to change a file, so the claims in store and data_files cover every one.
 claim never uses files except [
   files.read,

@@ -65,6 +65,10 @@ fn has_data(folder: Path) -> Bool {
 fn no_store(folder: Path) -> Problem { :refused("there's no store in {folder}: run init first") }
 
 fn save_catalog(folder: Path, catalog: Catalog) {
+  claim if succeeds {
+    any io.save(path, _, durable) returned _ { path == catalog_path(folder) and durable }
+  }
+
   var frame = List<u8>()
   frames.put(edit frame, bytes.encode(catalog))
   io.save(catalog_path(folder), frame)
