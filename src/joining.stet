@@ -1,12 +1,16 @@
 // Runs a join to its end, with a commit for each step, so that another run can take it up.
 import ./catalog { Join, Name, Query }
 import ./data_files { DataFolder, FileNumber }
-import ./progress { SliceSize }
+import ./progress { Progress, SliceSize }
 import ./slice_join
 import ./splitting
 import ./store { Store }
 
 pub fn run(edit opened: Store, name: Name, query: Query, slice_size: SliceSize) {
+  claim if succeeds {
+    opened.catalog.joins.get(name) is some(join) and join.progress.is_finished()
+  }
+
   if opened.catalog.needs_fresh_start(name, query) {
     opened.commit((edit catalog, _) => catalog.start_join(name, query))
   }
@@ -21,6 +25,21 @@ pub fn run(edit opened: Store, name: Name, query: Query, slice_size: SliceSize) 
 
 // Splits the next slice or joins it. Either way, what's written goes in `file`.
 fn take_step(edit join: Join, slice_size: SliceSize, files: DataFolder, file: FileNumber) {
+  // A slice counts as finished only with the outcome of joining all that it was given.
+  claim before Progress.finish_next(_, outcome) {
+    any slice_join.join(work, query, _, _, _) returned made {
+      made == outcome and work == (old join).progress.next_work() and query == (old join).query
+    }
+  }
+
+  // A split that's accepted is always written, and one that's turned down never is.
+  claim before splitting.Plan.write(_, _, _, _) { Progress.try_split_next returned true }
+  claim if succeeds {
+    after Progress.try_split_next(_, _, _) returned true {
+      splitting.Plan.write returned _ and Progress.finish_next never called
+    }
+  }
+
   work = join.progress.next_work()
   if work.load() > slice_size and work.has_every_table(join.query.tables.size) {
     plan = splitting.plan(work, join.query.min_length, slice_size, files, file)

@@ -3,7 +3,7 @@ import cli
 import io
 import settings
 import system
-import ./catalog { Name, Query }
+import ./catalog { Catalog, Name, Query }
 import ./data_files { DataFolder, Writer }
 import ./joining
 import ./loading
@@ -95,6 +95,22 @@ fn join(folder: Path, name: Name, tables: TableNames, options: JoinOptions) {
 }
 
 fn show(folder: Path, name: Name) {
+  // Only a finished join is shown. It succeeds only if each slice's windows were read, once and in
+  // order, with no damage found.
+  claim before DataFolder.each_frame(_, extent, _) {
+    last Catalog.join_named(_, asked) returned shown
+      and asked == name
+      and shown.progress.outcomes.size == shown.progress.slices.size
+      and shown.progress.outcomes.get(DataFolder.each_frame.calls.size) is some(outcome)
+      and extent == outcome.windows
+  }
+
+  claim if succeeds {
+    DataFolder.each_frame never failed
+      and last Catalog.join_named(_, _) returned shown
+      and DataFolder.each_frame.calls.size == shown.progress.slices.size
+  }
+
   store.with_snapshot(folder, (catalog, files) => {
     shown = catalog.join_named(name)
     if not shown.progress.is_finished() {
