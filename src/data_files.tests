@@ -53,3 +53,13 @@ test "only data files are listed" {
   io.save("data/notes.txt", "")
   expect folder.list() == [1]
 }
+
+test "a writer holds back less than its limit, however much it's given" {
+  folder = new_folder()
+  var writer = folder.create(1)
+  for count in 1..=5 {
+    writer.add_frame("x".repeat(max_buffered_bytes / 2))
+    expect count * max_buffered_bytes / 2 - writer.file.size() < max_buffered_bytes
+    expect writer.lanes[0].buffer.size < max_buffered_bytes
+  }
+}

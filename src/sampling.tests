@@ -36,3 +36,8 @@ test "records that are all alike are cut only where they end" {
 }
 
 test "no records make one part" { expect partition_of([], 1000).count() == 1 }
+
+test "the same records get the same boundaries, so a resumed join gives the same order" {
+  instants = List.filled_by(10_000, i => i * 7919 % 10_000)
+  expect partition_of(instants, 100_000).bounds == partition_of(instants, 100_000).bounds
+}

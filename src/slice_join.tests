@@ -1,5 +1,6 @@
-import io
 import system { FakeDisk }
+import ./model { Interval, Tick }
+import ./piles { Tables, new_folder, write_piles }
 import ./progress { Pile }
 
 with Fs, Disk, FileInfo, FileControl = FakeDisk.new()
@@ -11,8 +12,7 @@ data Crowd { count: u8, span: Span = Span { start: 0, end: 10 } }
 
 // Returns the number of passes, and each window's rows, such as "ab".
 fn joined(crowds: [Crowd], slice_size: SliceSize) -> (Size, List<Text>) {
-  io.make_folders("data")
-  files = DataFolder { path: "data" }
+  files = new_folder()
   var own = List<Pile>(), body = List<u8>(), found = List<Text>()
   for table, crowd in crowds {
     var writer = files.create(table)
@@ -43,4 +43,52 @@ test "crowded tables take no passes when a third has nothing for them" {
   crowd = Crowd { count: 20 }
   third = each(Crowd { count: 0 }, Crowd { count: 1, span: Span { start: 10, end: 20 } })
   expect joined([crowd, crowd, third], 3 * record_size) == (0, [])
+}
+
+// Returns the frames of windows that start in `span`. The first table's records count as long.
+fn frames_of(
+  tables: [List<Interval>],
+  span: Span,
+  min_length: MinLength,
+  slice_size: SliceSize,
+) -> List<Text> {
+  files = new_folder()
+  piles = write_piles(files, tables)
+  query = Query { tables: tables.map(_ => "t"), min_length }
+  outcome = join(Work { span, own: piles[1..], long: piles[..1] }, query, slice_size, files, 99)
+  var found = List<Text>()
+  files.each_frame(outcome.windows, frame => found.push(frame.utf8_lossy()))
+  expect outcome.window_count == found.sum(frame => frame.count("\n"))
+  found
+}
+
+fn expect_model_lines(frames: [Text], windows: [model.Window]) {
+  expected = windows.map(window => {
+    "{timestamp(window.start)},{timestamp(window.end)},{window.rows.map(row => "{row}").join(",")}"
+  })
+
+  all = frames.join("")
+  expect all.lines().map(line => "{line}").sorted() == expected.sorted()
+}
+
+test "a slice's passes match the model, to the microsecond" (
+  generated: Tables,
+  ends: (Tick, Tick),
+  extra_length: Tick,
+  slice_size: u8,
+) {
+  tables = generated.map(table => table.map(row => row))
+  min_length = 1 + extra_length / 8
+  span = Span { start: min(ends.0, ends.1), end: max(ends.0, ends.1) + 1 }
+  expect_model_lines(
+    frames_of(tables, span, min_length, 1 + Int(slice_size)),
+    model.windows(tables, min_length).filter(window => span.start <= window.start < span.end),
+  )
+}
+
+test "many windows are saved a frame at a time, and none is lost between frames" {
+  crowd = List.filled(60, Interval { start: 0, length: 10 })
+  frames = frames_of([crowd, crowd], spans.all_time, 1, 1 << 20)
+  expect_model_lines(frames, model.windows([crowd, crowd], 1))
+  expect frames.size >= 3 and frames.all(frame => frame.size < frame_bytes + 100)
 }

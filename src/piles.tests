@@ -1,0 +1,32 @@
+// Helpers for the tests that put the model's intervals on disk, with a microsecond for each tick.
+import io
+import ./data_files { DataFolder }
+import ./model { Interval }
+import ./progress { Pile }
+import ./records { Record }
+import ./spans { Span }
+
+pub type Intervals = List<Interval> where it.size <= 8
+pub type Tables = List<Intervals> where 2 <= it.size <= 3
+
+pub fn new_folder() -> DataFolder {
+  io.make_folders("data")
+  DataFolder { path: "data" }
+}
+
+// Each table gets a file, and each record's row is its position in its table.
+pub fn write_piles(files: DataFolder, tables: [List<Interval>]) -> List<Pile> {
+  var piles = List<Pile>(), body = List<u8>()
+  for table, intervals in tables {
+    var writer = files.create(table)
+    for row, interval in intervals {
+      span = Span { start: interval.start, end: interval.start + interval.length }
+      Record { span, row: "{row}" }.encode(edit body)
+      writer.add_frame(body)
+    }
+
+    piles.push(Pile { table, records: files.finish(writer)[0] })
+  }
+
+  piles
+}
