@@ -152,11 +152,29 @@ test "a join starts over when a table has been replaced" with scenarios {
   })
 }
 
+test "a join starts over whichever table was replaced, even by one of the same size"
+    with scenarios {
+  replaced = each(0..3)
+  var tables = List.filled(3, [Interval { start: 0, length: 10 }].map(row => row))
+  with_store(() => {
+    names = load_all(tables)
+    _ = output_of("db join plan {names}")
+    _ = output_of("db load t{replaced} -", "id,start,end\n0,{minute(2)},{minute(5)}\n")
+    tables[replaced][0] = Interval { start: 2, length: 3 }
+    _ = output_of("db join plan {names}")
+    expect_model_windows(tables, 0)
+  })
+}
+
 test "a request that makes no sense is refused" with scenarios {
   with_station(() => {
     _ = output_of("db join plan passes staff")
-    expect run_command("db join plan passes staff --min 1m")
-      == failure(1, "the join plan has other tables or another --min: drop it first")
+    for query in ["passes staff --min 1m", "passes antennas", "staff passes"] {
+      expect run_command("db join plan {query}")
+        == failure(1, "the join plan has other tables or another --min: drop it first")
+    }
+
+    expect run_command("other show plan") == failure(1, "there's no store in other: run init first")
     expect run_command("db join new passes crew") == failure(1, "there's no table crew")
     expect run_command("db show new") == failure(1, "there's no join new")
     expect run_command("db join staff passes antennas")
@@ -185,6 +203,11 @@ test "a join matches the model, however it's sliced" (
   with_store(() => {
     _ = output_of("db join plan {load_all(tables)} --min {min_minutes}m --slice-size {slice_size}")
     expect_model_windows(tables, min_minutes)
+
+    // However often slices were split, only the two at a record's ends have a copy of their own.
+    most_record_bytes = 65
+    expect explained().sum(slice => slice.own_bytes)
+      <= 2 * most_record_bytes * tables.sum(table => table.size)
   })
 }
 
@@ -245,6 +268,23 @@ test "records that all overlap aren't split, however overfull their slice is" wi
     _ = output_of("db join plan {load_all([nested, nested])} --slice-size 400")
     expect_model_windows([nested, nested], 0)
     expect explained() is [only] and only.passes > 1 and only.windows == 144
+  })
+}
+
+test "a slice in which some table has no records isn't split" with scenarios {
+  with_store(() => {
+    expect output_of("db join plan {load_all([one_each_minute(), []])} --slice-size 200")
+      == "0 windows from 1 slice\n"
+  })
+}
+
+test "one microsecond is an overlap, and zeros after it are allowed" with scenarios {
+  at = "2027-01-07T09:00:00"
+  with_store(() => {
+    _ = output_of("db load a -", "start,end\n{at}Z,{at}.000002000Z\n")
+    _ = output_of("db load b -", "start,end\n{at}.000001Z,{at}.5Z\n{at}.000002Z,{at}.5Z\n")
+    expect output_of("db join plan a b") == "1 window from 1 slice\n"
+    expect output_of("db show plan").lines()[1].starts_with("{at}.000001Z,{at}.000002Z,")
   })
 }
 

@@ -1,8 +1,9 @@
 // Kills, power cuts, failing disks, damage and commands that run at the same time.
 import sim
+import tasks
 import server/scenarios {
   check_all_or_nothing, check_concurrent, kill, power_loss, read_file_bytes, remove_file,
-  run_command, write_file,
+  run_command, start_command, write_file,
 }
 import ./commands { expect_model_windows, failure, load_all, output_of }
 import ./main as tool
@@ -97,16 +98,19 @@ test "a join that's stopped again and again keeps its slices and gives the same 
   })
 }
 
+fn stop_join_partway() {
+  var operation = 10
+  while finished_slices().size < 2 {
+    expect interrupt_join(operation, cuts_power: false)
+    operation += 5
+  }
+}
+
 test "a resumed join doesn't redo its committed slices, even with another slice size"
     with scenarios {
   slice_size = each("1", "1G")
   with_tables(() => {
-    var operation = 10
-    while finished_slices().size < 2 {
-      expect interrupt_join(operation, cuts_power: false)
-      operation += 5
-    }
-
+    stop_join_partway()
     committed = finished_slices()
     expect output_of("db list").contains("unfinished")
     _ = output_of("db join plan t0 t1 t2 --min 1m --slice-size {slice_size}")
@@ -117,12 +121,7 @@ test "a resumed join doesn't redo its committed slices, even with another slice 
 
 test "a join that's resumed after a table was replaced doesn't mix the two" with scenarios {
   with_tables(() => {
-    var operation = 10
-    while finished_slices().size < 2 {
-      expect interrupt_join(operation, cuts_power: false)
-      operation += 5
-    }
-
+    stop_join_partway()
     replaced: List<List<Interval>> = [[span(2, 23)], tables[1], tables[2]]
     _ = load_all(replaced[..1])
     _ = output_of(join_command)
@@ -140,6 +139,25 @@ test "drop happens wholly or not at all" with scenarios {
 
 type Harm = flip_a_bit | cut_short | remove
 
+// Harms one of the store's files, and returns its name.
+fn harm_a_file(file_choice: u8, harm: Harm, position: u16) -> Text {
+  all_names = List.filled_by(30, n => "db/data/{n}.frames") + ["db/catalog"]
+  names = all_names.filter(name => read_file_bytes(name) is some(held) and not held.is_empty())
+  name = names[Int(file_choice) % names.size]
+  var contents = read_file_bytes(name) else panic("it's there")
+  at = Int(position) % contents.size
+  match harm {
+    :flip_a_bit => {
+      contents[at] ^= 1
+      write_file(name, contents)
+    }
+    :cut_short => write_file(name, contents[..at])
+    :remove => remove_file(name)
+  }
+
+  name
+}
+
 test "harm to any file is reported, and never changes the answer" (
   position: u16,
   harm: Harm,
@@ -147,24 +165,103 @@ test "harm to any file is reported, and never changes the answer" (
 ) with scenarios {
   with_tables(() => {
     _ = output_of(join_command)
-    all_names = List.filled_by(30, n => "db/data/{n}.frames") + ["db/catalog"]
-    names = all_names.filter(name => read_file_bytes(name) is some(held) and not held.is_empty())
-    name = names[Int(file_choice) % names.size]
-    var contents = read_file_bytes(name) else panic("it's there")
-    at = Int(position) % contents.size
-    match harm {
-      :flip_a_bit => {
-        contents[at] ^= 1
-        write_file(name, contents)
-      }
-      :cut_short => write_file(name, contents[..at])
-      :remove => remove_file(name)
-    }
+    name = harm_a_file(file_choice, harm, position)
 
     // Between them, these two read every file.
     results = [run_command("db show plan"), run_command("db join other t0 t1 t2")]
     expect results.any(result => result.exit_code == 3 and result.stderr.contains(name))
     if results[0].exit_code == 0 { expect_model_windows(tables, 1) }
+  })
+}
+
+test "harm to an unfinished join never changes the answer" (
+  position: u16,
+  harm: Harm,
+  file_choice: u8,
+) with scenarios {
+  with_tables(() => {
+    stop_join_partway()
+    name = harm_a_file(file_choice, harm, position)
+
+    // The join may have no more use for the harmed bytes. Otherwise the first to read them says so.
+    results = [run_command(join_command), run_command("db show plan")]
+    if results.first_where(result => result.exit_code != 0) is some(stopped) {
+      expect stopped.exit_code == 3 and stopped.stderr.contains(name) and results[1].exit_code != 0
+    } else {
+      expect_model_windows(tables, 1)
+    }
+  })
+}
+
+test "other commands leave an unfinished join's files alone" with scenarios {
+  with_tables(() => {
+    stop_join_partway()
+    _ = output_of("db join other t1 t2 --slice-size 200")
+    _ = output_of("db drop other")
+    _ = output_of(join_command)
+    expect_model_windows(tables, 1)
+  })
+}
+
+test "the next writer removes what a killed one left, even if it changes nothing" with scenarios {
+  with_tables(() => {
+    _ = output_of(join_command)
+    write_file("db/data/999.frames", "left behind")
+    _ = output_of(join_command)
+    expect read_file_bytes("db/data/999.frames") is none
+  })
+}
+
+test "a store outlasts a power cut once init has succeeded, even after a killed init"
+    with scenarios {
+  operation = each(1..30)
+  scenarios.run(tool.main, autostart: false, () => {
+    _ = sim.pause_at_file_operation(operation, 1m, () => run_command("db init"), _ => kill())
+    _ = output_of("db init")
+    power_loss()
+    expect output_of("db list") == ""
+  })
+}
+
+test "readers don't wait for a writer" with scenarios {
+  with_tables(() => {
+    _ = output_of(join_command)
+    load = start_command("db load t0 -")
+    _ = tasks.sleep(1s)
+    for command in ["db list", "db explain plan"] { _ = output_of(command) }
+    expect_model_windows(tables, 1)
+    expect load.exit_code() is none  // It's still waiting for its input.
+  })
+}
+
+test "a show that has begun gives the whole answer, and doesn't hold up a drop" with scenarios {
+  with_tables(() => {
+    var operation = 1, whole_count = 0
+    loop {
+      _ = output_of(join_command)
+      whole = run_command("db show plan")
+      (shown, dropped_in) = sim.pause_at_file_operation(
+        operation,
+        1m,
+        () => run_command("db show plan"),
+        _ => {
+          began = Clock.monotonic()
+          _ = output_of("db drop plan")
+          Clock.monotonic() - began
+        },
+      )
+
+      expect (dropped_in else break) < 30s
+      if shown == whole {
+        whole_count += 1
+      } else {
+        expect whole_count == 0 and shown == failure(1, "there's no join plan")
+      }
+
+      operation += 1
+    }
+
+    expect whole_count >= 5
   })
 }
 
