@@ -22,6 +22,12 @@ fn data_folder(folder: Path) -> DataFolder { DataFolder { path: "{folder}/data" 
 
 // Makes an empty store, unless the folder has one already.
 pub fn create(folder: Path) {
+  claim before save_catalog(_, _) {
+    io.exists(path: catalog_path(folder)) returned false and has_data returned false
+  }
+
+  claim if succeeds { save_catalog returned _ or io.sync(path: folder) returned _ }
+
   io.make_folders(folder)
   _lock = io.lock("{folder}/")
   io.make_folders(data_folder(folder).path)
