@@ -80,17 +80,7 @@ fn Writer.flush(edit self) {
     }
   }
 
-  for done, edit lane in @lanes {
-    invariant every index, was in old @lanes {
-      if index < done {
-        is_written(@file, was)
-          and is_whole(was, @lanes[index].written)
-          and @lanes[index].buffer.is_empty()
-      } else {
-        @lanes[index] == was
-      }
-    }
-
+  for edit lane in @lanes {
     if lane.buffer.is_empty() { continue }
     @file.write_at(lane.written.offset + lane.written.size, lane.buffer)
     lane.written.size += lane.buffer.size

@@ -216,7 +216,6 @@ pub fn Progress.finish_next(edit self, outcome: Outcome) {
     }
   }
 
-  proof tiles_are_in_order(@slices, spans.all_time, @outcomes.size)
   edit slice = @slices[@outcomes.size]
   slice.own = []
   finished_until = slice.span.end

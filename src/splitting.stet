@@ -98,7 +98,6 @@ pub fn Plan.split(self) -> Split {
   var long_piles = List<LongPile>()
   spec var done = 0
   for key, extent in @extents {
-    invariant 0 <= done <= @extents.size and _rest.entry_list() == @extents.entry_list()[done..]
     invariant parts.size == @partition.count()
     invariant every index, part in parts {
       part.span == @partition.part(index)

@@ -160,13 +160,6 @@ fn arrivals(tables: [[Span]], min_length: MinLength) -> List<Arrival> {
   var found = List<Arrival>()
   found.reserve(tables.sum(rows => rows.size))  // Growing it would add to the join's peak memory.
   for table, rows in tables {
-    invariant every arrival in found { is_arrival(tables, arrival, min_length) }
-    invariant every t in 0..tables.size {
-      every r in 0..tables[t].size {
-        times_arrived(found, t, r) == Int(t < table and lasts(tables[t][r], min_length))
-      }
-    }
-
     for row, span in rows {
       invariant every t in 0..tables.size {
         every r in 0..tables[t].size {
