@@ -214,9 +214,12 @@ test "the next writer removes what a killed one left, even if it changes nothing
 
 test "a store outlasts a power cut once init has succeeded, even after a killed init"
     with scenarios {
-  operation = each(1..30)
+  past_the_end = 60
+  operation = each(1..=past_the_end)
   scenarios.run(tool.main, autostart: false, () => {
-    _ = sim.pause_at_file_operation(operation, 1m, () => run_command("db init"), _ => kill())
+    (_, killed) =
+      sim.pause_at_file_operation(operation, 1m, () => run_command("db init"), _ => kill())
+    expect operation < past_the_end or killed is none
     _ = output_of("db init")
     power_loss()
     expect output_of("db list") == ""
