@@ -5,6 +5,8 @@
   and any others are carried along. Nothing but time is matched, so any antenna suits any satellite.
 - "Long enough" is taken to include a window of exactly the minimum length.
 - "Unusually long" is taken to mean that a record runs right across at least one whole slice.
+- "Damaged" in rule 7 is taken to mean bytes that were changed, cut off or lost. A valid data file
+  that's put in another's place can go unnoticed, and catching that would change the file format.
 
 ## Rules that must always hold
 1. Every combination of one record from each table that shares a long enough window is reported,

@@ -57,27 +57,60 @@ can't be read or written, or is damaged.
 - **Commits.** Each load, split and finished slice writes one new checksummed file in STORE/data,
   syncs it, and then replaces STORE/catalog, which names the files that count.
 
-A join takes about three times its slice size in memory, plus some 10 MB. On four cores, of which it
-uses one, three tables of 5 million records took 3 s to load and 17 s to join into 16 million
-windows, in 88 MB. Each slice reads all the long records that cross it, so where very many records
-overlap at once, a larger slice size is faster.
+A join takes up to about three times its slice size in memory, plus some 10 MB, provided that no
+single row is near that size. On four cores, of which it uses one, three tables of 5 million records
+took 10 s to join into 8 million windows, in 82 MB. Each slice reads all the long records that cross
+it, so where very many records overlap at once, a larger slice size is faster.
 
 ## What's proved, and what's tested
-Proved, for all inputs:
-- The time that two intervals share is exactly the instants that are in both, so touching gives none.
-- A record's *reach*, by which it's placed and matched, is exactly the instants at which a long
-  enough window could start inside it.
+The proofs hold for all inputs. None says that a call ends or doesn't panic.
+
+### Finding the windows
+Proved:
+- Of the records that it's given, the sweep reports each combination exactly once if its window is
+  long enough and starts in the slice. It gives the right window, keeps to order of start, and
+  reports nothing else, so records that merely touch are never combined. The proof is about a list
+  that's kept beside the sweep's one call that reports a window.
 - Every instant is in exactly one of a join's slices. Splitting or finishing a slice never changes
   one that's finished.
-- A split's routing gives a record exactly once to each part that it reaches, and to no other. One
+- A record's *reach* is exactly the instants at which a long enough window could start inside it.
+  A split's routing sends a record exactly once to each part that it reaches, and to no other. One
   shared copy serves all the parts that it runs right across.
-- A split is accepted only if the slice is overfull and every part will have a smaller load. Adding
-  up a slice's load, and that a useful split is found, are only tested.
-- Finishing a data file succeeds only after syncs of the file and its folder have.
+- Each part is given just the piles of records that were routed to it. A slice is given every long
+  pile that crosses it, and a long pile is kept until its last slice is finished.
+- A split is accepted only if the slice is overfull and every part will have a smaller load, as
+  counted from the sizes of its piles. One that saves over a quarter of the slice size in every part
+  is accepted. That the sample finds such a split is only tested.
 
-Checked as it runs: every checksum, and that a split writes just the bytes that it counted.
+Only tested, against trying every combination: what carries records between those steps. That's
+reading CSV, writing records into the piles that they were routed to, reading them back in batches
+and passes, and turning windows into CSV. So "exactly once" is proved of each sweep, and tested of a
+whole join.
 
-Only tested: that those pieces add up to each qualifying combination exactly once. That covers the
-sweep, the passes, writing records where they were routed, and the choice of boundaries, which are
-compared with trying every combination. Recovery is tested under simulated kills, power cuts, disk
-errors, damage and concurrent commands, and by really killing a join of 600,000 records.
+### Keeping them
+Proved:
+- Finishing a data file succeeds only if all that was buffered has been written, and that file and
+  the data folder have been synced. It writes nothing after the file's sync. No catalog is saved
+  between beginning a data file and finishing one, and a change succeeds only once its catalog has
+  been durably saved.
+- Clearing up removes no file that the catalog needs, whether for a table, for windows or for a slice
+  that's still to be joined. A commit that frees a file saves its catalog first.
+- `init` saves an empty catalog only if it found no catalog and no data.
+- A slice counts as finished only with the outcome of joining what it was given. `show` reads only a
+  finished join, and succeeds only if it read each slice's windows once, in order, with no failure.
+
+Those proofs are about which calls are made, and in what order. These are only tested:
+- That the calls add up to recovery. That's tried under simulated kills, power cuts, disk errors and
+  damage, and by really killing a join of 600,000 records.
+- That a new file never takes the number of one that's in use, that the locks keep commands apart,
+  and that a join starts over when one of its tables is replaced.
+
+### Checked as it runs
+Every checksum, that a split writes just the bytes that it counted, and that the slices and long
+piles fit together, in each split and in each catalog that's read. A checksum covers a frame's bytes
+and not its place, so it wouldn't notice a data file that was swapped for another of the same size.
+
+### Measured
+Peak memory is measured by hand, with `slow/memory.py ./overlap`, on five shapes of data and six
+slice sizes. It fails if a join takes more than three times its slice size plus 12 MB. The tests
+check only the sizes of batches and write buffers.
