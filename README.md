@@ -93,8 +93,8 @@ Proved:
   the data folder have been synced. It writes nothing after the file's sync. No catalog is saved
   between beginning a data file and finishing one, and a change succeeds only once its catalog has
   been durably saved.
-- Clearing up removes no file that the catalog needs, whether for a table, for windows or for a slice
-  that's still to be joined. A commit that frees a file saves its catalog first.
+- Clearing up removes no file that the catalog needs, whether for a table, for windows or for a
+  slice that's still to be joined. A commit that frees a file saves its catalog first.
 - `init` saves an empty catalog only if it found no catalog and no data.
 - A slice counts as finished only with the outcome of joining what it was given. `show` reads only a
   finished join, and succeeds only if it read each slice's windows once, in order, with no failure.
@@ -102,8 +102,9 @@ Proved:
 Those proofs are about which calls are made, and in what order. These are only tested:
 - That the calls add up to recovery. That's tried under simulated kills, power cuts, disk errors and
   damage, and by really killing a join of 600,000 records.
-- That a new file never takes the number of one that's in use, that the locks keep commands apart,
-  and that a join starts over when one of its tables is replaced.
+- That the catalog and the frames read back as they were saved, that a new file never takes the
+  number of one that's in use, that the locks keep commands apart, and that a join starts over when
+  one of its tables is replaced.
 
 ### Checked as it runs
 Every checksum, that a split writes just the bytes that it counted, and that the slices and long

@@ -8,7 +8,7 @@ import ./data_files { DataFolder, Writer }
 import ./joining
 import ./loading
 import ./problems { Problem }
-import ./progress { SliceSize }
+import ./progress { Progress, SliceSize }
 import ./reports
 import ./store { Store }
 
@@ -33,6 +33,9 @@ claim never uses files except [
 claim never uses DataFolder.remove except [Store.remove_unused_files]
 claim never uses Store.remove_unused_files except [store.open_to_change, Store.commit]
 claim never uses store.save_catalog except [store.create, Store.commit]
+
+// This is the only way to finish a slice, so the claims on it cover every one.
+claim never uses Progress.finish_next except [joining.take_step]
 
 // Finds the time windows that records from several tables share.
 data Options { store: cli.File, command: Command }
