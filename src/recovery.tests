@@ -5,7 +5,7 @@ import server/scenarios {
   check_all_or_nothing, check_concurrent, kill, power_loss, read_file_bytes, remove_file,
   run_command, start_command, write_file,
 }
-import ./commands { expect_model_windows, failure, load_all, output_of }
+import ./commands { expect_model_windows, failure, load_all, minute, output_of }
 import ./main as tool
 import ./model { Interval }
 
@@ -190,6 +190,28 @@ test "harm to an unfinished join never changes the answer" (
     } else {
       expect_model_windows(tables, 1)
     }
+  })
+}
+
+fn contents_of(name: Str) -> List<u8> { read_file_bytes(name) else panic("it's there") }
+
+test "a record that's written over its neighbor is reported, and not joined twice" with scenarios {
+  with_tables(() => {
+    held = contents_of("db/data/1.frames")
+    size = held.size / tables[0].size
+    write_file("db/data/1.frames", concat([held[..size], held[..size], held[2 * size..]]))
+    expect run_command(join_command) == failure(3, "db/data/1.frames is damaged")
+  })
+}
+
+test "a data file from another store is reported, even with the same name and size" with scenarios {
+  with_tables(() => {
+    _ = output_of("other init")
+    rows = List.filled_by(4, id => "{id},{minute(id)},{minute(30)}\n").join("")
+    _ = output_of("other load t0 -", "id,start,end\n{rows}")
+    expect contents_of("other/data/1.frames").size == contents_of("db/data/1.frames").size
+    write_file("db/data/1.frames", contents_of("other/data/1.frames"))
+    expect run_command(join_command) == failure(3, "db/data/1.frames is damaged")
   })
 }
 
