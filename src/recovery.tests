@@ -6,6 +6,7 @@ import server/scenarios {
   run_command, start_command, write_file,
 }
 import ./commands { expect_model_windows, failure, load_all, minute, output_of }
+import ./frames
 import ./main as tool
 import ./model { Interval }
 
@@ -137,14 +138,51 @@ test "drop happens wholly or not at all" with scenarios {
   })
 }
 
-type Harm = flip_a_bit | cut_short | remove
+fn contents_of(name: Str) -> List<u8> { read_file_bytes(name) else panic("it's there") }
+
+data Frame { file: Text, at: Size, bytes: List<u8> }
+
+fn frames_in(file: Str) -> List<Frame> {
+  var found = List<Frame>(), at = Size(0)
+  contents = contents_of(file)
+  while frames.size_of_first(contents[at..], contents.size - at) is some(size) {
+    found.push(Frame { file, at, bytes: contents[at..at + size] })
+    at += size
+  }
+
+  found
+}
+
+// Writes a frame over another of the same size, in any of the files, and returns that file's name.
+fn misplace_a_frame(names: [Text], choice: u16) -> Text {
+  all = names.flat_map(name => frames_in(name))
+  var moves = List<Frame>()
+  for lost in all {
+    for other in all {
+      if other.bytes.size == lost.bytes.size and other.bytes != lost.bytes {
+        moves.push(Frame { ..lost, bytes: other.bytes })
+      }
+    }
+  }
+
+  moved = moves[Int(choice) % moves.size]
+  held = contents_of(moved.file)
+  write_file(moved.file, concat([
+    held[..moved.at],
+    moved.bytes,
+    held[moved.at + moved.bytes.size..],
+  ]))
+  moved.file
+}
+
+type Harm = flip_a_bit | cut_short | remove | misplace_a_frame
 
 // Harms one of the store's files, and returns its name.
 fn harm_a_file(file_choice: u8, harm: Harm, position: u16) -> Text {
   all_names = List.filled_by(30, n => "db/data/{n}.frames") + ["db/catalog"]
   names = all_names.filter(name => read_file_bytes(name) is some(held) and not held.is_empty())
   name = names[Int(file_choice) % names.size]
-  var contents = read_file_bytes(name) else panic("it's there")
+  var contents = contents_of(name)
   at = Int(position) % contents.size
   match harm {
     :flip_a_bit => {
@@ -153,6 +191,7 @@ fn harm_a_file(file_choice: u8, harm: Harm, position: u16) -> Text {
     }
     :cut_short => write_file(name, contents[..at])
     :remove => remove_file(name)
+    :misplace_a_frame => return misplace_a_frame(names, position)
   }
 
   name
@@ -192,8 +231,6 @@ test "harm to an unfinished join never changes the answer" (
     }
   })
 }
-
-fn contents_of(name: Str) -> List<u8> { read_file_bytes(name) else panic("it's there") }
 
 test "a record that's written over its neighbor is reported, and not joined twice" with scenarios {
   with_tables(() => {
