@@ -5,8 +5,6 @@
   and any others are carried along. Nothing but time is matched, so any antenna suits any satellite.
 - "Long enough" is taken to include a window of exactly the minimum length.
 - "Unusually long" is taken to mean that a record runs right across at least one whole slice.
-- "Damaged" in rule 7 is taken to mean bytes that were changed, cut off or lost. A valid data file
-  that's put in another's place can go unnoticed, and catching that would change the file format.
 
 ## Rules that must always hold
 1. Every combination of one record from each table that shares a long enough window is reported,
@@ -27,6 +25,8 @@
 - A join takes two or more different tables. A table and a join can't have the same name.
 - Windows come in order of their start, except within a slice that took several passes.
 - `show` refuses an unfinished join. If it meets damage, it stops there and exits with 3.
+- Damage is bytes that were changed, moved, cut off or lost, or a data file that's been put in
+  another's place. In a file from before checksums had a salt, moved frames can go unnoticed.
 - Running a finished join again does nothing. If one of its tables has been loaded again, it starts
   over, finished or not, and until then `show` gives the old answer with a warning.
 - A finished join keeps its windows when its tables are dropped.

@@ -108,8 +108,8 @@ Those proofs are about which calls are made, and in what order. These are only t
 
 ### Checked as it runs
 Every checksum, that a split writes just the bytes that it counted, and that the slices and long
-piles fit together, in each split and in each catalog that's read. A checksum covers a frame's bytes
-and not its place, so it wouldn't notice a data file that was swapped for another of the same size.
+piles fit together, in each split and in each catalog that's read. A checksum covers a frame's
+bytes, its place in its file, and a random salt that the catalog keeps for that file.
 
 ### Measured
 Peak memory is measured by hand, with `slow/memory.py ./overlap`, on five shapes of data and six

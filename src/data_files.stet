@@ -1,4 +1,5 @@
 // The numbered files that hold records and results. Each is written once, and never changed.
+import crc
 import io
 import ./frames
 import ./problems { Problem }
@@ -7,8 +8,26 @@ const max_buffered_bytes = 4 << 20
 
 pub type FileNumber = Size
 
-// A run of whole frames in one file.
-pub data Extent { file: FileNumber, offset: Size, size: Size }
+// A run of whole frames in one file. A file that an early version wrote has no salt.
+pub data Extent { file: FileNumber, offset: Size, size: Size, salt: u32? = none }
+
+// A frame's checksum depends on its file's salt and on where it begins, so one that turns up in
+// another place counts as damage. `at` is from the start of the extent.
+fn Extent.seed_at(self, at: Int) -> u32 {
+  crc.crc32c(@salt else return 0, u64(@offset + at).le_bytes())
+}
+
+// A file that's yet to be written. Its salt is random, since its number isn't enough to tell it
+// from another store's file, or from one that a killed run began.
+pub type NewFile { pub readonly number: FileNumber, salt: u32 }
+
+pub fn NewFile.new(number: FileNumber) -> NewFile {
+  NewFile { number, salt: u32(Random.below(1 << 32)) }
+}
+
+pub fn NewFile.empty_extent(self, offset: Size) -> Extent {
+  Extent { file: @number, offset, size: 0, salt: @salt }
+}
 
 pub data DataFolder { path: Path }
 
@@ -24,7 +43,8 @@ pub fn DataFolder.each_frame<E>(self, extent: Extent, handle: fn([u8]) fails E) 
     _ = reader.fill(frames.max_header_size)
     size = frames.size_of_first(reader.buffered(), left) else fail @damage_in(extent.file)
     if reader.fill(size) < size { fail @damage_in(extent.file) }
-    handle(frames.body_of(reader.buffered()[..size]) else fail @damage_in(extent.file))
+    seed = extent.seed_at(extent.size - left)
+    handle(frames.body_of(reader.buffered()[..size], seed) else fail @damage_in(extent.file))
     reader.skip(size)
     left -= size
   }
@@ -35,24 +55,26 @@ pub type Writer { file: io.File, lanes: List<Lane>, buffered_bytes: Int = 0 }
 type Lane { written: Extent, buffer: List<u8> = [] }
 
 // The file has an extent at each of `offsets`. The caller has to leave each one room to grow.
-pub fn DataFolder.create(self, number: FileNumber, offsets: [Size] = [0]) -> Writer {
-  claim before io.remove(removed, _) { removed == @path_of(number) }
+pub fn DataFolder.create(self, new_file: NewFile, offsets: [Size] = [0]) -> Writer {
+  claim before io.remove(removed, _) { removed == @path_of(new_file.number) }
   claim if succeeds {
     any io.create_new(made, _) returned file {
-      made == @path_of(number) and identical(result.file, file)
+      made == @path_of(new_file.number) and identical(result.file, file)
     }
   }
 
-  path = @path_of(number)
+  path = @path_of(new_file.number)
   io.remove(path, durable: false)  // A run that was killed may have begun this file.
   Writer {
     file: io.create_new(path, replacing: none),
-    lanes: offsets.map(offset => Lane { written: Extent { file: number, offset, size: 0 } }),
+    lanes: offsets.map(offset => Lane { written: new_file.empty_extent(offset) }),
   }
 }
 
 pub fn Writer.add_frame(edit self, body: [u8], lane: Size = 0) {
-  frames.put(edit @lanes[lane].buffer, body)
+  edit chosen = @lanes[lane]
+  seed = chosen.written.seed_at(chosen.written.size + chosen.buffer.size)
+  frames.put(edit chosen.buffer, body, seed)
   @buffered_bytes += frames.size_for(body.size)
   if @buffered_bytes >= max_buffered_bytes { @flush() }
 }
@@ -60,6 +82,7 @@ pub fn Writer.add_frame(edit self, body: [u8], lane: Size = 0) {
 // What the lane's extent will be once its buffer has been written.
 spec fn is_whole(lane: Lane, extent: Extent) -> Bool {
   extent.file == lane.written.file
+    and extent.salt == lane.written.salt
     and extent.offset == lane.written.offset
     and extent.size == lane.written.size + lane.buffer.size
 }

@@ -14,7 +14,7 @@ fn bodies(folder: DataFolder, extent: Extent) -> List<Text> {
 }
 
 fn write_all(folder: DataFolder, texts: [Text]) -> Extent {
-  var writer = folder.create(1)
+  var writer = folder.create(NewFile(1))
   for text in texts { writer.add_frame(text) }
   folder.finish(writer)[0]
 }
@@ -22,7 +22,7 @@ fn write_all(folder: DataFolder, texts: [Text]) -> Extent {
 test "extents that are written side by side read back apart, across a flush" {
   folder = new_folder()
   large = "x".repeat(max_buffered_bytes)
-  var writer = folder.create(1, [0, 100])
+  var writer = folder.create(NewFile(1), [0, 100])
   writer.add_frame("a", lane: 0)
   writer.add_frame(large, lane: 1)
   writer.add_frame("b", lane: 0)
@@ -56,7 +56,7 @@ test "only data files are listed" {
 
 test "a writer holds back less than its limit, however much it's given" {
   folder = new_folder()
-  var writer = folder.create(1)
+  var writer = folder.create(NewFile(1))
   for count in 1..=5 {
     writer.add_frame("x".repeat(max_buffered_bytes / 2))
     expect count * max_buffered_bytes / 2 - writer.file.size() < max_buffered_bytes

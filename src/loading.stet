@@ -5,7 +5,7 @@ import streams
 import system
 import time
 import ./catalog { Table }
-import ./data_files { DataFolder, FileNumber }
+import ./data_files { DataFolder, FileNumber, NewFile }
 import ./problems { Problem }
 import ./records { Record }
 import ./spans { Instant, Span }
@@ -14,7 +14,8 @@ import ./spans { Instant, Span }
 pub fn write_table(edit input: io.Reader, files: DataFolder, file: FileNumber) -> Table {
   var lines = streams.LineReader.new(system.no_limit), rows = csv.named_line_reader(',')
   rows.max_row_bytes = system.no_limit
-  var writer = files.create(file), record_count = Size(0), row = "", body = List<u8>()
+  var writer = files.create(NewFile(file))
+  var record_count = Size(0), row = "", body = List<u8>()
   while next_line(edit lines, edit input) {
     match rows.add_line(lines.line_with_ending()) {
       :need_input => {}

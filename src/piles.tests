@@ -1,6 +1,6 @@
 // Helpers for the tests that put the model's intervals on disk, with a microsecond for each tick.
 import io
-import ./data_files { DataFolder }
+import ./data_files { DataFolder, NewFile }
 import ./model { Interval }
 import ./progress { Pile }
 import ./records { Record }
@@ -18,7 +18,7 @@ pub fn new_folder() -> DataFolder {
 pub fn write_piles(files: DataFolder, tables: [List<Interval>]) -> List<Pile> {
   var piles = List<Pile>(), body = List<u8>()
   for table, intervals in tables {
-    var writer = files.create(table)
+    var writer = files.create(NewFile(table))
     for row, interval in intervals {
       span = Span { start: interval.start, end: interval.start + interval.length }
       Record { span, row: "{row}" }.encode(edit body)

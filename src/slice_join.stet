@@ -4,7 +4,7 @@
 // batches that fit, and each choice of one batch from every table is swept once. A record is in one
 // batch, so a combination is in one pass.
 import ./catalog { Query }
-import ./data_files { DataFolder, FileNumber }
+import ./data_files { DataFolder, FileNumber, NewFile }
 import ./progress { Outcome, SliceSize, Work, load_of }
 import ./records { Record }
 import ./spans { MinLength, Span, timestamp }
@@ -111,7 +111,7 @@ pub fn join(
     min_length: query.min_length,
     files,
     batches: query.tables.map(_ => Batch {}),
-    output: Output { writer: files.create(file) },
+    output: Output { writer: files.create(NewFile(file)) },
   }
 
   // Each table leaves the room that it doesn't need to those after it. So with the lightest first,

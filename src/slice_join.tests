@@ -15,7 +15,7 @@ fn joined(crowds: [Crowd], slice_size: SliceSize) -> (Size, List<Text>) {
   files = new_folder()
   var own = List<Pile>(), body = List<u8>(), found = List<Text>()
   for table, crowd in crowds {
-    var writer = files.create(table)
+    var writer = files.create(NewFile(table))
     for id in 0..crowd.count {
       Record { span: crowd.span, row: ['a' + u8(id)] }.encode(edit body)
       writer.add_frame(body)

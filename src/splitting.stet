@@ -2,7 +2,7 @@
 //
 // A sample picks the boundaries, but it's an exact count that says what each part would hold. So
 // nothing is written for a split that wouldn't help, and one file can hold every pile.
-import ./data_files { DataFolder, Extent, FileNumber }
+import ./data_files { DataFolder, Extent, FileNumber, NewFile }
 import ./partition { Partition, Shelf }
 import ./progress { LongPile, Pile, Slice, Split, Work, load_of, long_piles_at }
 import ./records { Record }
@@ -12,7 +12,7 @@ import ./spans { MinLength, Span }
 data PileKey { table: Size, shelf: Shelf }
 
 // Where each pile would lie in the file.
-pub type Plan { partition: Partition, file: FileNumber, extents: Map<PileKey, Extent> }
+pub type Plan { partition: Partition, file: NewFile, extents: Map<PileKey, Extent> }
 
 // The long records that the slice already has stay where they are, since they cross all its parts.
 // Records that are too short for any window are left behind.
@@ -45,11 +45,11 @@ pub fn plan(
   )
   partition = sample.into_partition()
 
+  new_file = NewFile(file)
   var extents = Map<PileKey, Extent>()
   each_movable(work, min_length, files, (table, record, reach) => {
     partition.route(reach).each_shelf(shelf => {
-      edit extent =
-        extents.get_or_insert(PileKey { table, shelf }, Extent { file, offset: 0, size: 0 })
+      edit extent = extents.get_or_insert(PileKey { table, shelf }, new_file.empty_extent(0))
       extent.size += record.stored_size()
     })
   })
@@ -60,7 +60,7 @@ pub fn plan(
     offset += extent.size
   }
 
-  Plan { partition, file, extents }
+  Plan { partition, file: new_file, extents }
 }
 
 spec fn own_piles_for(entries: [MapEntry<PileKey, Extent>], index: Int) -> [Pile] {

@@ -9,6 +9,8 @@ import ./data_files { DataFolder }
 import ./frames
 import ./problems { Problem }
 
+const catalog_seed: u32 = 0  // The catalog is one frame, with only one place to be.
+
 // A store that this run alone may change.
 pub type Store {
   folder: Path,
@@ -49,7 +51,7 @@ pub fn read_catalog(folder: Path) -> Catalog {
     fail if has_data(folder) { Problem.damaged("{path}") } else { no_store(folder) }
   }
 
-  body = frames.body_of(saved) else fail Problem.damaged("{path}")
+  body = frames.body_of(saved, catalog_seed) else fail Problem.damaged("{path}")
   bytes.try_decode<Catalog>(body) else fail Problem.damaged("{path}")
 }
 
@@ -76,7 +78,7 @@ fn save_catalog(folder: Path, catalog: Catalog) {
   }
 
   var frame = List<u8>()
-  frames.put(edit frame, bytes.encode(catalog))
+  frames.put(edit frame, bytes.encode(catalog), catalog_seed)
   io.save(catalog_path(folder), frame)
 }
 
