@@ -288,6 +288,15 @@ test "one microsecond is an overlap, and zeros after it are allowed" with scenar
   })
 }
 
+test "a record that ends in a leap second isn't stretched into the next day" with scenarios {
+  with_store(() => {
+    expect run_command(
+      "db load a -",
+      input: "start,end\n2016-12-31T23:50:00Z,2016-12-31T23:59:60.5Z",
+    ) == failure(1, "line 2: end is in a leap second")
+  })
+}
+
 test "a slice that's still overfull is split again" with scenarios {
   // One split makes at most 32 parts.
   rows = List.filled_by(59, at => "{minute(at)},{minute(at + 1)}\n").join("")
