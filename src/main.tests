@@ -297,6 +297,41 @@ test "a record that ends in a leap second isn't stretched into the next day" wit
   })
 }
 
+// The seconds around a leap second, in UTC and as they'd be written in two other zones.
+table Second | utc: Str              | east: Str             | west: Str {
+  before     | "2016-12-31T23:59:59" | "2017-01-01T05:29:59" | "2016-12-31T15:59:59"
+  leap       | "2016-12-31T23:59:60" | "2017-01-01T05:29:60" | "2016-12-31T15:59:60"
+  after      | "2017-01-01T00:00:00" | "2017-01-01T05:30:00" | "2016-12-31T16:00:00"
+}
+
+type Nanoseconds = Int where 0 <= it <= 999_999_999
+
+fn fraction(digits: Str) -> Text {
+  if digits.is_empty() { "" } else { ".{digits}" }
+}
+
+test "a time is either kept exactly or refused, however it's written" (nanos: Nanoseconds)
+    with scenarios {
+  second = each(Second.all)
+  digits = nanos.zero_pad(9).first_bytes(each(0, 1, 6, 9))
+  var significant = "{digits}"
+  while significant.ends_with("0") { _ = significant.pop() }
+  with_store(() => {
+    _ = output_of("db load b -", "start,end\n2016-01-01T00:00:00Z,2018-01-01T00:00:00Z")
+    for (written, zone) in [(second.utc, "Z"), (second.east, "+05:30"), (second.west, "-08:00")] {
+      row = "{written}{fraction(digits)}{zone},2018-01-01T00:00:00Z"
+      loaded = run_command("db load a -", input: "start,end\n{row}")
+      if loaded.exit_code == 0 {
+        _ = output_of("db join plan a b")
+        expect output_of("db show plan").lines()[1].cut(',').0
+          == "{second.utc}{fraction(significant)}Z"
+      } else {
+        expect loaded.exit_code == 1 and (second is :leap or significant.size > 6)
+      }
+    }
+  })
+}
+
 test "a slice that's still overfull is split again" with scenarios {
   // One split makes at most 32 parts.
   rows = List.filled_by(59, at => "{minute(at)},{minute(at + 1)}\n").join("")
