@@ -5,6 +5,9 @@
   and any others are carried along. Nothing but time is matched, so any antenna suits any satellite.
 - "Long enough" is taken to include a window of exactly the minimum length.
 - "Unusually long" is taken to mean that a record runs right across at least one whole slice.
+- Should leap seconds count? Here every day has 86,400 seconds, so a time such as 23:59:60 is
+  refused, and a window across one is measured a second short. Counting them would need a table of
+  leap seconds that's kept up to date.
 
 ## Rules that must always hold
 1. Every combination of one record from each table that shares a long enough window is reported,
@@ -19,8 +22,8 @@
 
 ## Other rules
 - An interval includes its start and excludes its end. An empty one is stored, and overlaps nothing.
-- A time needs an offset, and one that's finer than a microsecond is refused. Windows are printed
-  in UTC, and source cells as they were loaded.
+- A time needs an offset, and one that's finer than a microsecond or in a leap second is refused.
+  Windows are printed in UTC, and source cells as they were loaded.
 - One bad row refuses a whole load. Rows that are alike count as different records.
 - A join takes two or more different tables. A table and a join can't have the same name.
 - Windows come in order of their start, except within a slice that took several passes.

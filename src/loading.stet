@@ -56,6 +56,9 @@ fn time_in(rows: csv.LineReader, column: Str) -> Instant {
     fail bad_line(rows.line, "{column} is finer than a microsecond")
   }
 
+  // A leap second is parsed as the second after it, so records that are apart could overlap.
+  if is_in_leap_second(text) { fail bad_line(rows.line, "{column} is in a leap second") }
+
   Instant.of(moment.micros()) else panic("a parsed time is in the years 0 to 9999")
 }
 
@@ -63,6 +66,10 @@ fn is_finer_than_microseconds(timestamp: [u8]) -> Bool {
   (_, some(fraction)) = timestamp.cut('.') else return false
   digit_count = fraction.find_where(byte => not byte.is_digit()) else fraction.size
   digit_count > 6 and fraction[6..digit_count].any(digit => digit != '0')
+}
+
+fn is_in_leap_second(timestamp: [u8]) -> Bool {
+  timestamp["YYYY-MM-DDThh:mm:".size..].starts_with("60")
 }
 
 fn bad_line(line: Int, reason: Str) -> Problem { :refused("line {line}: {reason}") }
