@@ -252,6 +252,14 @@ test "a data file from another store is reported, even with the same name and si
   })
 }
 
+test "show reports a lost data folder, and doesn't say that there's no store" with scenarios {
+  with_tables(() => {
+    _ = output_of(join_command)
+    write_file("copy/catalog", contents_of("db/catalog"))
+    expect run_command("copy show plan") == failure(3, "copy/data/: no such file or folder")
+  })
+}
+
 test "other commands leave an unfinished join's files alone" with scenarios {
   with_tables(() => {
     stop_join_partway()
