@@ -260,6 +260,30 @@ test "show reports a lost data folder, and doesn't say that there's no store" wi
   })
 }
 
+test "with half of a store lost, each command works as before or reports damage" with scenarios {
+  kept = each("catalog", "data")
+  command = each(
+    "init",
+    "load t0 new.csv",
+    "join plan t0 t1",
+    "join second t0 t1",
+    "show plan",
+    "explain plan",
+    "drop plan",
+    "list",
+  )
+  with_tables(() => {
+    write_file("new.csv", "start,end\n")
+    _ = output_of("db join plan t0 t1")
+    for name in List.filled_by(4, n => "data/{n + 1}.frames") + ["catalog"] {
+      if name.starts_with(kept) { write_file("copy/{name}", contents_of("db/{name}")) }
+    }
+
+    result = run_command("copy {command}")
+    expect result.exit_code == 3 or result == run_command("db {command}")
+  })
+}
+
 test "other commands leave an unfinished join's files alone" with scenarios {
   with_tables(() => {
     stop_join_partway()
