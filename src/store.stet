@@ -47,27 +47,27 @@ pub fn create(folder: Path) {
 // The latest committed catalog. This doesn't wait for a writer.
 pub fn read_catalog(folder: Path) -> Catalog {
   path = catalog_path(folder)
-  saved = io.read(path) catch io.Error { reason: :missing, .. } {
-    fail if has_data(folder) { Problem.damaged("{path}") } else { no_store(folder) }
-  }
-
+  saved = io.read(path) catch io.Error { reason: :missing, .. } { fail missing_catalog(folder) }
   body = frames.body_of(saved, catalog_seed) else fail Problem.damaged("{path}")
   bytes.try_decode<Catalog>(body) else fail Problem.damaged("{path}")
 }
 
 // Passes on the latest committed catalog, whose files stay in place until `use` returns.
 pub fn with_snapshot<E>(folder: Path, use: fn(Catalog, DataFolder) fails E) {
+  // Only the catalog says whether there's a store. A missing data folder is damage.
+  if not io.exists(catalog_path(folder)) { fail missing_catalog(folder) }
   files = data_folder(folder)
-  _reader_lock = io.lock("{files.path}/", shared: true) catch io.Error { reason: :missing, .. } {
-    fail no_store(folder)
-  }
-
+  _reader_lock = io.lock("{files.path}/", shared: true)
   use(read_catalog(folder), files)
 }
 
 fn has_data(folder: Path) -> Bool {
   files = data_folder(folder)
   io.exists(files.path) and not files.list().is_empty()
+}
+
+fn missing_catalog(folder: Path) -> Problem {
+  if has_data(folder) { :damaged("{catalog_path(folder)}") } else { no_store(folder) }
 }
 
 fn no_store(folder: Path) -> Problem { :refused("there's no store in {folder}: run init first") }
