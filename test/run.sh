@@ -26,5 +26,11 @@ start,end,passes.satellite,antennas.antenna,staff.name
 2027-01-07T09:02:00Z,2027-01-07T09:12:00Z,AQUA,north,Ann
 END
 
-# Output that can't be written isn't a success.
-if [ -w /dev/full ] && "$PROGRAM" station show plan > /dev/full 2> error; then exit 1; fi
+# Output that can't be written is an exit code of 3, from every command that prints.
+if [ -w /dev/full ]; then
+  for command in "show plan" "explain plan" list "join plan passes antennas staff --min 10m"; do
+    code=0
+    "$PROGRAM" station $command > /dev/full 2> error || code=$?
+    test $code = 3 || { echo "$command exited with $code"; exit 1; }
+  done
+fi
