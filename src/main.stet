@@ -94,7 +94,7 @@ fn join(folder: Path, name: Name, tables: TableNames, options: JoinOptions) {
   query = Query { tables, min_length: max(options.min.micros(), 1) }
   var opened = store.open_to_change(folder)
   joining.run(edit opened, name, query, options.slice_size.bytes)
-  Console.print(reports.summary(opened.catalog.joins[name]))
+  io.write_stdout(reports.summary(opened.catalog.joins[name]) + "\n")
 }
 
 fn show(folder: Path, name: Name) {
