@@ -45,6 +45,18 @@ test "crowded tables take no passes when a third has nothing for them" {
   expect joined([crowd, crowd, third], 3 * record_size) == (0, [])
 }
 
+fn outcome_of(tables: [List<Interval>], min_length: MinLength, slice_size: SliceSize) -> Outcome {
+  files = new_folder()
+  work = Work { span: spans.all_time, own: write_piles(files, tables), long: [] }
+  join(work, Query { tables: tables.map(_ => "t"), min_length }, slice_size, files, 99)
+}
+
+test "crowded tables take no passes when a third has records only on either side of them" {
+  crowd = List.filled(20, Interval { start: 10, length: 2 })
+  around: List<Interval> = [Interval { start: 0, length: 1 }, Interval { start: 20, length: 1 }]
+  expect outcome_of([crowd, crowd, crowd, around], 1, 8 * record_size).pass_count == 0
+}
+
 // Returns the frames of windows that start in `span`. The first table's records count as long.
 fn frames_of(
   tables: [List<Interval>],
