@@ -1,4 +1,5 @@
 import system { FakeDisk }
+import ./commands { random_tables }
 import ./model { Interval, Tick }
 import ./piles { Tables, new_folder, write_piles }
 import ./progress { Pile }
@@ -55,6 +56,16 @@ test "crowded tables take no passes when a third has records only on either side
   crowd = List.filled(20, Interval { start: 10, length: 2 })
   around: List<Interval> = [Interval { start: 0, length: 1 }, Interval { start: 20, length: 1 }]
   expect outcome_of([crowd, crowd, crowd, around], 1, 8 * record_size).pass_count == 0
+}
+
+test "no pass is made for nothing, so there are never more passes than windows" (
+  seed: Int,
+  extra_length: Tick,
+  slice_size: u8,
+) {
+  tables = random_tables(seed, each(2, 3, 4), 8)
+  outcome = outcome_of(tables, 1 + extra_length / 8, 1 + Int(slice_size))
+  expect outcome.pass_count <= outcome.window_count
 }
 
 // Returns the frames of windows that start in `span`. The first table's records count as long.
