@@ -53,7 +53,8 @@ can't be read or written, or is damaged.
 - **Long records.** A split copies a record to the parts where it begins and ends. For all the parts
   between them it's stored once, apart from the others.
 - **Exactly once.** A window belongs to the slice that it starts in. A sweep joins each slice in
-  memory, in several passes if it's overfull and can't be split.
+  memory, in several passes if it's overfull and can't be split. Each of those passes is given only
+  records that can share a window with the ones already in memory.
 - **Commits.** Each load, split and finished slice writes one new checksummed file in STORE/data,
   syncs it, and then replaces STORE/catalog, which names the files that count.
 

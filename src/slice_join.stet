@@ -2,9 +2,11 @@
 //
 // A slice that's overfull and can't be split is joined in several passes. Each table is read in
 // batches that fit, and each choice of one batch from every table is swept once. A record is in one
-// batch, so a combination is in one pass.
+// batch, so a combination is in one pass. A batch leaves out the records that can't share a window
+// with the batches before it, so crowded tables aren't swept against each other for nothing.
 import ./catalog { Query }
 import ./data_files { DataFolder, FileNumber, NewFile }
+import ./periods { Periods }
 import ./progress { Outcome, SliceSize, Work, load_of }
 import ./records { Record }
 import ./spans { MinLength, Span, timestamp }
@@ -19,16 +21,18 @@ type Batch {
   rows: List<u8> = [],
   row_bounds: List<Size> = [0],
   load: Int = 0,
-  hull: Span? = none,  // The only times at which a window with one of these records could start.
 }
 
-fn Batch.add(edit self, record: Record, starts: Span) {
+fn Batch.add(edit self, record: Record) {
   @spans.push(record.span)
   @rows.extend(record.row)
   @row_bounds.push(@rows.size)
   @load += record.stored_size()
-  hull = @hull else starts
-  @hull = Span { start: min(hull.start, starts.start), end: max(hull.end, starts.end) }
+}
+
+// The instants of `starts` that some record of the batch reaches.
+fn Batch.reach_within(self, starts: Periods, min_length: MinLength) -> Periods {
+  starts.shared_with(Periods.of(@spans.filter_map(span => span.reach(min_length))))
 }
 
 fn Batch.row(self, index: Size) -> [u8] { @rows[@row_bounds[index]..@row_bounds[index + 1]] }
@@ -54,6 +58,7 @@ fn Output.end_frame(edit self) {
 
 type Passes {
   work: Work,
+  is_overfull: Bool,
   min_length: MinLength,
   files: DataFolder,
   batches: List<Batch>,
@@ -61,38 +66,49 @@ type Passes {
   count: Size = 0,
 }
 
-// Finds the windows that start in `span`, for the batches in memory and every batch of the `unread`
-// tables. Those have `room` bytes between them, or one record each if that's more.
-fn Passes.run(edit self, unread: [Size], span: Span, room: Int) {
-  table = unread.first() else return @sweep_batches(span)
+// Finds the windows for the batches in memory and every batch of the `unread` tables. Those have
+// `room` bytes between them, or one record each if that's more. No window of the batches in
+// memory starts outside `starts`.
+fn Passes.run(edit self, unread: [Size], starts: Periods, room: Int) {
+  table = unread[0]
   share = room / unread.size
   files = copy @files
   for pile in @work.piles_of(table) {
     records.each_record(files, pile.records, record => {
       reach = record.span.reach(@min_length) else return
-      starts = reach.shared_with(span) else return
-      if @batches[table].load + record.stored_size() > share { @use_batch(unread, room, share) }
-      @batches[table].add(record, starts)
+      if not starts.meets(reach) { return }
+      if @batches[table].load + record.stored_size() > share {
+        @use_batch(unread, starts, room, share)
+      }
+
+      @batches[table].add(record)
     })
   }
 
-  @use_batch(unread, room, share)
+  @use_batch(unread, starts, room, share)
 }
 
 // Joins the first unread table's batch with the other tables, and then empties it.
-fn Passes.use_batch(edit self, unread: [Size], room: Int, share: Int) {
+fn Passes.use_batch(edit self, unread: [Size], starts: Periods, room: Int, share: Int) {
   table = unread[0]
-  hull = @batches[table].hull else return
-  @run(unread[1..], hull, room - min(@batches[table].load, share))
+  if @batches[table].spans.is_empty() { return }
+  if unread.size == 1 {
+    @sweep_batches()
+  } else {
+    // A slice that fits takes one pass anyway, so there this would only cost time and memory.
+    narrowed = if @is_overfull { @batches[table].reach_within(starts, @min_length) } else { starts }
+    @run(unread[1..], narrowed, room - min(@batches[table].load, share))
+  }
+
   @batches[table] = Batch {}
 }
 
-fn Passes.sweep_batches(edit self, span: Span) {
+fn Passes.sweep_batches(edit self) {
   @count += 1
   tables = @batches.map(batch => batch.spans[..])
   _ = sweep.each_window(
     tables,
-    span,
+    @work.span,
     @min_length,
     (window, rows) => @output.add(window, @batches, rows),
   )
@@ -108,6 +124,7 @@ pub fn join(
 ) -> Outcome {
   var passes = Passes {
     work,
+    is_overfull: work.load() > slice_size,
     min_length: query.min_length,
     files,
     batches: query.tables.map(_ => Batch {}),
@@ -117,7 +134,8 @@ pub fn join(
   // Each table leaves the room that it doesn't need to those after it. So with the lightest first,
   // a slice that isn't overfull takes one pass.
   tables = List.filled_by(query.tables.size, table => Size(table))
-  passes.run(tables.sorted_by(table => load_of(work.piles_of(table))), work.span, slice_size)
+  lightest_first = tables.sorted_by(table => load_of(work.piles_of(table)))
+  passes.run(lightest_first, Periods.of([work.span]), slice_size)
   passes.output.end_frame()
   Outcome {
     own_load: load_of(work.own),

@@ -58,14 +58,17 @@ test "crowded tables take no passes when a third has records only on either side
   expect outcome_of([crowd, crowd, crowd, around], 1, 8 * record_size).pass_count == 0
 }
 
-test "no pass is made for nothing, so there are never more passes than windows" (
+// This slice has all of time. In another, a pass may find only windows that began in an earlier
+// one.
+test "an overfull slice takes no more passes than it has windows" (
   seed: Int,
   extra_length: Tick,
   slice_size: u8,
 ) {
   tables = random_tables(seed, each(2, 3, 4), 8)
   outcome = outcome_of(tables, 1 + extra_length / 8, 1 + Int(slice_size))
-  expect outcome.pass_count <= outcome.window_count
+  is_overfull = outcome.own_load > 1 + Int(slice_size)
+  expect outcome.pass_count <= if is_overfull { outcome.window_count } else { 1 }
 }
 
 // Returns the frames of windows that start in `span`. The first table's records count as long.
