@@ -1,10 +1,12 @@
 // The numbered files that hold records and results. Each is written once, and never changed.
-import crc
 import io
 import ./frames
 import ./problems { Problem }
 
 const max_buffered_bytes = 4 << 20
+
+// Offsets are reduced by this, and not cut to 32 bits, so that a move of just 4 GiB is noticed too.
+const largest_32_bit_prime = 4_294_967_291
 
 pub type FileNumber = Size
 
@@ -14,7 +16,8 @@ pub data Extent { file: FileNumber, offset: Size, size: Size, salt: u32? = none 
 // A frame's checksum depends on its file's salt and on where it begins, so one that turns up in
 // another place counts as damage. `at` is from the start of the extent.
 fn Extent.seed_at(self, at: Int) -> u32 {
-  crc.crc32c(@salt else return 0, u64(@offset + at).le_bytes())
+  salt = @salt else return 0
+  salt ^ u32((@offset + at) % largest_32_bit_prime)
 }
 
 // A file that's yet to be written. Its salt is random, since its number isn't enough to tell it
