@@ -11,6 +11,8 @@ pub fn run(edit opened: Store, name: Name, query: Query, slice_size: SliceSize) 
     opened.catalog.joins.get(name) is some(join) and join.progress.is_finished()
   }
 
+  claim before take_step(_, size, _, _) { size == slice_size }
+
   if opened.catalog.needs_fresh_start(name, query) {
     opened.commit((edit catalog, _) => catalog.start_join(name, query))
   }
@@ -31,6 +33,13 @@ fn take_step(edit join: Join, slice_size: SliceSize, files: DataFolder, file: Fi
       made == outcome and work == (old join).progress.next_work() and query == (old join).query
     }
   }
+
+  // Only a slice that's overfull is ever split.
+  claim before splitting.Plan.write(_, _, _, _) {
+    (old join).progress.next_work().load() > slice_size
+  }
+
+  claim before Progress.try_split_next(_, _, size) { size == slice_size }
 
   // A split that's accepted is always written, and one that's turned down never is.
   claim before splitting.Plan.write(_, _, _, _) { Progress.try_split_next returned true }

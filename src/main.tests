@@ -271,6 +271,16 @@ test "records that all overlap aren't split, however overfull their slice is" wi
   })
 }
 
+test "a slice is split when it's one byte over the size, and not before" with scenarios {
+  with_store(() => {
+    names = load_all([one_each_minute(), one_each_minute()])
+    bytes = 2 * (10 * 64 + 14 * 65)
+    expect output_of("db join full {names} --slice-size {bytes}") == "24 windows from 1 slice\n"
+    _ = output_of("db join plan {names} --slice-size {bytes - 1}")
+    expect explained().size > 1
+  })
+}
+
 test "a slice in which some table has no records isn't split" with scenarios {
   with_store(() => {
     expect output_of("db join plan {load_all([one_each_minute(), []])} --slice-size 200")
