@@ -137,6 +137,10 @@ fn drop(folder: Path, name: Name) {
 }
 
 fn run(options: Options) {
+  // No command passes off a change that failed as a success.
+  claim if succeeds { Store.commit never failed }
+  claim if succeeds and options.command is :load(_, _) | :drop(_) { Store.commit returned _ }
+
   folder = options.store.path()
   match options.command {
     :init => store.create(folder)

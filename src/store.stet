@@ -25,7 +25,7 @@ fn data_folder(folder: Path) -> DataFolder { DataFolder { path: "{folder}/data" 
 // Makes an empty store, unless the folder has one already.
 pub fn create(folder: Path) {
   claim before save_catalog(_, _) {
-    io.exists(path: catalog_path(folder)) returned false and has_data returned false
+    io.exists(path: catalog_path(folder)) returned false and has_data(folder: folder) returned false
   }
 
   claim if succeeds { save_catalog returned _ or io.sync(path: folder) returned _ }
@@ -62,6 +62,13 @@ pub fn with_snapshot<E>(folder: Path, use: fn(Catalog, DataFolder) fails E) {
 }
 
 fn has_data(folder: Path) -> Bool {
+  claim if succeeds and not result {
+    io.exists(path: data_folder(folder).path) returned false
+      or any DataFolder.list(listed) returned found {
+        listed.path == data_folder(folder).path and found.is_empty()
+      }
+  }
+
   files = data_folder(folder)
   io.exists(files.path) and not files.list().is_empty()
 }
@@ -123,7 +130,7 @@ pub fn Store.commit<E>(edit self, change: fn(edit Catalog, DataFolder) fails E) 
   }
 
   claim if succeeds {
-    last save_catalog(_, saved) returned _ and identical(@catalog, saved)
+    last save_catalog(place, saved) returned _ and place == @folder and identical(@catalog, saved)
   }
 
   var changed = copy @catalog
