@@ -8,6 +8,11 @@
 - Should leap seconds count? Here every day has 86,400 seconds, so a time such as 23:59:60 is
   refused, and a window across one is measured a second short. Counting them would need a table of
   leap seconds that's kept up to date.
+- Should a row have a size limit? It has none, so a quote that's never closed makes `load` hold the
+  rest of its input in memory before refusing it. A limit would also refuse rows that load today.
+- How many slices should a join cope with? Each commit saves the whole catalog, so that cost grows
+  with the square of their number: 6,400 slices took 25 s. At the default size that's some 100 GB of
+  records, and matters little. Far more would need a journal in place of one catalog.
 
 ## Rules that must always hold
 1. Every combination of one record from each table that shares a long enough window is reported,

@@ -61,7 +61,8 @@ can't be read or written, or is damaged.
 A join takes up to about three times its slice size in memory, plus some 10 MB, provided that no
 single row is near that size. On four cores, of which it uses one, three tables of 5 million records
 took 10 s to join into 8 million windows, in 82 MB. Each slice reads all the long records that cross
-it, so where very many records overlap at once, a larger slice size is faster.
+it, so where very many records overlap at once, a larger slice size is faster. So it is where a join has
+thousands of slices, since each commit saves the list of them all.
 
 ## What's proved, and what's tested
 The proofs hold for all inputs. None says that a call ends or doesn't panic.
@@ -75,8 +76,8 @@ Proved:
 - Every instant is in exactly one of a join's slices. Splitting or finishing a slice never changes
   one that's finished.
 - A record's *reach* is exactly the instants at which a long enough window could start inside it.
-  A split's routing sends a record exactly once to each part that it reaches, and to no other. One
-  shared copy serves all the parts that it runs right across.
+  The route that a split works out for a record serves each part that it reaches exactly once, and
+  no other. One shared copy serves all the parts that it runs right across.
 - Each part is given just the piles of records that were routed to it. A slice is given every long
   pile that crosses it, and a long pile is kept until its last slice is finished.
 - A split is accepted only if the slice is overfull and every part will have a smaller load, as
@@ -84,9 +85,9 @@ Proved:
   is accepted. That the sample finds such a split is only tested.
 
 Only tested, against trying every combination: what carries records between those steps. That's
-reading CSV, writing records into the piles that they were routed to, reading them back in batches
-and passes, and turning windows into CSV. So "exactly once" is proved of each sweep, and tested of a
-whole join.
+reading CSV, following each route to write a record into its piles, reading them back in batches,
+choosing which records a pass needs, and turning windows into CSV. So "exactly once" is proved of
+each sweep, and tested of a whole join.
 
 ### Keeping them
 Proved:
@@ -102,7 +103,7 @@ Proved:
 
 Those proofs are about which calls are made, and in what order. These are only tested:
 - That the calls add up to recovery. That's tried under simulated kills, power cuts, disk errors and
-  damage, and by really killing a join of 600,000 records.
+  damage, including misplaced frames, and by really killing a join of 600,000 records.
 - That the catalog and the frames read back as they were saved, that a new file never takes the
   number of one that's in use, that the locks keep commands apart, and that a join starts over when
   one of its tables is replaced.
