@@ -35,6 +35,7 @@
 - `show` refuses an unfinished join. If it meets damage, it stops there and exits with 3.
 - Damage is bytes that were changed, moved, cut off or lost, or a data file that's been put in
   another's place. In a file from before checksums had a salt, moved frames can go unnoticed.
+  A build from before then calls a catalog with a salt in it damaged, and changes nothing.
 - Running a finished join again does nothing. If one of its tables has been loaded again, it starts
   over, finished or not, and until then `show` gives the old answer with a warning.
 - A finished join keeps its windows when its tables are dropped.

@@ -61,8 +61,8 @@ can't be read or written, or is damaged.
 A join takes up to about three times its slice size in memory, plus some 10 MB, provided that no
 single row is near that size. On four cores, of which it uses one, three tables of 5 million records
 took 10 s to join into 8 million windows, in 82 MB. Each slice reads all the long records that cross
-it, so where very many records overlap at once, a larger slice size is faster. So it is where a join has
-thousands of slices, since each commit saves the list of them all.
+it, so where very many records overlap at once, a larger slice size is faster. It's also faster if a
+join has thousands of slices, since each commit saves the list of them all.
 
 ## What's proved, and what's tested
 The proofs hold for all inputs. None says that a call ends or doesn't panic.
