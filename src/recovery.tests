@@ -317,6 +317,25 @@ test "a store outlasts a power cut once init has succeeded, even after a killed 
   })
 }
 
+test "a table that list has shown outlasts a power cut, even if its load was killed"
+    with scenarios {
+  past_the_end = 80
+  operation = each(1..=past_the_end)
+  with_tables(() => {
+    write_file("new.csv", "start,end\n")
+    (_, killed) = sim.pause_at_file_operation(
+      operation,
+      1m,
+      () => run_command("db load new new.csv"),
+      _ => kill(),
+    )
+    expect operation < past_the_end or killed is none
+    listed = output_of("db list")
+    power_loss()
+    expect output_of("db list") == listed
+  })
+}
+
 test "readers don't wait for a writer" with scenarios {
   with_tables(() => {
     _ = output_of(join_command)
