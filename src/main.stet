@@ -30,6 +30,9 @@ claim never uses files except [
   DataFolder.remove,
 ]
 
+// This is the only way to read the catalog, so its claim covers every command.
+claim never uses io.read except [store.read_catalog]
+
 claim never uses DataFolder.remove except [Store.remove_unused_files]
 claim never uses Store.remove_unused_files except [store.open_to_change, Store.commit]
 claim never uses store.save_catalog except [store.create, Store.commit]

@@ -46,6 +46,11 @@ pub fn create(folder: Path) {
 
 // The latest committed catalog. This doesn't wait for a writer.
 pub fn read_catalog(folder: Path) -> Catalog {
+  // Nobody is given a catalog that a power cut could take back.
+  claim if succeeds {
+    after io.read(_, _) returned _ { io.sync(path: folder) returned _ }
+  }
+
   path = catalog_path(folder)
   saved = io.read(path) catch io.Error { reason: :missing, .. } { fail missing_catalog(folder) }
   body = frames.body_of(saved, catalog_seed) else fail Problem.damaged("{path}")
