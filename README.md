@@ -97,6 +97,8 @@ Proved:
   been durably saved.
 - Clearing up removes no file that the catalog needs, whether for a table, for windows or for a
   slice that's still to be joined. A commit that frees a file saves its catalog first.
+- A catalog's folder is synced after it's read and before any command uses it. That includes
+  `list`, `explain` and `show`.
 - `init` saves an empty catalog only if it found no catalog and no data.
 - A slice counts as finished only with the outcome of joining what it was given. `show` reads only a
   finished join, and succeeds only if it read each slice's windows once, in order, with no failure.

@@ -35,7 +35,6 @@ pub fn create(folder: Path) {
   io.make_folders(data_folder(folder).path)
   if io.exists(catalog_path(folder)) {
     _ = read_catalog(folder)
-    io.sync(folder)
     return
   }
 
@@ -53,6 +52,9 @@ pub fn read_catalog(folder: Path) -> Catalog {
 
   path = catalog_path(folder)
   saved = io.read(path) catch io.Error { reason: :missing, .. } { fail missing_catalog(folder) }
+
+  // Its writer may have been killed before it was durable, or may not have got that far yet.
+  io.sync(folder)
   body = frames.body_of(saved, catalog_seed) else fail Problem.damaged("{path}")
   bytes.try_decode<Catalog>(body) else fail Problem.damaged("{path}")
 }
@@ -114,10 +116,6 @@ pub fn open_to_change(folder: Path) -> Store {
   }
 
   catalog = read_catalog(folder)
-
-  // The last writer may have been killed before its catalog was durable. If a power cut brought
-  // back the one before, that would name files that are about to be removed.
-  io.sync(folder)
   store = Store { folder, writer_lock, files: data_folder(folder), catalog }
   store.remove_unused_files()
   store
