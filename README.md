@@ -46,6 +46,13 @@ start,end,passes.satellite,antennas.antenna,staff.name
 It exits with 1 if a request or its input is refused, 2 for a wrong command line, and 3 if a file
 can't be read or written, or is damaged.
 
+### Limits
+- A time in a leap second, such as 23:59:60, is refused. Every day counts as 86,400 seconds.
+- A row has no size limit, so a quote that's never closed makes `load` hold the rest of its input in
+  memory before refusing it.
+- Each commit saves the list of all a join's slices, so that cost grows with the square of their
+  number: 6,400 slices took 25 s. A larger `--slice-size` makes fewer.
+
 ## How it works
 - **Slices.** A join begins as one slice of all time. For a slice with more than `--slice-size` bytes
   of records, a sample suggests boundaries, and an exact count says what each part would hold. It's
@@ -61,8 +68,7 @@ can't be read or written, or is damaged.
 A join takes up to about three times its slice size in memory, plus some 10 MB, provided that no
 single row is near that size. On four cores, of which it uses one, three tables of 5 million records
 took 10 s to join into 8 million windows, in 82 MB. Each slice reads all the long records that cross
-it, so where very many records overlap at once, a larger slice size is faster. It's also faster if a
-join has thousands of slices, since each commit saves the list of them all.
+it, so where very many records overlap at once, a larger slice size is faster.
 
 ## What's proved, and what's tested
 The proofs hold for all inputs. None says that a call ends or doesn't panic.
