@@ -25,3 +25,21 @@ pub fn windows(tables: [List<Interval>], min_length: Int) -> List<Window> {
 
   partial.filter(window => window.start < window.end and window.end - window.start >= min_length)
 }
+
+fn values_in(cell: Str) -> List<Text> {
+  var values = List<Text>()
+  for part in cell.split(';') {
+    var value = part
+    while value.strip_prefix(" ") is some(rest) { value = rest }
+    while value.strip_suffix(" ") is some(rest) { value = rest }
+    if value != "" { values.push("{value}") }
+  }
+
+  values
+}
+
+// Whether there's one value that all the cells have. If there is, one of them lists it.
+pub fn agree(cells: [Text]) -> Bool {
+  lists = cells.map(cell => values_in(cell))
+  lists.flatten().any(value => lists.all(list => list.has(value) or list.has("*")))
+}

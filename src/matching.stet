@@ -1,0 +1,60 @@
+// What it means for records to agree on the matched columns.
+
+const separator = ';'
+const space = ascii_set(" ")
+
+// The value that stands for every value.
+pub const wildcard: [u8] = "*"
+
+// The values that a cell lists, or that several records have in common.
+pub type Values { pub readonly listed: Set<[u8]> }
+
+pub fn Values.of(cell: [u8]) -> Values {
+  var listed = Set<[u8]>()
+  for part in cell.split(separator) {
+    value = part.trim_chars(space)
+    if not value.is_empty() { listed.add(value) }
+  }
+
+  Values { listed }
+}
+
+pub fn Values.is_everything(self) -> Bool { @listed.has(wildcard) }
+
+pub fn Values.shared_with(self, take other: Values) -> Values {
+  if @is_everything() { return other }
+  if other.is_everything() { return self }
+  other.listed.retain_all(@listed)
+  other
+}
+
+// One table's rows, as `load` stored them. Row i is the line of CSV from bounds[i] to bounds[i +
+// 1]. `positions` says where each matched column is, if the table has it.
+pub data Rows { text: [u8], bounds: [Size], positions: [Size?] }
+
+// A table that doesn't have the column takes no part in it, just as if its cells were all `*`.
+// Cells are read as they're needed, since parsed values take many times the memory of their text.
+pub fn Rows.values(self, row: Size, column: Size) -> Values {
+  position = @positions[column] else return Values.of(wildcard)
+  Values.of(cell_at(@text[@bounds[row]..@bounds[row + 1]], position))
+}
+
+// A quote inside the cell is left doubled. Every stored cell is written that way, so two values are
+// still equal just if they were when they were loaded.
+fn cell_at(line: [u8], position: Size) -> [u8] {
+  var rest = line
+  for _ in 0..position { rest = rest[first_cell_size(rest) + 1..] }
+  cell = rest[..first_cell_size(rest)]
+  if cell.starts_with("\"") { cell[1..cell.size - 1] } else { cell }
+}
+
+fn first_cell_size(line: [u8]) -> Size {
+  if not line.starts_with("\"") { return line.find_or_end(',') }
+  var is_quoted = false
+  for at, byte in line {
+    if byte == '"' { is_quoted = not is_quoted }
+    if byte == ',' and not is_quoted { return at }
+  }
+
+  line.size
+}

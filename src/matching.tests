@@ -1,0 +1,74 @@
+import csv
+import ./model
+
+// The values in the cell at `position` of a row that's been stored as `load` would store it.
+fn with_stored<R: Owned>(cells: [Text], position: Size, use: fn(Values) -> R) -> R {
+  var line = ""
+  csv.add_exact_row(edit line, cells, ',', line_ending: :lf)
+  use(Rows { text: line, bounds: [0, line.size - 1], positions: [position] }.values(0, 0))
+}
+
+fn agree(cells: [Text]) -> Bool {
+  var shared = Values.of(wildcard)
+  for cell in cells { shared = shared.shared_with(Values.of(cell)) }
+  not shared.listed.is_empty()
+}
+
+test "records agree if there's one value that all of them have" {
+  expect agree(["S;X", "X", "*"]) and agree(["*", "*"]) and agree(["S;*", "X"])
+  expect not agree(["a;b", "b;c", "a;c"])
+}
+
+test "spaces around a value and empty values are ignored, and nothing else is" {
+  expect agree([" a b ;;", "c;a b"]) and agree([" * ", "a"])
+  expect not agree(["a", each("A", "a\t", "a\u{a0}", "a*", "**", "a,b", "a b")])
+  expect not agree(["a;", "b;"])
+}
+
+test "a cell with no value agrees with nothing" {
+  empty: Text = each("", " ", " ; ;")
+  other: Text = each("", "*", "a")
+  expect not agree([empty, other]) and not agree([other, empty])
+}
+
+table Piece  | text: Str {
+  a          | "a"
+  b          | "b"
+  separator  | ";"
+  star       | "*"
+  space      | " "
+  quote      | "\""
+  comma      | ","
+  line_break | "\n"
+  order_mark | "\u{feff}"
+}
+
+type Cell = List<Piece> where it.size <= 5
+
+fn text_of(cell: Cell) -> Text { cell.map(piece => "{piece.text}").join("") }
+
+test "cells agree just when the model says so" (a: Cell, b: Cell, c: Cell) {
+  cells = [a, b, c].map(cell => text_of(cell))
+  expect agree(cells) == model.agree(cells)
+}
+
+test "stored cells agree as they did when loaded, whatever is quoted around them" (
+  a: Cell,
+  b: Cell,
+  neighbor: Cell,
+) {
+  // The same values are in a cell that needs quotes and in one that may not.
+  first = text_of(a)
+  second = each(text_of(b), "{first};,")
+  agrees = with_stored([first, text_of(neighbor)], 0, left => {
+    with_stored([text_of(neighbor), "", second], 2, right => {
+      not left.shared_with(right).listed.is_empty()
+    })
+  })
+
+  expect agrees == model.agree([first, second])
+}
+
+test "a table without the column agrees with any value" {
+  expect Rows { text: "a", bounds: [0, 1], positions: [none] }.values(0, 0).is_everything()
+}
