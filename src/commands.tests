@@ -1,7 +1,7 @@
 // Helpers for the tests that run commands on a store named db.
 import random
 import server/scenarios { CommandResult, run_command }
-import ./model { Interval }
+import ./model { Cells, Interval }
 
 // Runs a command that has to succeed, and returns what it printed.
 pub fn output_of(arguments: Str, input: Str = "") -> Text {
@@ -47,4 +47,19 @@ pub fn random_tables(seed: Int, table_count: Size, row_count: Size) -> List<List
     longest = if rng.below(4) == 0 { 24 } else { 4 }
     Interval { start: rng.between(0, 24), length: rng.between(0, longest) }
   }))
+}
+
+const sample_cells: List<Text> = [
+  "a", "a", "a", "b", "b", "c", "A", "a;b", " b ; c", "c;a;a", "*", "*", "b;*", "", " ;",
+]
+
+// A column that two or more of the tables have.
+pub fn random_cells(edit rng: random.Rng, tables: [List<Interval>]) -> Cells {
+  var cells: Cells = []
+  for table in tables {
+    cells.push(table.map(_ => "{sample_cells[rng.below(sample_cells.size)]}"))
+  }
+
+  for _ in 0..rng.below(tables.size - 1) { cells[rng.below(tables.size)] = none }
+  cells
 }

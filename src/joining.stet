@@ -29,7 +29,7 @@ pub fn run(edit opened: Store, name: Name, query: Query, slice_size: SliceSize) 
 fn take_step(edit join: Join, slice_size: SliceSize, files: DataFolder, file: FileNumber) {
   // A slice counts as finished only with the outcome of joining all that it was given.
   claim before Progress.finish_next(_, outcome) {
-    any slice_join.join(work, query, _, _, _) returned made {
+    any slice_join.join(work, query, _, _, _, _) returned made {
       made == outcome and work == (old join).progress.next_work() and query == (old join).query
     }
   }
@@ -58,5 +58,6 @@ fn take_step(edit join: Join, slice_size: SliceSize, files: DataFolder, file: Fi
     }
   }
 
-  join.progress.finish_next(slice_join.join(work, join.query, slice_size, files, file))
+  positions = join.sources.map(_ => List<Size?>())
+  join.progress.finish_next(slice_join.join(work, join.query, positions, slice_size, files, file))
 }

@@ -39,6 +39,30 @@ pub fn Rows.values(self, row: Size, column: Size) -> Values {
   Values.of(cell_at(@text[@bounds[row]..@bounds[row + 1]], position))
 }
 
+// The row's values in each matched column, or none if it has a cell with no value.
+pub fn Rows.all_values(self, row: Size) -> List<Values>? {
+  var all = List<Values>()
+  for column in 0..@positions.size {
+    values = @values(row, column)
+    if values.listed.is_empty() { return none }
+    all.push(values)
+  }
+
+  all
+}
+
+// What's left of the `common` values of each column once the row joins in, or none if it disagrees.
+pub fn Rows.narrow(self, row: Size, common: [Values]) -> List<Values>? {
+  var left = List<Values>()
+  for column, values in common {
+    shared = values.shared_with(@values(row, column))
+    if shared.listed.is_empty() { return none }
+    left.push(shared)
+  }
+
+  left
+}
+
 // A quote inside the cell is left doubled. Every stored cell is written that way, so two values are
 // still equal just if they were when they were loaded.
 fn cell_at(line: [u8], position: Size) -> [u8] {

@@ -43,3 +43,18 @@ pub fn agree(cells: [Text]) -> Bool {
   lists = cells.map(cell => values_in(cell))
   lists.flatten().any(value => lists.all(list => list.has(value) or list.has("*")))
 }
+
+// One column's cells, by table and then by row. A table that doesn't have the column has none.
+pub type Cells = List<List<Text>?>
+
+// The windows whose records agree on every one of the columns.
+pub fn agreeing(found: [Window], columns: [Cells]) -> List<Window> {
+  found.filter(window => columns.all(column => {
+    var cells = List<Text>()
+    for table, row in window.rows {
+      if column[table] is some(all) { cells.push(all[row]) }
+    }
+
+    agree(cells)
+  }))
+}

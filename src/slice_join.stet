@@ -6,6 +6,7 @@
 // with the batches before it, so crowded tables aren't swept against each other for nothing.
 import ./catalog { Query }
 import ./data_files { DataFolder, FileNumber, NewFile }
+import ./matching { Rows }
 import ./periods { Periods }
 import ./progress { Outcome, SliceSize, Work, load_of }
 import ./records { Record }
@@ -60,6 +61,7 @@ type Passes {
   work: Work,
   is_overfull: Bool,
   min_length: MinLength,
+  positions: [List<Size?>],
   files: DataFolder,
   batches: List<Batch>,
   output: Output,
@@ -106,18 +108,27 @@ fn Passes.use_batch(edit self, unread: [Size], starts: Periods, room: Int, share
 fn Passes.sweep_batches(edit self) {
   @count += 1
   tables = @batches.map(batch => batch.spans[..])
+  cells = List.filled_by(@batches.size, table => Rows {
+    text: @batches[table].rows,
+    bounds: @batches[table].row_bounds,
+    positions: @positions[table],
+  })
+
   _ = sweep.each_window(
     tables,
+    cells,
     @work.span,
     @min_length,
     (window, rows) => @output.add(window, @batches, rows),
   )
 }
 
-// Writes the windows that start in the slice to a new file.
+// Writes the windows that start in the slice to a new file. `positions` says where each table has
+// each matched column.
 pub fn join(
   work: Work,
   query: Query,
+  positions: [List<Size?>],
   slice_size: SliceSize,
   files: DataFolder,
   file: FileNumber,
@@ -126,6 +137,7 @@ pub fn join(
     work,
     is_overfull: work.load() > slice_size,
     min_length: query.min_length,
+    positions,
     files,
     batches: query.tables.map(_ => Batch {}),
     output: Output { writer: files.create(NewFile(file)) },

@@ -8,6 +8,10 @@ with Fs, Disk, FileInfo, FileControl = FakeDisk.new()
 
 const record_size = 22  // With a row of one letter.
 
+fn join_by_time(work: Work, query: Query, slice_size: SliceSize, files: DataFolder) -> Outcome {
+  join(work, query, query.tables.map(_ => List<Size?>()), slice_size, files, 99)
+}
+
 // A table of `count` records over the same span, whose rows are a, b, c and so on.
 data Crowd { count: u8, span: Span = Span { start: 0, end: 10 } }
 
@@ -26,7 +30,7 @@ fn joined(crowds: [Crowd], slice_size: SliceSize) -> (Size, List<Text>) {
   }
 
   query = Query { tables: crowds.map(_ => "t"), min_length: 1 }
-  outcome = join(Work { span: spans.all_time, own, long: [] }, query, slice_size, files, 99)
+  outcome = join_by_time(Work { span: spans.all_time, own, long: [] }, query, slice_size, files)
   files.each_frame(outcome.windows, frame => {
     for line in frame.utf8_lossy().lines() { found.push(line.split(',').list()[2..].join("")) }
   })
@@ -49,7 +53,7 @@ test "crowded tables take no passes when a third has nothing for them" {
 fn outcome_of(tables: [List<Interval>], min_length: MinLength, slice_size: SliceSize) -> Outcome {
   files = new_folder()
   work = Work { span: spans.all_time, own: write_piles(files, tables), long: [] }
-  join(work, Query { tables: tables.map(_ => "t"), min_length }, slice_size, files, 99)
+  join_by_time(work, Query { tables: tables.map(_ => "t"), min_length }, slice_size, files)
 }
 
 test "crowded tables take no passes when a third has records only on either side of them" {
@@ -81,7 +85,7 @@ fn frames_of(
   files = new_folder()
   piles = write_piles(files, tables)
   query = Query { tables: tables.map(_ => "t"), min_length }
-  outcome = join(Work { span, own: piles[1..], long: piles[..1] }, query, slice_size, files, 99)
+  outcome = join_by_time(Work { span, own: piles[1..], long: piles[..1] }, query, slice_size, files)
   var found = List<Text>()
   files.each_frame(outcome.windows, frame => found.push(frame.utf8_lossy()))
   expect outcome.window_count == found.sum(frame => frame.count("\n"))

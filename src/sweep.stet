@@ -1,6 +1,7 @@
 // The join of one slice's records, in memory.
 part proofs/sweep
 
+import ./matching { Rows, Values }
 import ./spans { Instant, MinLength, Span }
 
 data Arrival { reach: Span, table: Size, row: Size }
@@ -51,13 +52,14 @@ pub proof fn window_starts_in_every_reach(
 }
 
 // Calls `report` for each combination of one span from every table whose window is long enough and
-// starts in `slice`, in order of that start. It passes the window, and a row for each table. The
-// result lists those calls, for the claims.
+// starts in `slice`, and whose `cells` agree, in order of that start. It passes the window, and a
+// row for each table. The result lists those calls, for the claims.
 //
 // A window starts in just one slice, so no other slice reports it. Here it's found just once, when
 // the last of its records arrives.
 pub fn each_window<E>(
   tables: [[Span]],
+  cells: [Rows],
   slice: Span,
   min_length: MinLength,
   report: fn(Span, [Size]) fails E,
@@ -112,13 +114,25 @@ pub fn each_window<E>(
     now = arrival.reach.start
     spec swept_to = now
     spec arrived = all[..at]
-    if slice.has(now) and has_partners(waiting, arrival) {
+    own_values = cells[arrival.table].all_values(arrival.row)
+    if own_values is some(values) and slice.has(now) and has_partners(waiting, arrival) {
       // Lists are pruned only when there's output to pay for it, or the sweep could be quadratic.
       prune(edit waiting, tables, arrival, min_length)
       rows[arrival.table] = arrival.row
       proof choices_become_due(tables, waiting, arrived, arrival, slice, min_length, rows)
       window = tables[arrival.table][arrival.row]
-      each_choice(tables, waiting, arrival.table, 0, window, edit rows, edit reports, report)
+      each_choice(
+        tables,
+        cells,
+        waiting,
+        arrival.table,
+        0,
+        window,
+        values,
+        edit rows,
+        edit reports,
+        report,
+      )
     } else {
       proof nothing_becomes_due(tables, waiting, arrived, arrival, slice, min_length)
     }
@@ -198,13 +212,15 @@ fn prune(edit waiting: [Waiting], tables: [[Span]], arrival: Arrival, min_length
 }
 
 // Reports each way to choose a waiting row of every table from `first` on, apart from `fixed`.
-// `rows` has the other tables' rows already, and `window` is the time that those share.
+// `rows` has the other tables' rows already. Those share the time `window` and the values `common`.
 fn each_choice<E>(
   tables: [[Span]],
+  cells: [Rows],
   waiting: [Waiting],
   fixed: Size,
   first: Size,
   window: Span,
+  common: [Values],
   edit rows: [Size],
   edit reports: ProofOnly<List<Report>>,
   report: fn(Span, [Size]) fails E,
@@ -247,9 +263,21 @@ fn each_choice<E>(
         )
     }
 
+    left = cells[table].narrow(row, common) else continue
     rows[table] = row
     shared = Span { start: window.start, end: min(window.end, tables[table][row].end) }
 
-    each_choice(tables, waiting, fixed, table + 1, shared, edit rows, edit reports, report)
+    each_choice(
+      tables,
+      cells,
+      waiting,
+      fixed,
+      table + 1,
+      shared,
+      left,
+      edit rows,
+      edit reports,
+      report,
+    )
   }
 }

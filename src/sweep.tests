@@ -1,13 +1,43 @@
-import ./model { Interval, Tick, Window }
+import random
+import ./commands { random_cells, random_tables }
+import ./model { Cells, Interval, Tick, Window }
 
 type Intervals = List<Interval> where it.size <= 8
 type Tables = List<Intervals> where 2 <= it.size <= 4
 
-fn swept(tables: [List<Interval>], slice: Span, min_length: MinLength) -> List<Window> {
+// One table's cells, as lines of CSV.
+data Lines { text: Text = "", bounds: List<Size> = [0], positions: List<Size?> = [] }
+
+fn lines_of(columns: [Cells], table: Size, row_count: Size) -> Lines {
+  var lines = Lines {}
+  for column, cells in columns {
+    lines.positions.push(if cells[table] is none { none } else { column })
+  }
+
+  for row in 0..row_count {
+    for cells in columns {
+      lines.text.add(if cells[table] is some(all) { "{all[row]}," } else { "," })
+    }
+
+    lines.bounds.push(lines.text.size)
+  }
+
+  lines
+}
+
+fn swept(
+  tables: [List<Interval>],
+  slice: Span,
+  min_length: MinLength,
+  columns: [Cells] = [],
+) -> List<Window> {
+  lines = List.filled_by(tables.size, table => lines_of(columns, table, tables[table].size))
+  cells =
+    lines.map(each => Rows { text: each.text, bounds: each.bounds, positions: each.positions })
   as_spans =
     tables.map(table => table.map(row => Span { start: row.start, end: row.start + row.length }))
   var found = List<Window>()
-  _ = each_window(as_spans.map(table => table[..]), slice, min_length, (window, rows) => {
+  _ = each_window(as_spans.map(table => table[..]), cells, slice, min_length, (window, rows) => {
     found.push(Window { start: window.start, end: window.end, rows: rows.map(row => Int(row)) })
   })
 
@@ -45,4 +75,24 @@ test "it isn't enough that each pair overlaps with a third" {
 test "two crowded tables cost little while the third has nothing" {
   crowd = List.filled(50_000, Interval { start: 0, length: 5 })
   expect swept([crowd, crowd, [Interval { start: 5, length: 1 }]], spans.all_time, 1).is_empty()
+}
+
+test "matching leaves out just the windows whose records disagree, and keeps the order" (
+  seed: Int,
+  from: Tick,
+  extra_length: Tick,
+) {
+  tables = random_tables(seed, each(2, 3, 4), 12)
+  var rng = random.new(seed)
+  columns = List.filled_by(each(1, 2), _ => random_cells(edit rng, tables))
+  slice = Span { start: from / 2, end: 100 }
+  min_length = 1 + extra_length / 12
+  expect swept(tables, slice, min_length, columns)
+    == model.agreeing(swept(tables, slice, min_length), columns)
+}
+
+test "records that have several values in common are combined once" {
+  once: List<Interval> = [Interval { start: 3, length: 2 }]
+  cells: Cells = [["a;b;a"], ["b;a;*"], ["b;a"]]
+  expect swept([once, once, once], spans.all_time, 1, [cells, cells]).size == 1
 }
