@@ -17,10 +17,29 @@ pub data Catalog {
 pub Catalog is Bytes { is_saved = true }
 
 pub data Table { columns: List<Text>, record_count: Size, records: Extent }
-pub data Query { tables: List<Name>, min_length: MinLength }
+
+// `matched` is the columns that records have to agree on, in byte order and without repeats.
+pub data Query { tables: List<Name>, min_length: MinLength, matched: List<Text> = [] }
 
 // `sources` are the query's tables as they were when the join began.
 pub data Join { query: Query, sources: List<Table>, progress: Progress }
+
+// The names of the join's tables that have the column, in the join's order.
+pub fn Join.tables_with(self, column: Text) -> List<Name> {
+  var names = List<Name>()
+  for position, source in @sources {
+    if source.columns.has(column) { names.push(@query.tables[position]) }
+  }
+
+  names
+}
+
+// Where each table has each matched column, if it does.
+pub fn Join.matched_positions(self) -> List<List<Size?>> {
+  @sources.map(
+    source => @query.matched.map(column => source.columns.find(column).map(at => Size(at)))
+  )
+}
 
 // A committed file's number is never used again, so a reader can't open the wrong file.
 pub fn Catalog.new_file_number(edit self) -> FileNumber {
@@ -54,8 +73,12 @@ pub fn Catalog.needs_fresh_start(self, name: Name, query: Query) -> Bool {
   }
 
   join = @joins.get(name) else return true
-  if join.query != query {
+  if join.query.tables != query.tables or join.query.min_length != query.min_length {
     fail Problem.refused("the join {name} has other tables or another --min: drop it first")
+  }
+
+  if join.query != query {
+    fail Problem.refused("the join {name} has other --match columns: drop it first")
   }
 
   not @is_current(join)
@@ -69,7 +92,15 @@ pub fn Catalog.start_join(edit self, name: Name, query: Query) {
     piles.push(Pile { table: position, records: table.records })
   }
 
-  @joins[name] = Join { query, sources, progress: Progress.new(piles) }
+  join = Join { query, sources, progress: Progress.new(piles) }
+  lacking = query.matched.filter(column => join.tables_with(column).size < 2)
+  if not lacking.is_empty() {
+    fail Problem.refused(
+      "fewer than two of the join's tables have the column {lacking.join(", or ")}"
+    )
+  }
+
+  @joins[name] = join
 }
 
 pub fn Catalog.join_named(self, name: Name) -> read Join {

@@ -6,16 +6,20 @@ import ./slice_join
 import ./splitting
 import ./store { Store }
 
-pub fn run(edit opened: Store, name: Name, query: Query, slice_size: SliceSize) {
+// Commits a new join, unless there's one to carry on with.
+pub fn begin(edit opened: Store, name: Name, query: Query) {
+  if opened.catalog.needs_fresh_start(name, query) {
+    opened.commit((edit catalog, _) => catalog.start_join(name, query))
+  }
+}
+
+// Finishes a join that has begun.
+pub fn run(edit opened: Store, name: Name, slice_size: SliceSize) {
   claim if succeeds {
     opened.catalog.joins.get(name) is some(join) and join.progress.is_finished()
   }
 
   claim before take_step(_, size, _, _) { size == slice_size }
-
-  if opened.catalog.needs_fresh_start(name, query) {
-    opened.commit((edit catalog, _) => catalog.start_join(name, query))
-  }
 
   while not opened.catalog.joins[name].progress.is_finished() {
     opened.commit((edit catalog, files) => {
@@ -29,8 +33,11 @@ pub fn run(edit opened: Store, name: Name, query: Query, slice_size: SliceSize) 
 fn take_step(edit join: Join, slice_size: SliceSize, files: DataFolder, file: FileNumber) {
   // A slice counts as finished only with the outcome of joining all that it was given.
   claim before Progress.finish_next(_, outcome) {
-    any slice_join.join(work, query, _, _, _, _) returned made {
-      made == outcome and work == (old join).progress.next_work() and query == (old join).query
+    any slice_join.join(work, query, positions, _, _, _) returned made {
+      made == outcome
+        and work == (old join).progress.next_work()
+        and query == (old join).query
+        and positions == (old join).matched_positions()
     }
   }
 
@@ -58,6 +65,6 @@ fn take_step(edit join: Join, slice_size: SliceSize, files: DataFolder, file: Fi
     }
   }
 
-  positions = join.sources.map(_ => List<Size?>())
+  positions = join.matched_positions()
   join.progress.finish_next(slice_join.join(work, join.query, positions, slice_size, files, file))
 }

@@ -57,8 +57,12 @@ type TableNames = List<Name>
 
 type Length = Duration where it >= 0s, "can't be negative"
 
+type MatchedColumns = List<Text>
+  where not it.has("start") and not it.has("end"), "can't be start or end"
+
 data JoinOptions {
-  min: Length = 0s,  // the shortest window to report, such as 10m
+  matched: MatchedColumns,  // a column that records have to agree on, such as site
+  min: Length = 0s,         // the shortest window to report, such as 10m
   // the records to hold in memory, such as 64M
   slice_size: ByteCount = ByteCount { bytes: 32 << 20 },
 }
@@ -78,7 +82,10 @@ ByteCount is FromText {
 }
 
 Options is cli.Cli { store as "STORE", command as "COMMAND" }
-JoinOptions is cli.Cli { min as "--min LENGTH", slice_size as "--slice-size BYTES" }
+
+JoinOptions is cli.Cli {
+  matched as "--match COLUMN", min as "--min LENGTH", slice_size as "--slice-size BYTES"
+}
 
 fn load(folder: Path, name: Name, source: Path?) {
   var input = io.reader_or_stdin(source)
@@ -93,10 +100,19 @@ fn load(folder: Path, name: Name, source: Path?) {
 }
 
 fn join(folder: Path, name: Name, tables: TableNames, options: JoinOptions) {
+  matched = Set.of(options.matched).into_list().sorted()
+
   // Even with no minimum, a window has to have some length.
-  query = Query { tables, min_length: max(options.min.micros(), 1) }
+  query = Query { tables, min_length: max(options.min.micros(), 1), matched }
   var opened = store.open_to_change(folder)
-  joining.run(edit opened, name, query, options.slice_size.bytes)
+  joining.begin(edit opened, name, query)
+
+  // This comes before the work, so that a table that's been left out is noticed at once.
+  if not matched.is_empty() {
+    io.write_stdout(reports.matching(opened.catalog.joins[name]))
+  }
+
+  joining.run(edit opened, name, options.slice_size.bytes)
   io.write_stdout(reports.summary(opened.catalog.joins[name]) + "\n")
 }
 
@@ -134,6 +150,12 @@ fn show(folder: Path, name: Name) {
   })
 }
 
+fn explain(folder: Path, name: Name) {
+  catalog = store.read_catalog(folder)
+  explained = catalog.join_named(name)
+  io.write_stdout(reports.matching(explained) + reports.slices(explained))
+}
+
 fn drop(folder: Path, name: Name) {
   var opened = store.open_to_change(folder)
   opened.commit((edit catalog, _) => catalog.remove(name))
@@ -150,7 +172,7 @@ fn run(options: Options) {
     :load(table, file) => load(folder, table, file.path())
     :join(name, tables, join_options) => join(folder, name, tables, join_options)
     :show(name) => show(folder, name)
-    :explain(name) => io.write_stdout(reports.slices(store.read_catalog(folder).join_named(name)))
+    :explain(name) => explain(folder, name)
     :drop(name) => drop(folder, name)
     :list => io.write_stdout(reports.contents(store.read_catalog(folder)))
   }

@@ -25,6 +25,13 @@ pub fn summary(join: Join) -> Text {
   "unfinished, with {windows} from {join.progress.outcomes.size} of {slices}"
 }
 
+// A line for each matched column, with the tables that take part in it.
+pub fn matching(join: Join) -> Text {
+  join.query.matched
+    .map(column => "matching {column}: {join.tables_with(column).join(", ")}\n")
+    .join("")
+}
+
 // A line for each slice, with what it held and what it gave.
 pub fn slices(join: Join) -> Text {
   var rows: List<List<Text>> = [["from", "until", "own bytes", "long bytes", "passes", "windows"]]

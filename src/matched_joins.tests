@@ -1,0 +1,161 @@
+// Joins with --match, run through the real main on a simulated machine.
+import server/scenarios { read_file_bytes, run_command }
+import ./commands { failure, minute, output_of }
+import ./main as tool
+
+const passes = """
+  satellite,site,band,start,end
+  AQUA,kiruna,X,2027-01-07T09:00:00Z,2027-01-07T09:12:00Z
+  TERRA,kiruna,S;X,2027-01-07T09:20:00Z,2027-01-07T09:30:00Z
+  NOAA,troll,S,2027-01-07T09:40:00Z,2027-01-07T09:50:00Z
+  SUOMI,troll,X,2027-01-07T10:00:00Z,2027-01-07T10:10:00Z
+  METOP,,S,2027-01-07T10:12:00Z,2027-01-07T10:22:00Z
+  GOES,Kiruna,X,2027-01-07T10:24:00Z,2027-01-07T10:34:00Z
+  RELAY,kiruna;troll,*,2027-01-07T10:52:00Z,2027-01-07T11:10:00Z
+  SWARM,kiruna,S,2027-01-07T11:16:00Z,2027-01-07T11:30:00Z
+  """
+
+const antennas = """
+  antenna,band,site,start,end
+  K1,X; S,kiruna,2027-01-07T08:00:00Z,2027-01-07T12:00:00Z
+  T1,S,troll,2027-01-07T08:00:00Z,2027-01-07T11:04:00Z
+  """
+
+const staff = """
+  name,site,start,end
+  Ann,kiruna,2027-01-07T09:02:00Z,2027-01-07T09:35:00Z
+  Bo,*,2027-01-07T09:35:00Z,2027-01-07T10:40:00Z
+  Cy,troll,2027-01-07T10:50:00Z,2027-01-07T12:00:00Z
+  Di,svalbard;kiruna,2027-01-07T11:05:00Z,2027-01-07T11:20:00Z
+  """
+
+fn with_store(scene: fn()) {
+  scenarios.run(tool.main, autostart: false, () => {
+    _ = output_of("db init")
+    scene()
+  })
+}
+
+fn with_station(scene: fn()) {
+  with_store(() => {
+    _ = output_of("db load passes -", passes)
+    _ = output_of("db load antennas -", antennas)
+    _ = output_of("db load staff -", staff)
+    scene()
+  })
+}
+
+const plan = "db join plan passes antennas staff --min 5m"
+const matching_lines = "matching band: passes, antennas\nmatching site: passes, antennas, staff\n"
+
+// The line for a window on the station's day, given the lines that its records were loaded from.
+fn window(start: Str, end: Str, pass: Size, antenna: Size, person: Size) -> Text {
+  sources = [passes.lines()[pass], antennas.lines()[antenna], staff.lines()[person]]
+  "2027-01-07T{start}:00Z,2027-01-07T{end}:00Z,{sources.join(",")}"
+}
+
+test "a matched join gives the windows whose records agree, with their cells as loaded"
+    with scenarios {
+  with_station(() => {
+    expect output_of("{plan} --match site --match band")
+      == "{matching_lines}5 windows from 1 slice\n"
+    expect output_of("db show plan").lines() == [
+      "start,end,passes.satellite,passes.site,passes.band,passes.start,passes.end,"
+        + "antennas.antenna,antennas.band,antennas.site,antennas.start,antennas.end,"
+        + "staff.name,staff.site,staff.start,staff.end",
+      window("09:02", "09:12", pass: 1, antenna: 1, person: 1),
+      window("09:20", "09:30", pass: 2, antenna: 1, person: 1),
+      window("09:40", "09:50", pass: 3, antenna: 2, person: 2),
+      window("10:52", "11:04", pass: 7, antenna: 2, person: 3),
+      window("11:05", "11:10", pass: 7, antenna: 1, person: 4),
+    ]
+  })
+}
+
+test "explain says what was matched, even once the tables have changed" with scenarios {
+  with_station(() => {
+    _ = output_of("{plan} --match site --match band")
+    explained = output_of("db explain plan")
+    expect explained.starts_with("{matching_lines}from ")
+
+    _ = output_of("db load antennas -", "start,end\n")
+    _ = output_of("db drop staff")
+    expect output_of("db explain plan") == explained
+  })
+}
+
+test "columns are listed in byte order, and their tables in the join's" with scenarios {
+  with_store(() => {
+    for table in ["a", "b"] {
+      _ = output_of("db load {table} -", "é,site,Zone,start,end\n")
+    }
+
+    expect output_of("db join plan b a --match é --match site --match Zone")
+      == "matching Zone: b, a\nmatching site: b, a\nmatching é: b, a\n0 windows from 1 slice\n"
+  })
+}
+
+fn lacking(column: Str) -> Text {
+  "fewer than two of the join's tables have the column {column}"
+}
+
+test "a column that fewer than two tables have is refused, and nothing changes" with scenarios {
+  (options, named) = each(
+    ("--match site --match satellite", "satellite"),
+    ("--match Site", "Site"),
+    ("--match name --match site --match bnad", "bnad, or name"),
+  )
+  with_station(() => {
+    before = read_file_bytes("db/catalog")
+    expect run_command("{plan} {options}") == failure(1, lacking(named))
+    expect read_file_bytes("db/catalog") == before
+  })
+}
+
+test "start and end can't be matched" with scenarios {
+  column = each("start", "end")
+  with_station(() => {
+    expect run_command("{plan} --match site --match {column}").exit_code == 2
+  })
+}
+
+test "a join that can't start over for lack of a column keeps its old answer" with scenarios {
+  with_station(() => {
+    _ = output_of("{plan} --match site --match band")
+    before = output_of("db show plan")
+    _ = output_of("db load antennas -", antennas.replace("band", "Band"))
+    expect run_command("{plan} --match site --match band") == failure(1, lacking("band"))
+    expect run_command("db show plan").stdout == before
+  })
+}
+
+test "a join that starts over finds the columns where they are now" with scenarios {
+  with_station(() => {
+    _ = output_of("{plan} --match site --match band")
+    _ = output_of("db load staff -", "band,start,end\nX,{minute(0)},{minute(59)}\n")
+    expect output_of("{plan} --match site --match band") == """
+      matching band: passes, antennas, staff
+      matching site: passes, antennas
+      2 windows from 1 slice
+
+      """
+  })
+}
+
+test "the matched columns are part of a join, but their order and repeats aren't" with scenarios {
+  with_station(() => {
+    printed = output_of("{plan} --match site --match band")
+    before = read_file_bytes("db/catalog")
+    expect output_of("{plan} --match band --match site --match band") == printed
+
+    refusal = failure(1, "the join plan has other --match columns: drop it first")
+    for options in ["", "--match site", "--match site --match band --match name"] {
+      expect run_command("{plan} {options}") == refusal
+    }
+
+    expect read_file_bytes("db/catalog") == before
+    _ = output_of("db drop plan")
+    _ = output_of(plan)
+    expect run_command("{plan} --match site") == refusal
+  })
+}
