@@ -16,23 +16,34 @@ pub fn failure(exit_code: Int, message: Str) -> CommandResult {
 
 pub fn minute(tick: Int) -> Text { "2027-01-07T09:{tick.zero_pad(2)}:00Z" }
 
-fn csv_row(id: Int, interval: Interval) -> Text {
-  "{id},{minute(interval.start)},{minute(interval.start + interval.length)}"
+fn csv_row(tables: [List<Interval>], columns: [Cells], table: Size, id: Int) -> Text {
+  interval = tables[table][id]
+  var row = "{id},{minute(interval.start)},{minute(interval.start + interval.length)}"
+  for cells in columns {
+    if cells[table] is some(all) { row.add(",{all[id]}") }
+  }
+
+  row
 }
 
-// Loads the tables as t0, t1 and so on, and returns those names.
-pub fn load_all(tables: [List<Interval>]) -> Text {
+// Loads the tables as t0, t1 and so on, and returns those names. The columns are c0, c1 and so on.
+pub fn load_all(tables: [List<Interval>], columns: [Cells] = []) -> Text {
   for position, table in tables {
-    rows = List.filled_by(table.size, id => csv_row(id, table[id]) + "\n")
-    _ = output_of("db load t{position} -", "id,start,end\n" + rows.join(""))
+    var header = "id,start,end"
+    for column, cells in columns {
+      if cells[position] is not none { header.add(",c{column}") }
+    }
+
+    rows = List.filled_by(table.size, id => csv_row(tables, columns, position, id) + "\n")
+    _ = output_of("db load t{position} -", "{header}\n" + rows.join(""))
   }
 
   List.filled_by(tables.size, position => "t{position}").join(" ")
 }
 
-pub fn expect_model_windows(tables: [List<Interval>], min_minutes: Int) {
-  expected = model.windows(tables, min_minutes).map(window => {
-    sources = List.filled_by(tables.size, i => csv_row(window.rows[i], tables[i][window.rows[i]]))
+pub fn expect_model_windows(tables: [List<Interval>], min_minutes: Int, matched: [Cells] = []) {
+  expected = model.agreeing(model.windows(tables, min_minutes), matched).map(window => {
+    sources = List.filled_by(tables.size, i => csv_row(tables, matched, i, window.rows[i]))
     "{minute(window.start)},{minute(window.end)},{sources.join(",")}"
   })
 

@@ -1,6 +1,9 @@
 // Joins with --match, run through the real main on a simulated machine.
+import random
 import server/scenarios { read_file_bytes, run_command }
-import ./commands { failure, minute, output_of }
+import ./commands {
+  expect_model_windows, failure, load_all, minute, output_of, random_cells, random_tables,
+}
 import ./main as tool
 
 const passes = """
@@ -157,5 +160,35 @@ test "the matched columns are part of a join, but their order and repeats aren't
     _ = output_of("db drop plan")
     _ = output_of(plan)
     expect run_command("{plan} --match site") == refusal
+  })
+}
+
+type TableCount = Int where 2 <= it <= 4
+type ColumnCount = Int where 1 <= it <= 3
+type MinMinutes = Int where 0 <= it <= 2
+type SmallSize = Int where 1 <= it <= 3000
+
+test "a matched join is the join by time with the windows that disagree left out" (
+  seed: Int,
+  table_count: TableCount,
+  column_count: ColumnCount,
+  min_minutes: MinMinutes,
+  slice_size: SmallSize,
+) with scenarios {
+  tables = random_tables(seed, table_count, 12)
+  var rng = random.new(seed)
+  columns = List.filled_by(column_count, _ => random_cells(edit rng, tables))
+  matches = List.filled_by(column_count, column => "--match c{column}").join(" ")
+  with_store(() => {
+    request = "{load_all(tables, columns)} --min {min_minutes}m --slice-size {slice_size}"
+    _ = output_of("db join plan {request} {matches}")
+    expect_model_windows(tables, min_minutes, columns)
+
+    // They keep their order.
+    _ = output_of("db join all {request}")
+    matched = output_of("db show plan")
+    kept = matched.lines()
+    all = output_of("db show all")
+    expect all.lines().filter(line => kept.has(line)) == kept
   })
 }

@@ -8,7 +8,7 @@ import server/scenarios {
 import ./commands { expect_model_windows, failure, load_all, minute, output_of }
 import ./frames
 import ./main as tool
-import ./model { Interval }
+import ./model { Cells, Interval }
 
 // With this slice size there are several slices, long records, and a slice with several passes.
 const join_command = "db join plan t0 t1 t2 --min 1m --slice-size 400"
@@ -62,11 +62,11 @@ test "whatever interrupts a join and its retry, the next run gives each window o
 }
 
 // Returns false if the join ended before it came to that file operation.
-fn interrupt_join(operation: Int, cuts_power: Bool) -> Bool {
+fn interrupt_join(operation: Int, cuts_power: Bool, command: Str = join_command) -> Bool {
   (_, committed) = sim.pause_at_file_operation(
     operation,
     1m,
-    () => run_command(join_command),
+    () => run_command(command),
     _ => {
       if cuts_power { power_loss() } else { kill() }
     },
@@ -96,6 +96,33 @@ test "a join that's stopped again and again keeps its slices and gives the same 
 
     expect stops_partway >= 3
     expect output_of("db show plan") == uninterrupted
+  })
+}
+
+test "a matched join that's stopped again and again gives the same answer" with scenarios {
+  set_time_limit(300s)
+  cuts_power = each(false, true)
+  sites: Cells = [["a;b", "a", "*", "b"], ["b;a", "b", "*"], ["a;b", "a", "b", "a"]]
+  command = "{join_command} --match c0"
+  with_tables(() => {
+    _ = load_all(tables, [sites])
+    printed = output_of(command)
+    expect_model_windows(tables, 1, [sites])
+    uninterrupted = output_of("db show plan")
+    _ = output_of("db drop plan")
+
+    var operation = 1, stops_partway = 0
+    while interrupt_join(operation, cuts_power, command) {
+      if output_of("db list").contains("unfinished") {
+        expect run_command(join_command).stderr.contains("drop it first")
+        stops_partway += 1
+      }
+
+      operation += 1
+    }
+
+    expect stops_partway >= 3
+    expect output_of(command) == printed and output_of("db show plan") == uninterrupted
   })
 }
 
