@@ -5,6 +5,7 @@ The peak depends on the machine and its allocator, so the gate doesn't run this.
 """
 import os
 import random
+import string
 import subprocess
 import sys
 import tempfile
@@ -47,6 +48,24 @@ SHAPES = {
 }
 
 
+def crowd(count):
+    """Tables in which every record of the first is waiting when the second's arrives."""
+    return [nested(count), [(count, count + 1)], [(0, 2 * count)]]
+
+
+# These are joined with --match on every column. Each has three tables, and for each column, a
+# function from a row's number to its cell.
+MATCHED_SHAPES = {
+    "200 sites": ([scattered(MANY // 3, seed) for seed in range(3)], [lambda row: row % 200]),
+    "one value": (crowd(MANY), [lambda row: "a"]),
+    "a few values": (crowd(MANY), [lambda row: "aaaaaa*b"[row % 8]]),
+    "different values": (crowd(MANY), [lambda row: f"{row:x}"] * 2),
+    "many values": (crowd(MANY // 3), [lambda row: ";".join(string.ascii_letters)]),
+    "three columns": (crowd(MANY), [lambda row: "aaaaaa*b"[row % 8]] * 3),
+    "many columns": (crowd(MANY // 2), [lambda row: "a"] * 20),
+}
+
+
 def peak_of(*arguments):
     child = subprocess.Popen([PROGRAM, "db", *arguments], stdout=subprocess.DEVNULL)
     _, status, usage = os.wait4(child.pid, 0)
@@ -54,29 +73,39 @@ def peak_of(*arguments):
     return usage.ru_maxrss * (1 if sys.platform == "darwin" else 1024)
 
 
-def measure(tables, note_width):
+def measure(tables, columns, is_matched):
     """Yields each command's name, its peak and the most that it may take."""
     peak_of("init")
+    headings = [f"c{number}" for number in range(len(columns))]
+    options = [f"--match={heading}" for heading in headings if is_matched]
     for name, rows in zip("abc", tables):
         with open("table.csv", "w") as file:
-            file.write("start,end,note\n")
-            for start, end in rows:
-                file.write(f"{timestamp(start)},{timestamp(end)},{'x' * note_width}\n")
+            file.write(f"start,end,{','.join(headings)}\n")
+            for row, (start, end) in enumerate(rows):
+                cells = ",".join(str(cell(row)) for cell in columns)
+                file.write(f"{timestamp(start)},{timestamp(end)},{cells}\n")
         yield f"load {name}", peak_of("load", name, "table.csv"), 2 * OVERHEAD
 
     for megabytes in SLICE_MEGABYTES:
-        peak = peak_of("join", "plan", "a", "b", "c", "--slice-size", f"{megabytes}M")
+        peak = peak_of("join", "plan", "a", "b", "c", "--slice-size", f"{megabytes}M", *options)
         yield f"join at {megabytes}M", peak, 3 * megabytes * MB + OVERHEAD
         if megabytes == SLICE_MEGABYTES[-1]:
             yield "show", peak_of("show", "plan"), 2 * OVERHEAD
         peak_of("drop", "plan")
 
 
+def all_shapes():
+    for shape, (tables, note_width) in SHAPES.items():
+        yield shape, measure(tables, [lambda row: "x" * note_width], is_matched=False)
+    for shape, (tables, columns) in MATCHED_SHAPES.items():
+        yield shape, measure(tables, columns, is_matched=True)
+
+
 is_over = False
-for shape, (tables, note_width) in SHAPES.items():
+for shape, peaks in all_shapes():
     with tempfile.TemporaryDirectory() as folder:
         os.chdir(folder)
-        for command, peak, limit in measure(tables, note_width):
+        for command, peak, limit in peaks:
             verdict = "  TOO MUCH" if peak > limit else ""
             print(f"{shape:20} {command:12} {peak // MB:4} MB of {limit // MB:4}{verdict}")
             is_over |= peak > limit

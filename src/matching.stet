@@ -9,41 +9,41 @@ pub const wildcard: [u8] = "*"
 // The values that a cell lists, or that several records have in common.
 pub type Values { pub readonly listed: Set<[u8]> }
 
-pub fn Values.of(cell: [u8]) -> Values {
+pub fn Values.everything() -> Values { Values { listed: Set.of([wildcard]) } }
+
+pub fn Values.of(cell: [u8]) -> Values { Values.everything().shared_with(cell) }
+
+pub fn Values.is_everything(self) -> Bool { @listed.has(wildcard) }
+
+// Those of the values that the cell has too.
+pub fn Values.shared_with(self, cell: [u8]) -> Values {
   var listed = Set<[u8]>()
+  is_everything = @is_everything()
   for part in cell.split(separator) {
     value = part.trim_chars(space)
-    if not value.is_empty() { listed.add(value) }
+    if value == wildcard { return self }
+    if not value.is_empty() and (is_everything or @listed.has(value)) { listed.add(value) }
   }
 
   Values { listed }
 }
 
-pub fn Values.is_everything(self) -> Bool { @listed.has(wildcard) }
-
-pub fn Values.shared_with(self, take other: Values) -> Values {
-  if @is_everything() { return other }
-  if other.is_everything() { return self }
-  other.listed.retain_all(@listed)
-  other
-}
-
-// One table's rows, as `load` stored them. Row i is the line of CSV from bounds[i] to bounds[i +
-// 1]. `positions` says where each matched column is, if the table has it.
+// One table's rows, as the lines of CSV that `load` stored. Each runs from one of the `bounds` to
+// the next. `positions` says where each matched column is, if the table has it.
 pub data Rows { text: [u8], bounds: [Size], positions: [Size?] }
 
 // A table that doesn't have the column takes no part in it, just as if its cells were all `*`.
 // Cells are read as they're needed, since parsed values take many times the memory of their text.
-pub fn Rows.values(self, row: Size, column: Size) -> Values {
-  position = @positions[column] else return Values.of(wildcard)
-  Values.of(cell_at(@text[@bounds[row]..@bounds[row + 1]], position))
+pub fn Rows.cell(self, row: Size, column: Size) -> [u8] {
+  position = @positions[column] else return wildcard
+  cell_at(@text[@bounds[row]..@bounds[row + 1]], position)
 }
 
 // The row's values in each matched column, or none if it has a cell with no value.
-pub fn Rows.all_values(self, row: Size) -> List<Values>? {
+pub inline fn Rows.all_values(self, row: Size) -> List<Values>? {
   var all = List<Values>()
   for column in 0..@positions.size {
-    values = @values(row, column)
+    values = Values.of(@cell(row, column))
     if values.listed.is_empty() { return none }
     all.push(values)
   }
@@ -52,10 +52,10 @@ pub fn Rows.all_values(self, row: Size) -> List<Values>? {
 }
 
 // What's left of the `common` values of each column once the row joins in, or none if it disagrees.
-pub fn Rows.narrow(self, row: Size, common: [Values]) -> List<Values>? {
+pub inline fn Rows.narrow(self, row: Size, common: [Values]) -> List<Values>? {
   var left = List<Values>()
   for column, values in common {
-    shared = values.shared_with(@values(row, column))
+    shared = values.shared_with(@cell(row, column))
     if shared.listed.is_empty() { return none }
     left.push(shared)
   }

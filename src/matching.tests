@@ -1,16 +1,16 @@
 import csv
 import ./model
 
-// The values in the cell at `position` of a row that's been stored as `load` would store it.
-fn with_stored<R: Owned>(cells: [Text], position: Size, use: fn(Values) -> R) -> R {
+// The cell at `position` of a row that's been stored as `load` would store it.
+fn with_stored<R: Owned>(cells: [Text], position: Size, use: fn([u8]) -> R) -> R {
   var line = ""
   csv.add_exact_row(edit line, cells, ',', line_ending: :lf)
-  use(Rows { text: line, bounds: [0, line.size - 1], positions: [position] }.values(0, 0))
+  use(Rows { text: line, bounds: [0, line.size - 1], positions: [position] }.cell(0, 0))
 }
 
 fn agree(cells: [Text]) -> Bool {
-  var shared = Values.of(wildcard)
-  for cell in cells { shared = shared.shared_with(Values.of(cell)) }
+  var shared = Values.everything()
+  for cell in cells { shared = shared.shared_with(cell) }
   not shared.listed.is_empty()
 }
 
@@ -62,7 +62,7 @@ test "stored cells agree as they did when loaded, whatever is quoted around them
   second = each(text_of(b), "{first};,")
   agrees = with_stored([first, text_of(neighbor)], 0, left => {
     with_stored([text_of(neighbor), "", second], 2, right => {
-      not left.shared_with(right).listed.is_empty()
+      not Values.of(left).shared_with(right).listed.is_empty()
     })
   })
 
@@ -70,5 +70,5 @@ test "stored cells agree as they did when loaded, whatever is quoted around them
 }
 
 test "a table without the column agrees with any value" {
-  expect Rows { text: "a", bounds: [0, 1], positions: [none] }.values(0, 0).is_everything()
+  expect Values.of(Rows { text: "a", bounds: [0, 1], positions: [none] }.cell(0, 0)).is_everything()
 }

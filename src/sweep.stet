@@ -1,13 +1,10 @@
 // The join of one slice's records, in memory.
-part proofs/sweep
-
 import ./matching { Rows, Values }
 import ./spans { Instant, MinLength, Span }
+import ./waiting { Waiting }
 
-data Arrival { reach: Span, table: Size, row: Size }
-
-// The rows of one table that have arrived and may still be in reach.
-type Waiting { rows: List<Size> = [], until: Instant = spans.all_time.start }
+// Sorting these is most of a sweep's memory, so they don't hold their times.
+data Arrival { table: Size, row: Size }
 
 // One call of `report`. Only proofs keep these.
 pub spec data Report { window: Span, rows: List<Size> }
@@ -101,30 +98,20 @@ pub fn each_window<E>(
     every i in 1..result.size { result[i - 1].window.start <= result[i].window.start }
   }
 
-  var waiting = tables.map(_ => Waiting {}), rows = List.filled(tables.size, Size(0))
-  var reports: ProofOnly<List<Report>> = proof_only([])
   all = arrivals(tables, min_length)
-  spec var swept_to: Int = spans.all_time.start
-  for at, arrival in all {
-    invariant every later in at..all.size { swept_to <= all[later].reach.start }
-    invariant are_waiting(tables, waiting, all[..at], swept_to, min_length)
-    invariant are_windows(tables, reports, swept_to)
-    invariant are_reported(tables, reports, slice, min_length, all[..at])
-
-    now = arrival.reach.start
-    spec swept_to = now
-    spec arrived = all[..at]
-    own_values = cells[arrival.table].all_values(arrival.row)
-    if own_values is some(values) and slice.has(now) and has_partners(waiting, arrival) {
-      // Lists are pruned only when there's output to pay for it, or the sweep could be quadratic.
-      prune(edit waiting, tables, arrival, min_length)
+  var waiting =
+    List.filled_by(tables.size, table => Waiting(tables[table], cells[table], min_length))
+  var rows = List.filled(tables.size, Size(0))
+  var reports: ProofOnly<List<Report>> = proof_only([])
+  for arrival in all {
+    values = cells[arrival.table].all_values(arrival.row) else continue
+    window = tables[arrival.table][arrival.row]
+    if slice.has(window.start) and has_partners(waiting, arrival.table, window.start, min_length) {
       rows[arrival.table] = arrival.row
-      proof choices_become_due(tables, waiting, arrived, arrival, slice, min_length, rows)
-      window = tables[arrival.table][arrival.row]
       each_choice(
         tables,
         cells,
-        waiting,
+        edit waiting,
         arrival.table,
         0,
         window,
@@ -133,30 +120,16 @@ pub fn each_window<E>(
         edit reports,
         report,
       )
-    } else {
-      proof nothing_becomes_due(tables, waiting, arrived, arrival, slice, min_length)
     }
 
-    spec before = waiting
-    edit own = waiting[arrival.table]
-    own.rows.push(arrival.row)
-    own.until = max(own.until, arrival.reach.end)
-    proof arrival_waits(tables, before, waiting, arrived, arrival, min_length)
-  }
-
-  prove every other: List<Size> {
-    is_due(tables, other, slice, min_length, all) == qualifies(tables, other, slice, min_length)
-  }
-
-  prove every made in reports {
-    made.window.end - made.window.start >= min_length
-      and slice.start <= made.window.start < slice.end
-  } by {
-    prove times_reported(reports, made.rows) > 0
-    window_decides(tables, made.rows, made.window, slice, min_length)
+    waiting[arrival.table].add(arrival.row, values)
   }
 
   reports
+}
+
+fn start_of(tables: [[Span]], arrival: Arrival) -> Instant {
+  tables[arrival.table][arrival.row].start
 }
 
 fn arrivals(tables: [[Span]], min_length: MinLength) -> List<Arrival> {
@@ -168,7 +141,7 @@ fn arrivals(tables: [[Span]], min_length: MinLength) -> List<Arrival> {
   }
 
   claim every j in 0..result.size {
-    every i in 0..j { result[i].reach.start <= result[j].reach.start }
+    every i in 0..j { start_of(tables, result[i]) <= start_of(tables, result[j]) }
   }
 
   var found = List<Arrival>()
@@ -182,33 +155,17 @@ fn arrivals(tables: [[Span]], min_length: MinLength) -> List<Arrival> {
         }
       }
 
-      if span.reach(min_length) is some(reach) { found.push(Arrival { reach, table, row }) }
+      if span.reach(min_length) is not none { found.push(Arrival { table, row }) }
     }
   }
 
-  found.sort_by_int(arrival => arrival.reach.start)
+  found.sort_by_int(arrival => start_of(tables, arrival))
   found
 }
 
-// Whether every other table has a record in reach as this one arrives.
-fn has_partners(waiting: [Waiting], arrival: Arrival) -> Bool {
-  every table in 0..waiting.size {
-    table == arrival.table or waiting[table].until > arrival.reach.start
-  }
-}
-
-// Lets go of the other tables' rows that end too soon to share a window with this arrival.
-fn prune(edit waiting: [Waiting], tables: [[Span]], arrival: Arrival, min_length: MinLength) {
-  proved require all_have_begun(tables, waiting, arrival.reach.start)
-  claim every table in 0..tables.size {
-    is_pruning_of(tables, table, old waiting, waiting, arrival, min_length)
-  }
-
-  for table, records in tables {
-    if table != arrival.table {
-      waiting[table].rows.retain(row => records[row].end - arrival.reach.start >= min_length)
-    }
-  }
+// Whether every other table has a record in reach as one of `own` arrives.
+fn has_partners(waiting: [Waiting], own: Size, now: Instant, min_length: MinLength) -> Bool {
+  every table in 0..waiting.size { table == own or waiting[table].last_end - now >= min_length }
 }
 
 // Reports each way to choose a waiting row of every table from `first` on, apart from `fixed`.
@@ -216,7 +173,7 @@ fn prune(edit waiting: [Waiting], tables: [[Span]], arrival: Arrival, min_length
 fn each_choice<E>(
   tables: [[Span]],
   cells: [Rows],
-  waiting: [Waiting],
+  edit waiting: [Waiting],
   fixed: Size,
   first: Size,
   window: Span,
@@ -225,23 +182,6 @@ fn each_choice<E>(
   edit reports: ProofOnly<List<Report>>,
   report: fn(Span, [Size]) fails E,
 ) {
-  proved require first <= tables.size, is_window_so_far(tables, rows, fixed, first, window)
-  proved require all_have_begun(tables, waiting, window.start)
-  proved require are_windows(tables, reports, window.start)
-
-  claim every table in 0..rows.size {
-    if table < first or table == fixed { rows[table] == (old rows)[table] }
-  }
-
-  claim if succeeds { are_windows(tables, reports, window.start) }
-  claim if succeeds {
-    every other: List<Size> {
-      times_reported(reports, other)
-        == times_reported(old reports, other)
-          + Int(is_choice(waiting, fixed, first, old rows, other))
-    }
-  }
-
   table = if first == fixed { first + 1 } else { first }
   if table == tables.size {
     // The claims are about `reports`, so this has to stay the only call of `report`.
@@ -250,27 +190,21 @@ fn each_choice<E>(
     return
   }
 
-  for at, row in waiting[table].rows {
-    invariant every t in 0..rows.size {
-      if t < first or t == fixed { rows[t] == (old rows)[t] }
-    }
+  // Without this, crowded tables would be combined before a later one was found to have nothing.
+  for later in table + 1..tables.size {
+    if later != fixed and not waiting[later].may_agree(common) { return }
+  }
 
-    invariant every other: List<Size> {
-      times_reported(reports, other)
-        == times_reported(old reports, other) + Int(
-          is_choice(waiting, fixed, first, old rows, other)
-            and waiting[table].rows[..at].has(other[table])
-        )
-    }
-
+  waiting[table].select(common, window.start)
+  for at in 0..waiting[table].candidates().size {
+    row = waiting[table].candidates()[at]
     left = cells[table].narrow(row, common) else continue
     rows[table] = row
     shared = Span { start: window.start, end: min(window.end, tables[table][row].end) }
-
     each_choice(
       tables,
       cells,
-      waiting,
+      edit waiting,
       fixed,
       table + 1,
       shared,
@@ -280,4 +214,16 @@ fn each_choice<E>(
       report,
     )
   }
+}
+
+spec fn is_arrival(tables: [[Span]], arrival: Arrival, min_length: Int) -> Bool {
+  arrival.table < tables.size
+    and arrival.row < tables[arrival.table].size
+    and lasts(tables[arrival.table][arrival.row], min_length)
+}
+
+spec fn lasts(span: Span, min_length: Int) -> Bool { span.end - span.start >= min_length }
+
+spec fn times_arrived(arrived: [Arrival], table: Int, row: Int) -> Int {
+  arrived.count(arrival => arrival.table == table and arrival.row == row)
 }

@@ -96,3 +96,14 @@ test "records that have several values in common are combined once" {
   cells: Cells = [["a;b;a"], ["b;a;*"], ["b;a"]]
   expect swept([once, once, once], spans.all_time, 1, [cells, cells]).size == 1
 }
+
+test "crowded tables cost little where their values differ, or a third has none of them" {
+  crowd = List.filled(20_000, Interval { start: 0, length: 5 })
+  first: List<Interval> = [Interval { start: 0, length: 5 }]
+  here: List<Text> = crowd.map(_ => "here")
+  there: List<Text> = crowd.map(_ => "there")
+  expect swept([crowd, crowd], spans.all_time, 1, [[here, here], [here, there]]).is_empty()
+
+  late = crowd.map(_ => Interval { start: 1, length: 5 })
+  expect swept([late, late, first], spans.all_time, 1, [[here, here, ["there"]]]).is_empty()
+}
