@@ -85,6 +85,8 @@ pub fn Catalog.needs_fresh_start(self, name: Name, query: Query) -> Bool {
 }
 
 pub fn Catalog.start_join(edit self, name: Name, query: Query) {
+  claim if fails { identical(self, old self) }
+
   var sources = List<Table>(), piles = List<Pile>()
   for position, table_name in query.tables {
     table = @tables.get(table_name) else fail Problem.refused("there's no table {table_name}")

@@ -9,6 +9,17 @@ pub const wildcard: [u8] = "*"
 // The values that a cell lists, or that several records have in common.
 pub type Values { pub readonly listed: Set<[u8]> }
 
+// Whether the value is one of those that the cell separates, without the spaces around it.
+pub spec fn lists(cell: [u8], value: [u8]) -> Bool { is_among(cell.parts(';'), value) }
+
+pub spec fn is_among(parts: [[u8]], value: [u8]) -> Bool {
+  value.size > 0 and any part in parts { part.trim_chars(ascii_set(" ")) == value }
+}
+
+pub spec fn cell_has(cell: [u8], value: [u8]) -> Bool { lists(cell, value) or lists(cell, "*") }
+
+pub spec fn Values.has(self, value: [u8]) -> Bool { @listed.has(value) or @listed.has(wildcard) }
+
 pub fn Values.everything() -> Values { Values { listed: Set.of([wildcard]) } }
 
 pub fn Values.of(cell: [u8]) -> Values { Values.everything().shared_with(cell) }
@@ -17,9 +28,21 @@ pub fn Values.is_everything(self) -> Bool { @listed.has(wildcard) }
 
 // Those of the values that the cell has too.
 pub fn Values.shared_with(self, cell: [u8]) -> Values {
+  claim every value: List<u8> { result.has(value) == (@has(value) and cell_has(cell, value)) }
+
   var listed = Set<[u8]>()
   is_everything = @is_everything()
+  spec parts = cell.parts(';')
+  spec var done = 0
   for part in cell.split(separator) {
+    invariant 0 <= done <= parts.size and _rest.remaining() == parts[done..]
+    invariant not is_among(parts[..done], "*")
+    invariant every other: List<u8> {
+      listed.has(other) == (@has(other) and is_among(parts[..done], other))
+    }
+
+    prove part == parts[done]
+    spec done += 1
     value = part.trim_chars(space)
     if value == wildcard { return self }
     if not value.is_empty() and (is_everything or @listed.has(value)) { listed.add(value) }
@@ -39,8 +62,57 @@ pub fn Rows.cell(self, row: Size, column: Size) -> [u8] {
   cell_at(@text[@bounds[row]..@bounds[row + 1]], position)
 }
 
+pub spec fn Rows.has(self, row: Size, column: Size, value: [u8]) -> Bool {
+  cell_has(@cell(row, column), value)
+}
+
+// Whether, in every matched column, there's one value that all the rows have. There's a row for
+// each table.
+pub spec fn agree(tables: [Rows], rows: [Size]) -> Bool {
+  opaque
+  every column in 0..tables[0].positions.size {
+    any value: List<u8> {
+      every table in 0..tables.size { tables[table].has(rows[table], column, value) }
+    }
+  }
+}
+
+// Two records that each name one site are never put together unless it's the same site.
+pub proof fn plain_cells_share_only_themselves(a: [u8], b: [u8], value: [u8]) {
+  require every byte in a + b { byte != ';' and byte != ' ' and byte != '*' }
+
+  claim (cell_has(a, value) and cell_has(b, value))
+    == (a == value and b == value and value.size > 0)
+}
+
+// Whether the row has one of the `common` values in every column.
+pub spec fn Rows.fits(self, row: Size, common: [Values]) -> Bool {
+  every column in 0..common.size {
+    any value: List<u8> { common[column].has(value) and @has(row, column, value) }
+  }
+}
+
+// Whether one of the row's matched cells has no value.
+pub spec fn Rows.has_blank(self, row: Size) -> Bool {
+  any column in 0..@positions.size {
+    every value: List<u8> { not @has(row, column, value) }
+  }
+}
+
+// Whether `all` are just the row's values, column by column.
+pub spec fn Rows.has_just(self, row: Size, all: [Values]) -> Bool {
+  all.size == @positions.size and every column in 0..all.size {
+    every value: List<u8> { all[column].has(value) == @has(row, column, value) }
+  }
+}
+
 // The row's values in each matched column, or none if it has a cell with no value.
 pub inline fn Rows.all_values(self, row: Size) -> List<Values>? {
+  claim if result is none { @has_blank(row) }
+  claim if result is some(all) {
+    @has_just(row, all) and every values in all { not values.listed.is_empty() }
+  }
+
   var all = List<Values>()
   for column in 0..@positions.size {
     values = Values.of(@cell(row, column))
@@ -53,6 +125,15 @@ pub inline fn Rows.all_values(self, row: Size) -> List<Values>? {
 
 // What's left of the `common` values of each column once the row joins in, or none if it disagrees.
 pub inline fn Rows.narrow(self, row: Size, common: [Values]) -> List<Values>? {
+  claim if result is none { not @fits(row, common) }
+  claim if result is some(left) {
+    left.size == common.size and every column in 0..common.size {
+      not left[column].listed.is_empty() and every value: List<u8> {
+        left[column].has(value) == (common[column].has(value) and @has(row, column, value))
+      }
+    }
+  }
+
   var left = List<Values>()
   for column, values in common {
     shared = values.shared_with(@cell(row, column))

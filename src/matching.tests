@@ -8,27 +8,27 @@ fn with_stored<R: Owned>(cells: [Text], position: Size, use: fn([u8]) -> R) -> R
   use(Rows { text: line, bounds: [0, line.size - 1], positions: [position] }.cell(0, 0))
 }
 
-fn agree(cells: [Text]) -> Bool {
+fn cells_agree(cells: [Text]) -> Bool {
   var shared = Values.everything()
   for cell in cells { shared = shared.shared_with(cell) }
   not shared.listed.is_empty()
 }
 
 test "records agree if there's one value that all of them have" {
-  expect agree(["S;X", "X", "*"]) and agree(["*", "*"]) and agree(["S;*", "X"])
-  expect not agree(["a;b", "b;c", "a;c"])
+  expect cells_agree(["S;X", "X", "*"]) and cells_agree(["*", "*"]) and cells_agree(["S;*", "X"])
+  expect not cells_agree(["a;b", "b;c", "a;c"])
 }
 
 test "spaces around a value and empty values are ignored, and nothing else is" {
-  expect agree([" a b ;;", "c;a b"]) and agree([" * ", "a"])
-  expect not agree(["a", each("A", "a\t", "a\u{a0}", "a*", "**", "a,b", "a b")])
-  expect not agree(["a;", "b;"])
+  expect cells_agree([" a b ;;", "c;a b"]) and cells_agree([" * ", "a"])
+  expect not cells_agree(["a", each("A", "a\t", "a\u{a0}", "a*", "**", "a,b", "a b")])
+  expect not cells_agree(["a;", "b;"])
 }
 
 test "a cell with no value agrees with nothing" {
   empty: Text = each("", " ", " ; ;")
   other: Text = each("", "*", "a")
-  expect not agree([empty, other]) and not agree([other, empty])
+  expect not cells_agree([empty, other]) and not cells_agree([other, empty])
 }
 
 table Piece  | text: Str {
@@ -49,7 +49,7 @@ fn text_of(cell: Cell) -> Text { cell.map(piece => "{piece.text}").join("") }
 
 test "cells agree just when the model says so" (a: Cell, b: Cell, c: Cell) {
   cells = [a, b, c].map(cell => text_of(cell))
-  expect agree(cells) == model.agree(cells)
+  expect cells_agree(cells) == model.agree(cells)
 }
 
 test "stored cells agree as they did when loaded, whatever is quoted around them" (

@@ -1,7 +1,9 @@
 // The join of one slice's records, in memory.
-import ./matching { Rows, Values }
+part proofs/sweep
+
+import ./matching { Rows, Values, agree }
 import ./spans { Instant, MinLength, Span }
-import ./waiting { Waiting }
+import ./waiting { Waiting, stays_intact }
 
 // Sorting these is most of a sweep's memory, so they don't hold their times.
 data Arrival { table: Size, row: Size }
@@ -61,13 +63,16 @@ pub fn each_window<E>(
   min_length: MinLength,
   report: fn(Span, [Size]) fails E,
 ) -> ProofOnly<List<Report>> {
+  require have_same_columns(tables, cells)
+
   // Nothing is reported but a combination's own window, if it's long enough and starts in the
-  // slice.
+  // slice, and its records agree.
   claim if succeeds {
     every made in result {
       is_window_of(tables, made.rows, made.window)
         and made.window.end - made.window.start >= min_length
         and slice.start <= made.window.start < slice.end
+        and agree(cells, made.rows)
     }
   }
 
@@ -80,13 +85,14 @@ pub fn each_window<E>(
     }
   }
 
-  // Every combination that has such a window is reported exactly once.
+  // Every such combination is reported exactly once, however many values its records share.
   claim if succeeds {
     every rows: List<Size> {
       every window: Span {
         if is_window_of(tables, rows, window)
             and window.end - window.start >= min_length
-            and slice.start <= window.start < slice.end {
+            and slice.start <= window.start < slice.end
+            and agree(cells, rows) {
           times_reported(result, rows) == 1
         }
       }
@@ -103,14 +109,33 @@ pub fn each_window<E>(
     List.filled_by(tables.size, table => Waiting(tables[table], cells[table], min_length))
   var rows = List.filled(tables.size, Size(0))
   var reports: ProofOnly<List<Report>> = proof_only([])
-  for arrival in all {
-    values = cells[arrival.table].all_values(arrival.row) else continue
+  spec var swept_to: Int = spans.all_time.start
+  for at, arrival in all {
+    invariant every later in at..all.size { swept_to <= start_of(tables, all[later]) }
+    invariant are_waiting(tables, cells, waiting, all[..at], swept_to, min_length)
+    invariant are_windows(tables, reports, swept_to)
+    invariant are_reported(tables, cells, reports, slice, min_length, all[..at])
+
     window = tables[arrival.table][arrival.row]
+    spec arrived = all[..at]
+    prove times_arrived(arrived, arrival.table, arrival.row) == 0
+    prove all[..at + 1] == arrived + [arrival]
+    proof time_passes(tables, cells, waiting, arrived, swept_to, window.start, min_length)
+    spec swept_to = window.start
+    values = cells[arrival.table].all_values(arrival.row) else {
+      proof blank_changes_nothing(tables, cells, waiting, arrived, arrival, slice, min_length)
+      continue
+    }
+
     if slice.has(window.start) and has_partners(waiting, arrival.table, window.start, min_length) {
       rows[arrival.table] = arrival.row
+      proof choices_become_due(tables, cells, waiting, arrived, arrival, slice, min_length, rows)
+      proof own_values_are_common(tables, cells, rows, arrival.table, values)
       each_choice(
         tables,
         cells,
+        min_length,
+        proof_only(arrived),
         edit waiting,
         arrival.table,
         0,
@@ -120,12 +145,36 @@ pub fn each_window<E>(
         edit reports,
         report,
       )
+    } else {
+      proof nothing_becomes_due(tables, cells, waiting, arrived, arrival, slice, min_length)
     }
 
+    prove are_reported(tables, cells, reports, slice, min_length, arrived + [arrival])
+    spec before = waiting
     waiting[arrival.table].add(arrival.row, values)
+    proof arrival_waits(tables, cells, before, waiting, arrived, arrival, min_length)
+  }
+
+  prove every other: List<Size> {
+    is_due(tables, cells, other, slice, min_length, all)
+      == (qualifies(tables, other, slice, min_length) and agree(cells, other))
+  }
+
+  prove every made in reports {
+    made.window.end - made.window.start >= min_length
+      and slice.start <= made.window.start < slice.end
+      and agree(cells, made.rows)
+  } by {
+    prove times_reported(reports, made.rows) > 0
+    window_decides(tables, made.rows, made.window, slice, min_length)
   }
 
   reports
+}
+
+fn have_same_columns(tables: [[Span]], cells: [Rows]) -> Bool {
+  cells.size == tables.size
+    and every table in 0..cells.size { cells[table].positions.size == cells[0].positions.size }
 }
 
 fn start_of(tables: [[Span]], arrival: Arrival) -> Instant {
@@ -168,11 +217,14 @@ fn has_partners(waiting: [Waiting], own: Size, now: Instant, min_length: MinLeng
   every table in 0..waiting.size { table == own or waiting[table].last_end - now >= min_length }
 }
 
-// Reports each way to choose a waiting row of every table from `first` on, apart from `fixed`.
-// `rows` has the other tables' rows already. Those share the time `window` and the values `common`.
+// Reports each way to choose a waiting row of every table from `first` on, apart from `fixed`, so
+// that they all agree. `rows` has the other tables' rows already. Those share the time `window` and
+// the values `common`.
 fn each_choice<E>(
   tables: [[Span]],
   cells: [Rows],
+  min_length: MinLength,
+  arrived: ProofOnly<List<Arrival>>,
   edit waiting: [Waiting],
   fixed: Size,
   first: Size,
@@ -182,13 +234,47 @@ fn each_choice<E>(
   edit reports: ProofOnly<List<Report>>,
   report: fn(Span, [Size]) fails E,
 ) {
+  proved require have_same_columns(tables, cells), first <= tables.size
+  proved require is_window_so_far(tables, rows, fixed, first, window)
+  proved require are_common(cells, rows, fixed, first, common)
+  proved require are_waiting(tables, cells, waiting, arrived, window.start, min_length)
+  proved require are_windows(tables, reports, window.start)
+
+  claim if succeeds {
+    every table in 0..rows.size {
+      if table < first or table == fixed {
+        rows[table] == (old rows)[table] and identical(waiting[table], (old waiting)[table])
+      }
+    }
+  }
+
+  claim if succeeds {
+    are_waiting(tables, cells, waiting, arrived, window.start, min_length)
+  }
+
+  claim if succeeds { are_windows(tables, reports, window.start) }
+  claim if succeeds {
+    every other: List<Size> {
+      times_reported(reports, other)
+        == times_reported(old reports, other) + Int(
+          is_choice(tables, cells, arrived, window.start, min_length, fixed, first, old rows, other)
+        )
+    }
+  }
+
   table = if first == fixed { first + 1 } else { first }
   if table == tables.size {
+    proof only_choice(tables, cells, arrived, window.start, min_length, fixed, first, rows, common)
+
     // The claims are about `reports`, so this has to stay the only call of `report`.
     report(window, rows)
     reports = proof_only(reports + [Report { window, rows }])
     return
   }
+
+  proof choices_fit(
+    tables, cells, waiting, arrived, window.start, min_length, fixed, first, rows, common,
+  )
 
   // Without this, crowded tables would be combined before a later one was found to have nothing.
   for later in table + 1..tables.size {
@@ -196,14 +282,52 @@ fn each_choice<E>(
   }
 
   waiting[table].select(common, window.start)
+  spec selected = waiting[table]
+  spec found = selected.candidates()
+  prove are_waiting(tables, cells, waiting, arrived, window.start, min_length)
   for at in 0..waiting[table].candidates().size {
+    invariant identical(waiting[table], selected)
+    invariant every t in 0..rows.size {
+      if t < first or t == fixed {
+        rows[t] == (old rows)[t] and identical(waiting[t], (old waiting)[t])
+      }
+    }
+
+    invariant are_waiting(tables, cells, waiting, arrived, window.start, min_length)
+    invariant are_windows(tables, reports, window.start)
+    invariant every other: List<Size> {
+      times_reported(reports, other)
+        == times_reported(old reports, other) + Int(
+          is_choice(tables, cells, arrived, window.start, min_length, fixed, first, old rows, other)
+            and found[..at].has(other[table])
+        )
+    }
+
     row = waiting[table].candidates()[at]
+    prove row == found[at] and not found[..at].has(row)
+    prove selected.added.has(row) and selected.is_in_reach(row, window.start)
+    prove times_arrived(arrived, table, row) > 0 and tables[table][row].start <= window.start
     left = cells[table].narrow(row, common) else continue
     rows[table] = row
+    proof common_narrows(cells, old rows, rows, fixed, first, table, common, left)
+    proof choices_split(
+      tables,
+      cells,
+      arrived,
+      window.start,
+      min_length,
+      fixed,
+      first,
+      table,
+      old rows,
+      rows,
+    )
     shared = Span { start: window.start, end: min(window.end, tables[table][row].end) }
     each_choice(
       tables,
       cells,
+      min_length,
+      arrived,
       edit waiting,
       fixed,
       table + 1,
@@ -214,16 +338,4 @@ fn each_choice<E>(
       report,
     )
   }
-}
-
-spec fn is_arrival(tables: [[Span]], arrival: Arrival, min_length: Int) -> Bool {
-  arrival.table < tables.size
-    and arrival.row < tables[arrival.table].size
-    and lasts(tables[arrival.table][arrival.row], min_length)
-}
-
-spec fn lasts(span: Span, min_length: Int) -> Bool { span.end - span.start >= min_length }
-
-spec fn times_arrived(arrived: [Arrival], table: Int, row: Int) -> Int {
-  arrived.count(arrival => arrival.table == table and arrival.row == row)
 }

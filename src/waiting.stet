@@ -1,4 +1,6 @@
 // The rows of one table that a sweep has passed the start of, indexed by their matched values.
+part proofs/waiting
+
 import crc
 import ./matching { Rows, Values, wildcard }
 import ./spans { Instant, MinLength, Span }
@@ -16,15 +18,18 @@ data Bucket { column: Int, hash: Int }
 
 const unfiled = Bucket { column: -1, hash: 0 }
 
+type HashCount = Int where it >= 1
+
 // Some buckets, and the number of entries in them.
 data Search { buckets: List<Bucket>, size: Int }
 
 // Rows that are out of reach stay until a search or a tidying meets them.
 pub type Waiting {
-  spans: [Span],
-  cells: Rows,
-  min_length: MinLength,
-  hash_count: Int,
+  pub readonly spans: [Span],
+  pub readonly cells: Rows,
+  pub readonly min_length: MinLength,
+  pub readonly added: ProofOnly<List<Size>> = proof_only([]),
+  hash_count: HashCount,
   rows: List<Size> = [],
   pub readonly last_end: Instant = spans.all_time.start,
   buckets: Map<Bucket, List<Size>> = Map(),
@@ -33,45 +38,99 @@ pub type Waiting {
   selected: List<Size>? = none,  // With none, all the rows are.
 }
 
+// Whether the row could still be in a window that starts now.
+pub spec fn Waiting.is_in_reach(self, row: Size, now: Int) -> Bool {
+  row < @spans.size and @spans[row].end - now >= @min_length
+}
+
+// Whether it holds only rows that were added, and a search can find all those that are in reach.
+pub spec fn Waiting.is_intact(self, now: Int) -> Bool {
+  opaque
+  @has_rows(now) and @has_index(now)
+}
+
+pub spec fn Waiting.is_of(self, records: [Span], cells: Rows, min_length: Int) -> Bool {
+  @spans == records and identical(@cells, cells) and @min_length == min_length
+}
+
 pub fn Waiting.new(records: [Span], cells: Rows, min_length: MinLength) -> Waiting {
+  claim result.is_of(records, cells, min_length) and result.added.size == 0
+  claim every now: Int { result.is_intact(now) }
+
   bucket_count = min_buckets + records.size / rows_per_bucket
   hash_count = 1 + bucket_count / max(cells.positions.size, 1)
   Waiting { spans: records, cells, min_length, hash_count }
 }
 
-fn Waiting.bucket_for(self, column: Int, value: [u8]) -> Bucket {
-  Bucket { column, hash: Int(crc.crc32c(0, value)) % @hash_count }
+fn bucket_for(column: Int, value: [u8], hash_count: HashCount) -> Bucket {
+  Bucket { column, hash: Int(crc.crc32c(0, value)) % hash_count }
 }
 
 // Adds a row as the sweep comes to its start. `values` are its own.
 pub inline fn Waiting.add(edit self, row: Size, values: [Values]) {
+  proved require row < @spans.size, @is_intact(@spans[row].start), not @added.has(row)
+  proved require @cells.has_just(row, values)
+
+  claim @is_intact(@spans[row].start) and @added == old @added + [row]
+
   if @entry_count >= @tidy_at { @tidy(@spans[row].start) }
   @rows.push(row)
+  @added = proof_only(@added + [row])
   @last_end = max(@last_end, @spans[row].end)
   if not values.is_empty() { @index(row, values) }
 }
 
 fn Waiting.index(edit self, row: Size, values: [Values]) {
+  proved require @cells.has_just(row, values)
+
+  claim gains_only(old @buckets, @buckets, row) and is_filed(@buckets, @cells, @hash_count, row)
+
   room = min_entries + @cells.text.size / bytes_per_entry
   if @entry_count + values.sum(cell => cell.listed.size) > room { return @file(row, unfiled) }
   for column, cell in values {
+    invariant gains_only(old @buckets, @buckets, row)
+    invariant every done in 0..column { is_filed_in(@buckets, @cells, @hash_count, row, done) }
+
     if @cells.positions[column] is none { continue }
-    for value in cell.listed { @file(row, @bucket_for(column, value)) }
+    spec before = @buckets
+    for value in cell.listed {
+      invariant gains_only(before, @buckets, row)
+      invariant every done: List<u8> {
+        if cell.listed.has(done) and not _rest.has(done) {
+          holds(@buckets, bucket_for(column, done, @hash_count), row)
+        }
+      }
+
+      @file(row, bucket_for(column, value, @hash_count))
+    }
   }
 }
 
 fn Waiting.file(edit self, row: Size, bucket: Bucket) {
+  claim gains_only(old @buckets, @buckets, row) and holds(@buckets, bucket, row)
+
   @buckets.get_or_insert(bucket, []).push(row)
   @entry_count += 1
 }
 
 // Lets go of the rows that end too soon to share a window that starts now.
 fn prune(edit rows: List<Size>, records: [Span], now: Instant, min_length: MinLength) {
+  claim every row: Size {
+    rows.has(row)
+      == ((old rows).has(row) and row < records.size and records[row].end - now >= min_length)
+  }
+
+  claim if are_distinct(old rows) { are_distinct(rows) }
+
   rows.retain(row => records[row].end - now >= min_length)
 }
 
 // Frees room in the index, and keeps its buckets' sizes near enough to choose between them.
 fn Waiting.tidy(edit self, now: Instant) {
+  proved require @is_intact(now)
+
+  claim @is_intact(now)
+
   prune(edit @rows, @spans, now, @min_length)
   @entry_count = 0
   for _, edit rows in @buckets {
@@ -81,18 +140,27 @@ fn Waiting.tidy(edit self, now: Instant) {
     @entry_count += rows.size
   }
 
+  prove loses_only_ended(old @buckets, @buckets, @spans, now, @min_length)
   @buckets.retain((_, rows) => not rows.is_empty())
+  prove loses_only_ended(old @buckets, @buckets, @spans, now, @min_length)
   @tidy_at = 2 * @entry_count + 256
 }
 
 // Buckets that between them have every row that could agree with the values, or none if the values
 // rule no row out. Any one column's would do, so this takes the column with the fewest entries.
 fn Waiting.search_for(self, common: [Values]) -> Search? {
+  proved require common.size == @cells.positions.size
+
+  claim if result is some(search) { @is_covered(search, common) }
+
   var best: Search? = none
   for column, values in common {
+    invariant if best is some(search) { @is_covered(search, common) }
+
     if values.is_everything() or @cells.positions[column] is none { continue }
-    var buckets: List<Bucket> = [unfiled, @bucket_for(column, wildcard)]
-    for value in values.listed { buckets.push(@bucket_for(column, value)) }
+    var buckets: List<Bucket> = [unfiled, bucket_for(column, wildcard, @hash_count)]
+    for value in values.listed { buckets.push(bucket_for(column, value, @hash_count)) }
+    prove @has_buckets_for(buckets, column, values)
     size = buckets.sum(bucket => @rows_of(bucket).size)
     if best is some(other) and other.size <= size { continue }
     best = Search { buckets, size }
@@ -107,11 +175,38 @@ fn Waiting.rows_of(self, bucket: Bucket) -> [Size] {
 
 // False if it's plain, without reading any rows, that none agrees with the values.
 pub inline fn Waiting.may_agree(self, common: [Values]) -> Bool {
+  proved require common.size == @cells.positions.size
+
+  claim every now: Int {
+    if @is_intact(now) and not result {
+      every row in @added { not (@is_in_reach(row, now) and @cells.fits(row, common)) }
+    }
+  }
+
   common.is_empty() or not (@search_for(common) is some(search) and search.size == 0)
+}
+
+// Whether `found` are different rows in reach, among which are all those that fit the values.
+pub spec fn Waiting.are_candidates(self, found: [Size], common: [Values], now: Int) -> Bool {
+  are_distinct(found)
+    and (every row in found { @added.has(row) and @is_in_reach(row, now) })
+    and every row in @added {
+      if @is_in_reach(row, now) and @cells.fits(row, common) { found.has(row) }
+    }
+}
+
+pub spec fn are_distinct(rows: [Size]) -> Bool {
+  every j in 0..rows.size {
+    every i in 0..j { rows[i] != rows[j] }
+  }
 }
 
 // Picks out the rows in reach that may agree with the values, for `candidates` to give.
 pub inline fn Waiting.select(edit self, common: [Values], now: Instant) {
+  proved require @is_intact(now), common.size == @cells.positions.size
+
+  claim @is_intact(now) and @are_candidates(@candidates(), common, now)
+
   @selected = if common.is_empty() { none } else { @look_up(common, now) }
   if @selected is none { prune(edit @rows, @spans, now, @min_length) }
 }
@@ -123,17 +218,42 @@ pub fn Waiting.candidates(self) -> [Size] {
 
 // None if the index rules out so few rows that it's cheaper to go through them all.
 fn Waiting.look_up(edit self, common: [Values], now: Instant) -> List<Size>? {
+  proved require @is_intact(now), common.size == @cells.positions.size
+
+  claim loses_only_ended(old @buckets, @buckets, @spans, now, @min_length)
+  claim if result is some(found) { @are_candidates(found, common, now) }
+
   search = try @search_for(common)
   var found = List<Size>()
-  for bucket in search.buckets {
+  for at, bucket in search.buckets {
+    invariant loses_only_ended(old @buckets, @buckets, @spans, now, @min_length)
+    invariant every row in found { @added.has(row) and @is_in_reach(row, now) }
+    invariant every done in 0..at {
+      every row: Size {
+        if holds(old @buckets, search.buckets[done], row) and @is_in_reach(row, now) {
+          found.has(row)
+        }
+      }
+    }
+
     edit rows = @buckets.get(bucket) else continue
     prune(edit rows, @spans, now, @min_length)
     if 2 * (found.size + rows.size) > @rows.size { return none }
     found.extend(rows)
   }
 
+  prove every row in @added {
+    if @is_in_reach(row, now) and @cells.fits(row, common) { found.has(row) }
+  } by {
+    prove is_filed(old @buckets, @cells, @hash_count, row)
+    prove any bucket in search.buckets { holds(old @buckets, bucket, row) }
+  }
+
+  spec gathered = found
   found.sort()
   found.dedup()
+  prove every row: Size { found.has(row) == gathered.has(row) }
   found.sort_by_int(row => @spans[row].start)
+  prove every row: Size { found.has(row) == gathered.has(row) }
   found
 }
