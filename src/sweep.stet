@@ -3,7 +3,7 @@ part proofs/sweep
 
 import ./matching { Rows, Values, agree }
 import ./spans { Instant, MinLength, Span }
-import ./waiting { Waiting, stays_intact }
+import ./waiting { Waiting }
 
 // Sorting these is most of a sweep's memory, so they don't hold their times.
 data Arrival { table: Size, row: Size }
@@ -111,6 +111,7 @@ pub fn each_window<E>(
   var reports: ProofOnly<List<Report>> = proof_only([])
   spec var swept_to: Int = spans.all_time.start
   for at, arrival in all {
+    // The rows that have arrived are waiting, and the combinations of them have been reported.
     invariant every later in at..all.size { swept_to <= start_of(tables, all[later]) }
     invariant are_waiting(tables, cells, waiting, all[..at], swept_to, min_length)
     invariant are_windows(tables, reports, swept_to)
@@ -284,17 +285,10 @@ fn each_choice<E>(
   waiting[table].select(common, window.start)
   spec selected = waiting[table]
   spec found = selected.candidates()
-  prove are_waiting(tables, cells, waiting, arrived, window.start, min_length)
   for at in 0..waiting[table].candidates().size {
     invariant identical(waiting[table], selected)
-    invariant every t in 0..rows.size {
-      if t < first or t == fixed {
-        rows[t] == (old rows)[t] and identical(waiting[t], (old waiting)[t])
-      }
-    }
 
     invariant are_waiting(tables, cells, waiting, arrived, window.start, min_length)
-    invariant are_windows(tables, reports, window.start)
     invariant every other: List<Size> {
       times_reported(reports, other)
         == times_reported(old reports, other) + Int(

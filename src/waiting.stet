@@ -88,7 +88,6 @@ fn Waiting.index(edit self, row: Size, values: [Values]) {
   room = min_entries + @cells.text.size / bytes_per_entry
   if @entry_count + values.sum(cell => cell.listed.size) > room { return @file(row, unfiled) }
   for column, cell in values {
-    invariant gains_only(old @buckets, @buckets, row)
     invariant every done in 0..column { is_filed_in(@buckets, @cells, @hash_count, row, done) }
 
     if @cells.positions[column] is none { continue }

@@ -168,10 +168,6 @@ proof fn time_passes(
   require are_waiting(tables, cells, waiting, arrived, now, min_length), now <= later
 
   claim are_waiting(tables, cells, waiting, arrived, later, min_length)
-
-  prove every table in 0..tables.size { waiting[table].is_intact(later) } by {
-    stays_intact(waiting[table], now, later)
-  }
 }
 
 proof fn agreeing_rows_have_no_blank(tables: [[Span]], cells: [Rows], rows: [Size], table: Size) {
@@ -204,13 +200,6 @@ proof fn newly_due_is_waiting(
     table == arrival.table or waiting[table].last_end - start_of(tables, arrival) >= min_length
   } by {
     agreeing_rows_have_no_blank(tables, cells, rows, table)
-    stays_intact(waiting[table], start_of(tables, arrival), start_of(tables, arrival))
-  }
-
-  prove every table in 0..tables.size {
-    times_arrived(arrived + [arrival], table, rows[table])
-      == times_arrived(arrived, table, rows[table])
-        + if table == arrival.table and rows[table] == arrival.row { 1 } else { 0 }
   }
 }
 
@@ -449,8 +438,6 @@ proof fn only_choice(
   } by {
     prove common[column].has(common[column].listed.key_at(0))
   }
-
-  prove agree(cells, given)
 }
 
 proof fn agreeing_rows_fit(
@@ -503,7 +490,6 @@ proof fn choices_fit(
       }
     }
   } by {
-    agreeing_rows_have_no_blank(tables, cells, rows, table)
     agreeing_rows_fit(tables, cells, fixed, first, given, rows, common, table)
   }
 }

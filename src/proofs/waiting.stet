@@ -99,13 +99,3 @@ spec fn Waiting.is_covered(self, search: Search, common: [Values]) -> Bool {
     }
   }
 }
-
-// Time can pass, since that only puts more rows out of reach.
-pub proof fn stays_intact(waiting: Waiting, now: Int, later: Int) {
-  require waiting.is_intact(now), now <= later
-
-  claim waiting.is_intact(later)
-  claim every row in waiting.added {
-    row < waiting.spans.size and waiting.spans[row].end <= waiting.last_end
-  }
-}
