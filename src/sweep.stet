@@ -241,11 +241,9 @@ fn each_choice<E>(
   proved require are_waiting(tables, cells, waiting, arrived, window.start, min_length)
   proved require are_windows(tables, reports, window.start)
 
-  claim if succeeds {
-    every table in 0..rows.size {
-      if table < first or table == fixed {
-        rows[table] == (old rows)[table] and identical(waiting[table], (old waiting)[table])
-      }
+  claim every table in 0..rows.size {
+    if table < first or table == fixed {
+      rows[table] == (old rows)[table] and identical(waiting[table], (old waiting)[table])
     }
   }
 
@@ -287,7 +285,6 @@ fn each_choice<E>(
   spec found = selected.candidates()
   for at in 0..waiting[table].candidates().size {
     invariant identical(waiting[table], selected)
-
     invariant are_waiting(tables, cells, waiting, arrived, window.start, min_length)
     invariant every other: List<Size> {
       times_reported(reports, other)
