@@ -33,6 +33,8 @@
 - Damage is bytes that were changed, moved, cut off or lost, or a data file that's been put in
   another's place. In a file from before checksums had a salt, moved frames can go unnoticed.
   A build from before then calls a catalog with a salt in it damaged, and changes nothing.
+- A build from before `--match` calls a catalog damaged, and changes nothing, once a later build has
+  saved it with any join in it.
 - Running a finished join again does nothing. If one of its tables has been loaded again, it starts
   over, finished or not, and until then `show` gives the old answer with a warning.
 - A finished join keeps its windows when its tables are dropped.

@@ -6,7 +6,7 @@ and someone is on duty. The tables can be much larger than memory.
 
 ## Using it
 Build it with `stet build -o overlap`. A table is CSV with `start` and `end` columns, which hold
-RFC 3339 times. Any other columns are carried along.
+RFC 3339 times. Any other columns are carried along, and a join can match on them.
 
 ```sh
 cat > passes.csv <<END
@@ -38,13 +38,30 @@ start,end,passes.satellite,antennas.antenna,staff.name
 |-|-|
 | `init` | Makes an empty store in the folder STORE |
 | `load TABLE FILE` | Makes or replaces a table. `-` reads standard input |
-| `join NAME TABLE TABLE… [--min 10m] [--slice-size 32M]` | Runs a join. After a kill, the same command resumes it |
+| `join NAME TABLE TABLE… [--match COLUMN]… [--min 10m] [--slice-size 32M]` | Runs a join. After a kill, the same command resumes it |
 | `show NAME` | Prints each window as CSV, with every column of its source records |
 | `explain NAME` | Prints a join's slices, with their loads and windows, even while it runs |
 | `list`, `drop NAME` | Lists the tables and joins, or removes one |
 
 It exits with 1 if a request or its input is refused, 2 for a wrong command line, and 3 if a file
 can't be read or written, or is damaged.
+
+### Matching
+A join matches on time alone unless it's given `--match`. With `--match site --match band`, it keeps
+only the windows whose records also agree on both columns.
+- Only the tables that have a column take part in it, and at least two have to. Names are exact, and
+  `start` and `end` can't be matched.
+- A cell lists values separated by `;`. Spaces around a value and empty values are ignored.
+  Otherwise values are compared exactly, case included. The value `*` stands for every value.
+- Records agree if there's one value that all of them have. So `S;X`, `X` and `*` agree, but `a;b`,
+  `b;c` and `a;c` don't. A cell with no value agrees with nothing, not even `*`.
+- The columns are part of the join, as `--min` is. To change them, drop it first.
+
+`join` and `explain` first say which tables take part, so look there for a misspelled heading:
+```
+matching band: passes, antennas
+matching site: passes, antennas, staff
+```
 
 ### Limits
 - A time in a leap second, such as 23:59:60, is refused. Every day counts as 86,400 seconds.
@@ -62,6 +79,9 @@ can't be read or written, or is damaged.
 - **Exactly once.** A window belongs to the slice that it starts in. A sweep joins each slice in
   memory, in several passes if it's overfull and can't be split. Each of those passes is given only
   records that can share a window with the ones already in memory.
+- **Matching.** The slices and passes are the same as without it. The sweep keeps an index of the
+  records in progress, by value. For each table in turn, it looks up the values that the records
+  chosen so far share, in whichever column has the fewest entries for them, and checks what it finds.
 - **Commits.** Each load, split and finished slice writes one new checksummed file in STORE/data,
   syncs it, and then replaces STORE/catalog, which names the files that count.
 
@@ -70,15 +90,32 @@ single row is near that size. On four cores, of which it uses one, three tables 
 took 10 s to join into 8 million windows, in 82 MB. Each slice reads all the long records that cross
 it, so where very many records overlap at once, a larger slice size is faster.
 
+A month at 200 sites, with 1.4 million passes, takes about 4 s and 50 MB to match on site and band.
+The order of the `--match` options makes no difference. These shapes of data are much slower:
+- **Columns that only rule records out together.** If many records in progress agree on each column
+  alone, they're checked one by one. 200,000 passes that each had 200 such antennas took 3 s to
+  find nothing.
+- **A linking table that's listed last.** If one table has only `site` and another only `satellite`,
+  every pair of theirs in progress is tried against the table that has both. List that one first: in
+  one trial, that took 1 s in place of about a minute.
+- **More records at one instant than fit in the slice size.** Each batch is still swept against
+  every batch of the other tables, whatever their values. Two tables of a million such records took
+  26 s. A larger `--slice-size` cures that.
+- **Very many values.** A cell is read again each time that it's checked, so one with thousands of
+  values is slow. The index also has room for only about 32,000 values and one more for each 16
+  bytes of a table's rows in the slice. If the records in progress list more than that, the rest
+  are checked one by one.
+
 ## What's proved, and what's tested
 The proofs hold for all inputs. None says that a call ends or doesn't panic.
 
 ### Finding the windows
 Proved:
 - Of the records that it's given, the sweep reports each combination exactly once if its window is
-  long enough and starts in the slice. It gives the right window, keeps to order of start, and
-  reports nothing else, so records that merely touch are never combined. The proof is about a list
-  that's kept beside the sweep's one call that reports a window.
+  long enough and starts in the slice, and its records agree on every matched column, however many
+  values they share. It gives the right window, keeps to order of start, and reports nothing else,
+  so records that merely touch are never combined. The proof is about a list that's kept beside the
+  sweep's one call that reports a window. It covers splitting a cell into values, and the index.
 - Every instant is in exactly one of a join's slices. Splitting or finishing a slice never changes
   one that's finished.
 - A record's *reach* is exactly the instants at which a long enough window could start inside it.
@@ -94,6 +131,9 @@ Only tested, against trying every combination: what carries records between thos
 reading CSV, following each route to write a record into its piles, reading them back in batches,
 choosing which records a pass needs, and turning windows into CSV. So "exactly once" is proved of
 each sweep, and tested of a whole join.
+
+For matching, these are also only tested: finding a column's cell in a row, that windows which start
+together keep the order that they have without `--match`, the refusals and the `matching` lines.
 
 ### Keeping them
 Proved:
@@ -111,7 +151,8 @@ Proved:
 
 Those proofs are about which calls are made, and in what order. These are only tested:
 - That the calls add up to recovery. That's tried under simulated kills, power cuts, disk errors and
-  damage, including misplaced frames, and by really killing a join of 600,000 records.
+  damage, including misplaced frames, and by really killing a join of 600,000 records. Matched
+  joins are tried under simulated kills and power cuts.
 - That the catalog and the frames read back as they were saved, that a new file never takes the
   number of one that's in use, that the locks keep commands apart, and that a join starts over when
   one of its tables is replaced.
@@ -122,6 +163,6 @@ piles fit together, in each split and in each catalog that's read. A checksum co
 bytes, its place in its file, and a random salt that the catalog keeps for that file.
 
 ### Measured
-Peak memory is measured by hand, with `slow/memory.py ./overlap`, on five shapes of data and six
-slice sizes. It fails if a join takes more than three times its slice size plus 12 MB. The tests
-check only the sizes of batches and write buffers.
+Peak memory is measured by hand, with `slow/memory.py ./overlap`, on twelve shapes of data, seven of
+them matched, and six slice sizes. It fails if a join takes more than three times its slice size
+plus 12 MB. The tests check only the sizes of batches, write buffers and the index.
