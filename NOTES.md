@@ -1,5 +1,12 @@
 # Notes
 
+## Open question
+- **Should `show` print part of a period that an unfinished join hasn't got through?** The ticket has
+  either option work "from the slices committed so far". But if the period runs past those, windows
+  that are open in it may be missing, against rule 7 and the ticket's own rule 9. So that's refused
+  for now, and the message gives the latest `--until` that works. It means that `--from` alone needs
+  a finished join. If a partial list is wanted, it needs a way to ask for one, such as `--partial`.
+
 ## Rules that must always hold
 1. Every combination of one record from each table that shares a long enough window is reported,
    with that window and those records, and nothing else is. A matched join gives exactly those
@@ -13,6 +20,8 @@
 5. A long record isn't copied into each slice that it crosses.
 6. An overfull slice is split only when that reduces its load.
 7. An unfinished or damaged answer is never passed off as a whole one.
+8. Each line shown for a period is a line of the whole plan, unchanged and in the same order.
+9. A window that's open during the period is listed, however long before it began.
 
 ## Other rules
 - An interval includes its start and excludes its end. An empty one is stored, and overlaps nothing.
@@ -29,14 +38,17 @@
   `explain` prints them for the tables as they were when the join began.
 - A join is refused, and nothing changes, if fewer than two of its tables have a matched column.
   That includes one that would start over, which keeps its old answer.
-- `show` refuses an unfinished join. If it meets damage, it stops there and exits with 3.
+- `show` refuses an unfinished join, and prints nothing, unless the committed slices reach as far as
+  its `--until`. If it meets damage, it stops there and exits with 3. It doesn't read the slices
+  that start at or after `--until`, so it doesn't notice damage in those.
 - Damage is bytes that were changed, moved, cut off or lost, or a data file that's been put in
   another's place. In a file from before checksums had a salt, moved frames can go unnoticed.
   A build from before then calls a catalog with a salt in it damaged, and changes nothing.
 - A build from before `--match` calls a catalog damaged, and changes nothing, once a later build has
   saved it with any join in it.
 - Running a finished join again does nothing. If one of its tables has been loaded again, it starts
-  over, finished or not, and until then `show` gives the old answer with a warning.
+  over, finished or not, and until then `show` gives the old answer with a warning. That goes for
+  a period of an unfinished join too.
 - A finished join keeps its windows when its tables are dropped.
 - A join's name can't be reused with other tables, another `--min` or other matched columns until
   it's dropped. The columns' order and repeats don't matter, and the slice size may change from one
