@@ -3,12 +3,12 @@ import csv
 import io
 import streams
 import system
-import time
 import ./catalog { Table }
 import ./data_files { DataFolder, FileNumber, NewFile }
 import ./problems { Problem }
 import ./records { Record }
 import ./spans { Instant, Span }
+import ./times
 
 // Writes the input's rows to a new data file. The first bad row refuses the whole input.
 pub fn write_table(edit input: io.Reader, files: DataFolder, file: FileNumber) -> Table {
@@ -48,28 +48,7 @@ fn span_of(rows: csv.LineReader) -> Span {
 
 fn time_in(rows: csv.LineReader, column: Str) -> Instant {
   text = rows.get(column) else fail missing_columns()
-  moment = time.parse(text)
-    else fail bad_line(rows.line, "{column} isn't a time such as 2027-01-07T09:30:00Z")
-
-  // Rounding could make two records that overlap touch instead.
-  if is_finer_than_microseconds(text) {
-    fail bad_line(rows.line, "{column} is finer than a microsecond")
-  }
-
-  // A leap second is parsed as the second after it, so records that are apart could overlap.
-  if is_in_leap_second(text) { fail bad_line(rows.line, "{column} is in a leap second") }
-
-  Instant.of(moment.micros()) else panic("a parsed time is in the years 0 to 9999")
-}
-
-fn is_finer_than_microseconds(timestamp: [u8]) -> Bool {
-  (_, some(fraction)) = timestamp.cut('.') else return false
-  digit_count = fraction.find_where(byte => not byte.is_digit()) else fraction.size
-  digit_count > 6 and fraction[6..digit_count].any(digit => digit != '0')
-}
-
-fn is_in_leap_second(timestamp: [u8]) -> Bool {
-  timestamp["YYYY-MM-DDThh:mm:".size..].starts_with("60")
+  times.parse(text) catch flaw { fail bad_line(rows.line, "{column} {flaw.message}") }
 }
 
 fn bad_line(line: Int, reason: Str) -> Problem { :refused("line {line}: {reason}") }
