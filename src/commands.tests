@@ -51,6 +51,23 @@ pub fn expect_model_windows(tables: [List<Interval>], min_minutes: Int, matched:
   expect shown.lines()[1..].map(line => "{line}").sorted() == expected.sorted()
 }
 
+pub fn period_options(from: Int?, until: Int?) -> Text {
+  from_option = from.map(tick => " --from {minute(tick)}") else ""
+  until_option = until.map(tick => " --until {minute(tick)}") else ""
+  from_option + until_option
+}
+
+// What the model keeps of a whole plan, whose times all come from `minute`.
+pub fn part_of(whole: Str, from: Int?, until: Int?) -> Text {
+  lines = whole.lines()
+  kept = lines[1..].filter(line => {
+    ticks = line.split(',').list()[..2].map(time => time[14..16].to_int() else panic("a minute"))
+    model.is_open_during(ticks[0], ticks[1], from, until)
+  })
+
+  (lines[..1] + kept).join("\n") + "\n"
+}
+
 // Mostly short intervals, and some that are long.
 pub fn random_tables(seed: Int, table_count: Size, row_count: Size) -> List<List<Interval>> {
   var rng = random.new(seed)

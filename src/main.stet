@@ -10,7 +10,10 @@ import ./loading
 import ./problems { Problem }
 import ./progress { Progress, SliceSize }
 import ./reports
+import ./spans { Instant, Span }
 import ./store { Store }
+import ./times
+import ./window_lines
 
 // A catalog is never saved between beginning a data file and finishing it.
 claim before store.save_catalog(_, _) {
@@ -47,7 +50,7 @@ type Command =
   | init                                               // make an empty store in the folder STORE
   | load(table: Name, file: cli.FileOrDash)            // make or replace a table from CSV
   | join(name: Name, tables: TableNames, JoinOptions)  // run a join, or resume it
-  | show(join: Name)                                   // print a join's windows as CSV
+  | show(join: Name, ShowOptions)                      // print a join's windows as CSV
   | explain(join: Name)                                // print a join's slices
   | drop(name: Name)                                   // remove a table or a join
   | list                                               // list the tables and joins
@@ -81,11 +84,45 @@ ByteCount is FromText {
   }
 }
 
+data ShowOptions {
+  from: Time?,   // only the windows that end after this time
+  until: Time?,  // only the windows that start before this time
+} where is_in_order(from, until), "--from has to be before --until"
+
+fn is_in_order(from: Time?, until: Time?) -> Bool {
+  if from is some(start) and until is some(end) { start.instant < end.instant } else { true }
+}
+
+// With neither option there's no period, and with one it's open at the other end.
+fn ShowOptions.period(self) -> Span? {
+  if @from is none and @until is none { return none }
+  Span {
+    start: @from?.instant else spans.all_time.start,
+    end: @until?.instant else spans.all_time.end,
+  }
+}
+
+data Time { instant: Instant }
+
+Time is Shown {
+  fn text(self) -> Text { "{spans.timestamp(@instant)}" }
+}
+
+Time is FromText {
+  misfit = "must be a time such as 2027-01-07T09:30:00Z, in whole microseconds and no leap second"
+
+  fn read(text: Str) -> Time? {
+    Time { instant: times.parse(text) catch _ { return none } }
+  }
+}
+
 Options is cli.Cli { store as "STORE", command as "COMMAND" }
 
 JoinOptions is cli.Cli {
   matched as "--match COLUMN", min as "--min LENGTH", slice_size as "--slice-size BYTES"
 }
+
+ShowOptions is cli.Cli { from as "--from TIME", until as "--until TIME" }
 
 fn load(folder: Path, name: Name, source: Path?) {
   var input = io.reader_or_stdin(source)
@@ -116,7 +153,7 @@ fn join(folder: Path, name: Name, tables: TableNames, options: JoinOptions) {
   io.write_stdout(reports.summary(opened.catalog.joins[name]) + "\n")
 }
 
-fn show(folder: Path, name: Name) {
+fn show(folder: Path, name: Name, period: Span?) {
   // Only a finished join is shown. It succeeds only if each slice's windows were read, once and in
   // order, with no damage found.
   claim before DataFolder.each_frame(_, extent, _) {
@@ -145,7 +182,12 @@ fn show(folder: Path, name: Name) {
 
     io.with_stdout(print => {
       print(reports.header(shown))
-      for outcome in shown.progress.outcomes { files.each_frame(outcome.windows, print) }
+      for outcome in shown.progress.outcomes {
+        files.each_frame(outcome.windows, lines => {
+          wanted = period else return print(lines)
+          print(window_lines.during(lines, wanted) else fail files.damage_in(outcome.windows.file))
+        })
+      }
     })
   })
 }
@@ -171,7 +213,7 @@ fn run(options: Options) {
     :init => store.create(folder)
     :load(table, file) => load(folder, table, file.path())
     :join(name, tables, join_options) => join(folder, name, tables, join_options)
-    :show(name) => show(folder, name)
+    :show(name, show_options) => show(folder, name, show_options.period())
     :explain(name) => explain(folder, name)
     :drop(name) => drop(folder, name)
     :list => io.write_stdout(reports.contents(store.read_catalog(folder)))

@@ -58,3 +58,10 @@ pub fn agreeing(found: [Window], columns: [Cells]) -> List<Window> {
     agree(cells)
   }))
 }
+
+// Whether some minute of the window is in the period, which may be open at either end.
+pub fn is_open_during(start: Int, end: Int, from: Int?, until: Int?) -> Bool {
+  any tick in start..end {
+    not (from is some(first) and tick < first) and not (until is some(last) and tick >= last)
+  }
+}

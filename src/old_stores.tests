@@ -51,6 +51,8 @@ test "a store with no salts can be shown, and its tables joined with new ones" w
     write_store(unsalted_store)
     sources = "{minute(0)},{minute(10)},{minute(5)},{minute(20)}"
     expect output_of("db show plan").lines()[1..] == ["{minute(5)},{minute(10)},{sources}"]
+    expect output_of("db show plan --from {minute(9)}") == output_of("db show plan")
+    expect output_of("db show plan --from {minute(10)}").lines().size == 1
 
     new_row = "{minute(7)},{minute(30)}"
     _ = output_of("db load c -", "start,end\n{new_row}\n")

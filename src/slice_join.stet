@@ -13,7 +13,7 @@ import ./records { Record }
 import ./spans { MinLength, Span, timestamp }
 import ./sweep
 
-// Windows are saved as lines of CSV, with about this many bytes in a frame.
+// Windows are saved as lines of CSV. A frame has about this many bytes of them, in whole lines.
 const frame_bytes = 64 << 10
 
 // One table's records, in memory. The rows lie end to end, so that each needs no allocation.
