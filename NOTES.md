@@ -56,5 +56,6 @@
 - A split has to save more than a quarter of the slice size in every part. A slice in which some
   table has no records is never split, since it has no windows.
 - Commands that change a store wait for each other, so a load waits for a running join. `show`,
-  `explain` and `list` don't wait for them. What those three report counts as committed, so they
-  sync the store's folder first, and exit with 3 if that fails.
+  `explain` and `list` don't wait for them, except that `show` waits for the moment in which one is
+  removing unused files. What those three report counts as committed, so they sync the store's
+  folder first, and exit with 3 if that fails.

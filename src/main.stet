@@ -8,7 +8,7 @@ import ./data_files { DataFolder, Writer }
 import ./joining
 import ./loading
 import ./problems { Problem }
-import ./progress { Progress, SliceSize }
+import ./progress { Outcome, Progress, Slice, SliceSize }
 import ./reports
 import ./spans { Instant, Span }
 import ./store { Store }
@@ -153,36 +153,42 @@ fn join(folder: Path, name: Name, tables: TableNames, options: JoinOptions) {
   io.write_stdout(reports.summary(opened.catalog.joins[name]) + "\n")
 }
 
+spec fn is_after(slice: Slice, period: Span?) -> Bool {
+  period is some(wanted) and wanted.end <= slice.span.start
+}
+
 fn show(folder: Path, name: Name, period: Span?) {
-  // Only a finished join is shown. It succeeds only if each slice's windows were read, once and in
-  // order, with no damage found.
+  // It reads each slice's windows at most once, and in order. With no period, it reads only a
+  // finished join.
   claim before DataFolder.each_frame(_, extent, _) {
     last Catalog.join_named(_, asked) returned shown
       and asked == name
-      and shown.progress.outcomes.size == shown.progress.slices.size
+      and (every i in shown.progress.outcomes.size..shown.progress.slices.size {
+        is_after(shown.progress.slices[i], period)
+      })
       and shown.progress.outcomes.get(DataFolder.each_frame.calls.size) is some(outcome)
       and extent == outcome.windows
   }
 
+  // It succeeds only if it found no damage, and left out no slice but those after the period.
   claim if succeeds {
     DataFolder.each_frame never failed
       and last Catalog.join_named(_, _) returned shown
-      and DataFolder.each_frame.calls.size == shown.progress.slices.size
+      and every i in DataFolder.each_frame.calls.size..shown.progress.slices.size {
+        is_after(shown.progress.slices[i], period)
+      }
   }
 
   store.with_snapshot(folder, (catalog, files) => {
     shown = catalog.join_named(name)
-    if not shown.progress.is_finished() {
-      fail Problem.refused("the join {name} is unfinished: run it again")
-    }
-
+    outcomes = outcomes_to_show(name, shown.progress, period)
     if not catalog.is_current(shown) {
       io.print_error("overlap: the tables have changed since the join {name} ran")
     }
 
     io.with_stdout(print => {
       print(reports.header(shown))
-      for outcome in shown.progress.outcomes {
+      for outcome in outcomes {
         files.each_frame(outcome.windows, lines => {
           wanted = period else return print(lines)
           print(window_lines.during(lines, wanted) else fail files.damage_in(outcome.windows.file))
@@ -190,6 +196,26 @@ fn show(folder: Path, name: Name, period: Span?) {
       }
     })
   })
+}
+
+// Refuses if any window that's asked for could be in a slice that isn't finished.
+fn outcomes_to_show(name: Name, progress: Progress, period: Span?) -> [Outcome] {
+  if period is some(wanted) {
+    return progress.outcomes_before(wanted.end) else fail unfinished_period(name, progress)
+  }
+
+  if not progress.is_finished() { fail unfinished(name) }
+  progress.outcomes
+}
+
+fn unfinished(name: Name, advice: Str = "") -> Problem {
+  :refused("the join {name} is unfinished: run it again{advice}")
+}
+
+fn unfinished_period(name: Name, progress: Progress) -> Problem {
+  if progress.outcomes.is_empty() { return unfinished(name) }
+  reached = spans.timestamp(progress.slices[progress.outcomes.size].span.start)
+  unfinished(name, ", or give an --until no later than {reached}")
 }
 
 fn explain(folder: Path, name: Name) {

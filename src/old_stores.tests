@@ -127,6 +127,7 @@ test "a store from before --match can resume its join, and match its tables" wit
     b = "y,{minute(5)},{minute(25)}"
     mixed = "{minute(5)},{minute(10)},x,{minute(0)},{minute(10)},{b}"
     agreeing = "{minute(20)},{minute(25)},y,{minute(20)},{minute(30)},{b}"
+    expect output_of("db show plan --until {minute(10)}").lines()[1..] == [mixed]
     expect output_of("db join plan a b") == "2 windows from 3 slices\n"
     expect output_of("db show plan").lines()[1..] == [mixed, agreeing]
 

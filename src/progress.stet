@@ -1,7 +1,7 @@
 // How far a join has got: its slices in order of time, and the outcomes of those that are finished.
 import bytes { Bytes }
 import ./data_files { Extent, FileNumber }
-import ./spans { Span }
+import ./spans { Instant, Span }
 
 // The bytes of records that a slice should hold. One with more is overfull.
 pub type SliceSize = Int where it >= 1
@@ -123,6 +123,13 @@ pub fn Progress.new(take tables: List<Pile>) -> Progress {
 }
 
 pub fn Progress.is_finished(self) -> Bool { @outcomes.size == @slices.size }
+
+// The outcomes that have every window that starts before `until`, or none if one is still to come.
+// They go back to the first slice, since a window is kept where it starts, however long it lasts.
+pub fn Progress.outcomes_before(self, until: Instant) -> [Outcome]? {
+  count = @slices.find_where(slice => slice.span.start >= until) else @slices.size
+  if count <= @outcomes.size { @outcomes[..count] } else { none }
+}
 
 pub fn Progress.next_work(self) -> Work {
   require not @is_finished()

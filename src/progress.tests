@@ -73,3 +73,19 @@ test "a long pile is read by each slice that it crosses, even one that's split a
 
   expect loads == [100, 100, 100, 3]
 }
+
+test "the windows before an instant are known once the slices that start before it are finished" {
+  var progress = Progress.new([pile(1, 1000)])
+  expect progress.try_split_next(split_with([1, 2, 3], 100), 100)
+  expect progress.outcomes_before(spans.all_time.start)?.size == 0
+  for finished, end in [0, 10] {
+    expect progress.outcomes_before(end) is none
+    progress.finish_next(outcome_in(4 + finished))
+    expect progress.outcomes_before(end) == progress.outcomes[..]
+    expect progress.outcomes_before(end + 1) is none
+  }
+
+  progress.finish_next(outcome_in(6))
+  expect progress.outcomes_before(0) == progress.outcomes[..1]
+  expect progress.outcomes_before(spans.all_time.end) == progress.outcomes[..]
+}

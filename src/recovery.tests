@@ -2,10 +2,12 @@
 import sim
 import tasks
 import server/scenarios {
-  check_all_or_nothing, check_concurrent, kill, power_loss, read_file_bytes, remove_file,
-  run_command, start_command, write_file,
+  CommandResult, check_all_or_nothing, check_concurrent, kill, power_loss, read_file_bytes,
+  remove_file, run_command, start_command, write_file,
 }
-import ./commands { expect_model_windows, failure, load_all, minute, output_of }
+import ./commands {
+  expect_model_windows, failure, load_all, minute, output_of, part_of, period_options,
+}
 import ./frames
 import ./main as tool
 import ./model { Cells, Interval }
@@ -157,6 +159,78 @@ test "a join that's resumed after a table was replaced doesn't mix the two" with
   })
 }
 
+// A period has to be shown whole if the committed slices reach its end, and otherwise not at all.
+// Returns how many windows were shown.
+fn expect_periods_so_far(whole: Str) -> Int {
+  explained = run_command("db explain plan")
+  if explained.exit_code != 0 { return 0 }
+  pending = explained.stdout.lines().first_where(line => line.ends_with("pending"))
+  reached = pending.map(line => line.cut(' ').0)
+  advice = if reached is some(time) and time != "-" {
+    ", or give an --until no later than {time}"
+  } else {
+    ""
+  }
+
+  periods: List<(Int?, Int?)> = [(none, 5), (2, 6), (8, 9), (8, 12), (17, 30), (3, none)]
+  var window_count = 0
+  for (from, until) in periods {
+    shown = run_command("db show plan{period_options(from, until)}")
+    if reached is some(time) and not (until is some(end) and time != "-" and minute(end) <= time) {
+      expect shown == failure(1, "the join plan is unfinished: run it again{advice}")
+    } else {
+      expect shown == CommandResult { stdout: part_of(whole, from, until) }
+      window_count += shown.stdout.lines().size - 1
+    }
+  }
+
+  window_count
+}
+
+// A join keeps `show` out while it removes unused files, so a pause just then holds up both. This
+// says whether that happened, and if so lets the join end.
+fn is_show_held_up() -> Bool {
+  began = Clock.monotonic()
+  _ = run_command("db show plan --until {minute(5)}")
+  if Clock.monotonic() - began < 1s { return false }
+  _ = tasks.sleep(1m)
+  true
+}
+
+type Interruption = pause | kill | power_cut
+
+test "a running or stopped join shows just the periods that it has got through" with scenarios {
+  set_time_limit(300s)
+  interruption = each(Interruption.all)
+  with_tables(() => {
+    _ = output_of(join_command)
+    whole = output_of("db show plan")
+    var operation = 1, held_up_count = 0, early_counts = Set<Int>()
+    loop {
+      _ = run_command("db drop plan")
+      (joined, seen) = sim.pause_at_file_operation(
+        operation,
+        2s,  // After a long pause, the join's own file operation would time out.
+        () => run_command(join_command),
+        _ => {
+          if interruption is :kill { kill() }
+          if interruption is :power_cut { power_loss() }
+          (is_show_held_up(), expect_periods_so_far(whole))
+        },
+      )
+
+      (is_held_up, window_count) = seen else break
+      held_up_count += Int(is_held_up)
+      early_counts.add(window_count)
+      if interruption is :pause { expect joined.exit_code == 0 }
+      operation += 1
+    }
+
+    expect early_counts.size >= 4
+    expect if interruption is :pause { held_up_count < operation / 5 } else { held_up_count == 0 }
+  })
+}
+
 test "drop happens wholly or not at all" with scenarios {
   name = each("plan", "t0")
   with_tables(() => {
@@ -256,6 +330,23 @@ test "harm to an unfinished join never changes the answer" (
     } else {
       expect_model_windows(tables, 1)
     }
+  })
+}
+
+test "harm to any file never changes a period's windows unreported" (
+  position: u16,
+  harm: Harm,
+  file_choice: u8,
+) with scenarios {
+  with_tables(() => {
+    _ = output_of(join_command)
+    expected = part_of(output_of("db show plan"), 8, 12)
+    name = harm_a_file(file_choice, harm, position)
+    shown = run_command("db show plan{period_options(8, 12)}")
+    expect shown == CommandResult { stdout: expected }
+      or (shown.exit_code == 3
+        and shown.stderr.contains(name)
+        and expected.starts_with(shown.stdout))
   })
 }
 
