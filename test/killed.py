@@ -6,6 +6,7 @@ import random
 import re
 import subprocess
 import time
+from datetime import datetime
 
 PROGRAM = os.environ["PROGRAM"]
 ROWS = 200_000
@@ -55,6 +56,7 @@ run("init")
 a, b, c = Table("a"), Table("b"), Table("c")
 
 committed = kills = 0
+early_periods = []
 for _ in range(KILLS):
     join = subprocess.Popen([PROGRAM, "db", *JOIN], stdout=subprocess.DEVNULL)
     while join.poll() is None and finished_slices() <= committed:
@@ -66,6 +68,8 @@ for _ in range(KILLS):
     assert finished_slices() > committed, "a committed slice was lost"
     committed = finished_slices()
     kills += 1
+    reached = re.search(r"^(\S+) .* pending$", run("explain", "plan"), re.MULTILINE)[1]
+    early_periods.append((reached, run("show", "plan", "--until", reached)))
 
 assert kills > 0, "the join was never interrupted"
 print(f"{run(*JOIN).strip()}, after {kills} kills")
@@ -76,4 +80,11 @@ expected = [
     for pair_start, pair_end, b_row in b.shared_with(a_start, a_end)
     for start, end, c_row in c.shared_with(pair_start, pair_end)
 ]
-assert sorted(run("show", "plan").splitlines()[1:]) == sorted(expected), "the windows differ"
+header, *whole = run("show", "plan").splitlines()
+assert sorted(whole) == sorted(expected), "the windows differ"
+
+starts = [datetime.fromisoformat(line.partition("Z")[0]) for line in whole]
+for reached, shown in early_periods:
+    until = datetime.fromisoformat(reached.rstrip("Z"))
+    before = [line for start, line in zip(starts, whole) if start < until]
+    assert shown.splitlines() == [header, *before], f"the windows before {reached} differ"

@@ -10,6 +10,7 @@ SITES = [f"site{number}" for number in range(200)]
 PASSES = 1_400_000
 MONTH = 30 * 86_400
 SHIFT = 8 * 3600
+DAY_START, DAY_END = 20 * 86_400 + 3600, 21 * 86_400 + 3600  # Windows run across both of these.
 ANTENNA_BANDS = ["S;X", "Ka"]
 TIME_LIMIT = 60  # It takes a few seconds. Trying every combination would take hours.
 
@@ -49,7 +50,7 @@ shifts = [
 ]
 
 # The windows are too many to keep, so they're compared by their number and the sum of their hashes.
-count = checksum = 0
+count = checksum = day_checksum = 0
 with open("passes.csv", "w") as file:
     file.write("site,band,start,end\n")
     for _ in range(PASSES):
@@ -62,12 +63,16 @@ with open("passes.csv", "w") as file:
         if band == "L":
             continue
         for shift in range(start // SHIFT, (end - 1) // SHIFT + 1):
-            window = times(max(start, shift * SHIFT), min(end, (shift + 1) * SHIFT))
+            opens, closes = max(start, shift * SHIFT), min(end, (shift + 1) * SHIFT)
+            window = times(opens, closes)
             for site in sites:
                 antenna = antennas[site, "Ka" if band == "Ka" else "S;X"]
                 for person in filter(None, [shifts[shift][site], shifts[shift].get("*")]):
                     count += 1
-                    checksum += hash(f"{window},{row},{antenna},{person}\n")
+                    line_hash = hash(f"{window},{row},{antenna},{person}\n")
+                    checksum += line_hash
+                    if opens < DAY_END and closes > DAY_START:
+                        day_checksum += line_hash
 
 with open("antennas.csv", "w") as file:
     file.write("band,site,start,end\n" + "\n".join(antennas.values()))
@@ -87,7 +92,10 @@ for name, tables, columns in [
     print(f"{summary.splitlines()[-1]}, in {time.monotonic() - began:.1f} s")
     assert summary.splitlines()[-1].startswith(f"{count:,} windows"), f"expected {count:,}"
 
-with subprocess.Popen([PROGRAM, "db", "show", "plan"], text=True, stdout=subprocess.PIPE) as show:
-    next(show.stdout)
-    assert sum(map(hash, show.stdout)) == checksum, "the windows differ"
-assert show.returncode == 0
+day_from, day_until = times(DAY_START, DAY_END).split(",")
+for options, expected in [([], checksum), (["--from", day_from, "--until", day_until], day_checksum)]:
+    command = [PROGRAM, "db", "show", "plan", *options]
+    with subprocess.Popen(command, text=True, stdout=subprocess.PIPE) as show:
+        next(show.stdout)
+        assert sum(map(hash, show.stdout)) == expected, f"the windows differ, given {options}"
+    assert show.returncode == 0

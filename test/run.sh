@@ -26,9 +26,15 @@ start,end,passes.satellite,antennas.antenna,staff.name
 2027-01-07T09:02:00Z,2027-01-07T09:12:00Z,AQUA,north,Ann
 END
 
+"$PROGRAM" station show plan --from 2027-01-07T00:00:00Z --until 2027-01-08T00:00:00Z > day.csv
+diff windows.csv day.csv
+"$PROGRAM" station show plan --from 2027-01-07T10:10:00+01:00 > rest.csv
+diff windows.csv rest.csv
+
 # Output that can't be written is an exit code of 3, from every command that prints.
 if [ -w /dev/full ]; then
-  for command in "show plan" "explain plan" list "join plan passes antennas staff --min 10m"; do
+  for command in "show plan" "show plan --from 2027-01-07T00:00:00Z" "explain plan" list \
+    "join plan passes antennas staff --min 10m"; do
     code=0
     "$PROGRAM" station $command > /dev/full 2> error || code=$?
     test $code = 3 || { echo "$command exited with $code"; exit 1; }
