@@ -179,6 +179,8 @@ fn show(folder: Path, name: Name, period: Span?) {
       }
   }
 
+  claim before window_lines.during(_, wanted) { period == wanted }
+
   store.with_snapshot(folder, (catalog, files) => {
     shown = catalog.join_named(name)
     outcomes = outcomes_to_show(name, shown.progress, period)

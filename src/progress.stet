@@ -127,8 +127,26 @@ pub fn Progress.is_finished(self) -> Bool { @outcomes.size == @slices.size }
 // The outcomes that have every window that starts before `until`, or none if one is still to come.
 // They go back to the first slice, since a window is kept where it starts, however long it lasts.
 pub fn Progress.outcomes_before(self, until: Instant) -> [Outcome]? {
+  claim (result is none) == any i in @outcomes.size..@slices.size { @slices[i].span.start < until }
+
+  claim if result is some(found) {
+    found.size <= @outcomes.size
+      and found == @outcomes[..found.size]
+      and every i in 0..@slices.size { (i < found.size) == (@slices[i].span.start < until) }
+  }
+
   count = @slices.find_where(slice => slice.span.start >= until) else @slices.size
   if count <= @outcomes.size { @outcomes[..count] } else { none }
+}
+
+// However long before the period a window began, the slice that it starts in is among those given.
+pub proof fn no_open_window_is_missed(progress: Progress, period: Span, window: Span, at: Size) {
+  require window.shared_with(period) is not none
+  require at < progress.slices.size and progress.slices[at].span.has(window.start)
+
+  claim if progress.outcomes_before(period.end) is some(found) {
+    at < found.size and found[at] == progress.outcomes[at]
+  }
 }
 
 pub fn Progress.next_work(self) -> Work {
