@@ -39,12 +39,30 @@ start,end,passes.satellite,antennas.antenna,staff.name
 | `init` | Makes an empty store in the folder STORE |
 | `load TABLE FILE` | Makes or replaces a table. `-` reads standard input |
 | `join NAME TABLE TABLE… [--match COLUMN]… [--min 10m] [--slice-size 32M]` | Runs a join. After a kill, the same command resumes it |
-| `show NAME` | Prints each window as CSV, with every column of its source records |
+| `show NAME [--from TIME] [--until TIME]` | Prints each window as CSV, with every column of its source records |
 | `explain NAME` | Prints a join's slices, with their loads and windows, even while it runs |
 | `list`, `drop NAME` | Lists the tables and joins, or removes one |
 
 It exits with 1 if a request or its input is refused, 2 for a wrong command line, and 3 if a file
 can't be read or written, or is damaged.
+
+### Showing a period
+`--from` and `--until` have `show` print only the windows that share some time with a period:
+```sh
+./overlap station show plan --from 2027-01-07T00:00:00Z --until 2027-01-08T00:00:00Z  # one day
+./overlap station show plan --from 2027-01-07T10:10:00+01:00                          # from then on
+```
+- The period includes `--from` and excludes `--until`, so a window that only touches it is left out.
+  With just one of them, it's open at the other end.
+- Windows are printed whole and in their usual order, however long before the period they began. One
+  that runs across midnight is listed on both days. A period with none gives the header alone.
+- Times are written as in a table, and `--from` has to be before `--until`.
+- It works on a join that's still running or was killed, as soon as the committed slices reach
+  `--until`. Before that, or with no `--until`, windows could be missing, so it prints nothing and
+  exits with 1. Once a slice is committed, the message gives the latest `--until` that works.
+
+It reads every slice that starts before `--until`. For a month's plan of 1.4 million windows, the
+first day takes under 0.1 s and the last about 0.5 s.
 
 ### Matching
 A join matches on time alone unless it's given `--match`. With `--match site --match band`, it keeps
@@ -135,6 +153,19 @@ each sweep, and tested of a whole join.
 For matching, these are also only tested: finding a column's cell in a row, that windows which start
 together keep the order that they have without `--match`, the refusals and the `matching` lines.
 
+### Showing them
+Proved:
+- `show` succeeds only if it read each slice's windows once, in order, with no failure. The only
+  slices that it leaves out are those that start at or after `--until`, and it reads no windows
+  unless all the others are finished. So with neither option, it reads only a finished join.
+- The slice that a window starts in is among those read for any period that the window is open in.
+- Saved windows are cut into lines at just the line breaks that are outside quotes. Of those lines,
+  a period keeps exactly the ones whose times share some time with it, unchanged and in order.
+
+Only tested: reading the times in the options and in a line, that the kept lines are what's printed,
+and the messages. Periods are compared with a plain filter of the whole plan, including while a join
+is paused, killed or has lost power at each of its file operations.
+
 ### Keeping them
 Proved:
 - Finishing a data file succeeds only if all that was buffered has been written, and that file and
@@ -146,8 +177,7 @@ Proved:
 - A catalog's folder is synced after it's read and before any command uses it. That includes
   `list`, `explain` and `show`.
 - `init` saves an empty catalog only if it found no catalog and no data.
-- A slice counts as finished only with the outcome of joining what it was given. `show` reads only a
-  finished join, and succeeds only if it read each slice's windows once, in order, with no failure.
+- A slice counts as finished only with the outcome of joining what it was given.
 
 Those proofs are about which calls are made, and in what order. These are only tested:
 - That the calls add up to recovery. That's tried under simulated kills, power cuts, disk errors and
