@@ -62,7 +62,7 @@ can't be read or written, or is damaged.
   exits with 1. Once a slice is committed, the message gives the latest `--until` that works.
 
 It reads every slice that starts before `--until`. For a month's plan of 1.4 million windows, the
-first day takes under 0.1 s and the last about 0.5 s.
+first day takes about 0.1 s and the last about 0.6 s.
 
 ### Matching
 A join matches on time alone unless it's given `--match`. With `--match site --match band`, it keeps
