@@ -125,72 +125,82 @@ The order of the `--match` options makes no difference. These shapes of data are
   are checked one by one.
 
 ## What's proved, and what's tested
-The proofs hold for all inputs. None says that a call ends or doesn't panic.
+The proofs cover single steps, for all inputs. None says that a command succeeds, ends or doesn't
+panic. Reading the command line, and all the messages, are only tested.
 
 ### Finding the windows
-Proved:
-- Of the records that it's given, the sweep reports each combination exactly once if its window is
-  long enough and starts in the slice, and its records agree on every matched column, however many
-  values they share. It gives the right window, keeps to order of start, and reports nothing else,
-  so records that merely touch are never combined. The proof is about a list that's kept beside the
-  sweep's one call that reports a window. It covers splitting a cell into values, and the index.
-- Every instant is in exactly one of a join's slices. Splitting or finishing a slice never changes
-  one that's finished.
-- A record's *reach* is exactly the instants at which a long enough window could start inside it.
-  The route that a split works out for a record serves each part that it reaches exactly once, and
-  no other. One shared copy serves all the parts that it runs right across.
-- Each part is given just the piles of records that were routed to it. A slice is given every long
-  pile that crosses it, and a long pile is kept until its last slice is finished.
-- A split is accepted only if the slice is overfull and every part will have a smaller load, as
-  counted from the sizes of its piles. One that saves over a quarter of the slice size in every part
-  is accepted. That the sample finds such a split is only tested.
+Proved of one sweep, which joins the records that are in memory:
+- It reports a combination exactly once if its window is long enough and starts in the slice, and
+  its records agree on every matched column, however many values they share.
+- It reports nothing else, so records that merely touch are never combined.
+- Each window has the right times, and they come in order of start. A slice that takes several
+  passes has a sweep for each, so a whole plan can be out of order.
 
-Only tested, against trying every combination: what carries records between those steps. That's
-reading CSV, following each route to write a record into its piles, reading them back in batches,
-choosing which records a pass needs, and turning windows into CSV. So "exactly once" is proved of
-each sweep, and tested of a whole join.
+That covers splitting a cell into values, and the index. The proof is about a list of the reported
+windows, so it's only tested that each one on the list is really passed on.
+
+Proved of the slices:
+- Every instant is in exactly one of a join's slices, and a finished slice never changes.
+- A split assigns a record, once, to each part in which a long enough window could start inside it,
+  and to no other. One shared copy serves all the parts that it runs right across.
+- Each part is given just the groups of records that were stored for it. A group of long records is
+  given to every slice that it crosses, and kept until the last of those is finished.
+- A split is accepted only if the slice is overfull and every part will hold fewer bytes. One that
+  saves over a quarter of the slice size in every part is accepted. That a join looks for such a
+  split, and finds it, is only tested.
+
+**For a whole join, "exactly once" is only tested,** against trying every combination. The steps
+in between aren't proved: reading CSV, storing each record where it was assigned, reading records
+back, choosing those that a pass needs, and turning windows into CSV.
 
 For matching, these are also only tested: finding a column's cell in a row, that windows which start
-together keep the order that they have without `--match`, the refusals and the `matching` lines.
+together keep the order that they have without `--match`, and the refusals.
 
 ### Showing them
 Proved:
-- `show` succeeds only if it read each slice's windows once, in order, with no failure. The only
-  slices that it leaves out are those that start at or after `--until`, and it reads no windows
-  unless all the others are finished. So with neither option, it reads only a finished join.
-- The slice that a window starts in is among those read for any period that the window is open in.
-- Saved windows are cut into lines at just the line breaks that are outside quotes. Of those lines,
-  a period keeps exactly the ones whose times share some time with it, unchanged and in order.
+- `show` succeeds only if it read each slice's windows once, in order, with no failure. It may leave
+  out only the slices that start at or after `--until`.
+- It reads no windows unless all the slices that it needs are finished. With no `--until`, that's
+  the whole join.
+- If a window is open during a period, the slice that it starts in is read, however early that is.
+- Saved windows are cut into lines only at line breaks outside quotes. A period keeps exactly the
+  lines whose times share some time with it, unchanged and in order.
 
-Only tested: reading the times in the options and in a line, that the kept lines are what's printed,
-and the messages. Periods are compared with a plain filter of the whole plan, including while a join
-is paused, killed or has lost power at each of its file operations.
+Only tested: reading the times in a saved line, and that the kept lines are what's printed. Periods
+are compared with a plain filter of the whole plan, including while a join is paused, killed or has
+lost power at each of its file operations.
 
 ### Keeping them
-Proved:
-- Finishing a data file succeeds only if all that was buffered has been written, and that file and
-  the data folder have been synced. It writes nothing after the file's sync. No catalog is saved
-  between beginning a data file and finishing one, and a change succeeds only once its catalog has
-  been durably saved.
-- Clearing up removes no file that the catalog needs, whether for a table, for windows or for a
-  slice that's still to be joined. A commit that frees a file saves its catalog first.
-- A catalog's folder is synced after it's read and before any command uses it. That includes
-  `list`, `explain` and `show`.
-- `init` saves an empty catalog only if it found no catalog and no data.
-- A slice counts as finished only with the outcome of joining what it was given.
+These proofs are about which file operations a command makes, and in what order. They assume that
+STORE stays the same folder. **Don't move or replace a store, or change a link to it, while a
+command is changing it.** It can wipe out the store that takes its place (REVIEWS.md, bug 1).
 
-Those proofs are about which calls are made, and in what order. These are only tested:
-- That the calls add up to recovery. That's tried under simulated kills, power cuts, disk errors and
-  damage, including misplaced frames, and by really killing a join of 600,000 records. Matched
-  joins are tried under simulated kills and power cuts.
-- That the catalog and the frames read back as they were saved, that a new file never takes the
-  number of one that's in use, that the locks keep commands apart, and that a join starts over when
-  one of its tables is replaced.
+Proved:
+- A data file counts as finished only once it's been written in full, and it and its folder have
+  been synced.
+- No catalog is saved between beginning a data file and finishing one, and a change succeeds only
+  once its catalog has been durably saved.
+- Clearing up removes no file that the command's catalog needs, whether for a table, for windows or
+  for a slice that's still to be joined. A commit that frees a file saves its catalog first.
+- Every command syncs the store's folder after it reads the catalog and before it uses it. That
+  includes `list`, `explain` and `show`.
+- `init` saves an empty catalog only if it found no catalog and no data files.
+- A slice counts as finished only with the result of joining what it was given.
+
+Only tested:
+- That those operations add up to recovery. That's tried under simulated kills, power cuts, disk
+  errors and damage, including misplaced data, and by really killing a join of 600,000 records.
+  Matched joins are tried under simulated kills and power cuts.
+- That the catalog and the data read back as they were saved, that a new file never takes the number
+  of one that's in use, that the locks keep commands apart, and that a join starts over when one of
+  its tables is replaced.
 
 ### Checked as it runs
-Every checksum, that a split writes just the bytes that it counted, and that the slices and long
-piles fit together, in each split and in each catalog that's read. A checksum covers a frame's
-bytes, its place in its file, and a random salt that the catalog keeps for that file.
+- Whatever is read has to match its checksum. That covers its bytes, its place in its file, and a
+  random salt that the catalog keeps for that file. Files from early builds have no salt, so data
+  that's been moved in one of those can go unnoticed.
+- A split has to write just as many bytes as it counted.
+- Slices and groups of long records have to line up, in each split and each catalog that's read.
 
 ### Measured
 Peak memory is measured by hand, with `slow/memory.py ./overlap`, on twelve shapes of data, seven of
