@@ -83,3 +83,82 @@ times were taken with other jobs running.
 6. **A table from before checksums had a salt can give a wrong plan with no warning.** With one record
    written over its neighbor, the first was joined twice and the second not at all. Nothing tells a
    user which tables are that old, and so should be loaded again.
+
+## 2027-01-07, at 798c12e
+This looked where the review above didn't, and its numbers carry on from there. Two more bugs were
+found, both of minutes in place of seconds, and neither is fixed. No join gave a wrong window.
+
+### What was tried
+- 926 random joins against a separate model, with up to 3,000 records a table, 150 values a cell,
+  open-ended records and times before 1970. Their periods and the order of matched windows were
+  checked too. Two thirds were loaded and begun by one of four earlier builds, and over a third were
+  killed and then finished by today's.
+- The order of tables and of columns, chains of matched columns, 300 tables in a join, a table of
+  5 GB, and peak memory with rows of 2 MB and cells of 20,000 values.
+- Commands queued behind a join, stores copied as links, odd paths and option values, closed input
+  and output, and CSV as spreadsheets save it.
+
+The scripts for both bugs begin with this. The times were taken with other jobs running.
+```python
+import random, time
+t = lambda s: time.strftime("%Y-%m-%dT%H:%M:%SZ", time.gmtime(1798761600 + s))
+random.seed(1); pick = random.randrange; END = 90 * 86400
+def table(name, columns, rows):
+    with open(name + ".csv", "w") as f:
+        print(f"{columns},start,end", file=f)
+        for cells, start, end in rows: print(f"{cells},{t(start)},{t(end)}", file=f)
+```
+
+### Bug 3: a join on one column takes minutes if a table doesn't have that column
+One station has ten antennas, and a license for each of 30,000 satellites. It's 6 MB of CSV in all.
+```python
+table("licenses", "satellite", ((s, 0, END) for s in range(30000)))
+table("passes", "satellite", ((pick(30000), s, s + 600) for s in range(0, END, 120)))
+table("antennas", "antenna", ((a, s, s + 1500) for a in range(10) for s in range(a * 180, END, 1800)))
+```
+Load them, and run `overlap station join plan licenses passes antennas --match satellite`.
+
+**The right answer** takes about a second, since with `passes licenses antennas` the same windows take
+0.5 s. It's none of README.md's slow shapes: there's one matched column, no linking table, one value
+in each cell, and it all fits in one slice and one pass.
+
+**What it did:** it took **172 s** to find those 734,344 windows.
+
+With two linking tables, README.md's advice to list them first made things worse. A month of 86,400
+passes (satellite), 20,000 contracts (satellite, customer), 2,000 leases (customer, site) and 43,200
+antenna slots (site) took 183 s or 139 s with the two links first, and 19 s with them last.
+
+### Bug 4: a join takes minutes if a long cell comes before the matched columns
+Each of 1,000 antennas at 200 sites carries its horizon mask, a cell of 8 KB that isn't matched. The
+tables `first` and `last` differ only in where that column is.
+```python
+mask = '"' + ",".join(f"{a / 2:.1f} {pick(900) / 100:.2f}" for a in range(720)) + '"'
+cells = [f"{a % 200},{'S' if a % 200 < 2 else 'X'}" for a in range(1000)]
+table("passes", "site,band", ((f"{pick(200)},S", s, s + 600) for s in range(0, END, 2)))
+table("first", "mask,site,band", ((f"{mask},{c}", 0, END) for c in cells))
+table("last", "site,band,mask", ((f"{c},{mask}", 0, END) for c in cells))
+```
+Load them, and run `overlap station join plan passes first --match site --match band`.
+
+**The right answer** takes about 6 s, as it does with `last`. README.md says that other columns are
+just carried along. Each matched cell has one value, and only five antennas share a site.
+
+**What it did:** it took **179 s** to find the same 193,730 windows. One month of it took 56 s,
+against 1.5 s.
+
+### For the owner to decide
+7. **An older load can overwrite a newer one, with no warning.** During a join, `load feed feed.csv`
+   was started, the file was replaced by `mv`, and 3 s later the same load was started again. Both
+   waited for the join. In 7 trials of 10 the table ended up with the *old* rows, which were no longer
+   in the file. NOTES.md promises no order among commands that wait, but a feed that's loaded on a
+   timer would meet this. Should the later load win?
+8. **`join` reports success for a plan that can't be shown.** With one file of windows deleted, `show`
+   exits with 3, but the same `join` prints "734,344 windows" and exits with 0, and `list` and
+   `explain` see nothing wrong. Nothing says that the cure is to drop it and join again.
+9. **Each table multiplies the time once a slice is a little overfull.** With 70,000 month-long records
+   in each, matched on a key, six tables took 2 s, eight 10 s and ten 99 s. The ten took 3 s with
+   `--slice-size 64M`.
+10. **`--slice-size 64`, with the M forgotten, is taken as 64 bytes.** A join of 108,000 records, which
+    takes about a second, was stopped after 150 s, at 18,845 slices.
+11. **A list in a cell can silently match nothing.** `X` agrees with neither `S;` and `X` on two lines
+    of a cell, nor `S; X` with a no-break space. Both look right in a spreadsheet.
