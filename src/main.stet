@@ -33,6 +33,23 @@ claim never uses files except [
   DataFolder.remove,
 ]
 
+// A path can lead to another store at any moment, so nothing is locked, written or removed by one.
+// A command opens one folder to change, and reaches everything through that.
+claim never uses files except [
+  files.read,
+  io.Folder.open_to_edit,
+  io.Folder.open_or_create,
+  io.Folder.lock,
+  io.Folder.sync,
+  io.Folder.make_folders,
+  io.Folder.create_new,
+  io.Folder.stage,
+  io.Folder.rename,
+  io.Folder.remove,
+  io.File.write_at,
+  io.File.sync,
+]
+
 // This is the only way to read the catalog, so its claim covers every command.
 claim never uses io.read except [store.read_catalog]
 
@@ -232,6 +249,8 @@ fn drop(folder: Path, name: Name) {
 }
 
 fn run(options: Options) {
+  claim io.Folder.open_to_edit.calls.size + io.Folder.open_or_create.calls.size <= 1
+
   // No command passes off a change that failed as a success.
   claim if succeeds { Store.commit never failed }
   claim if succeeds and options.command is :load(_, _) | :drop(_) { Store.commit returned _ }
