@@ -22,6 +22,8 @@
 7. An unfinished or damaged answer is never passed off as a whole one.
 8. Each line shown for a period is a line of the whole plan, unchanged and in the same order.
 9. A window that's open during the period is listed, however long before it began.
+10. A command never changes or deletes anything in a store other than the one that it began with,
+    even a copy of it.
 
 ## Other rules
 - An interval includes its start and excludes its end. An empty one is stored, and overlaps nothing.
@@ -55,6 +57,8 @@
   run to the next.
 - A split has to save more than a quarter of the slice size in every part. A slice in which some
   table has no records is never split, since it has no windows.
+- STORE can be a link, and its `catalog` and `data` can be links to other names inside it. A data
+  file can't be a link.
 - Commands that change a store wait for each other, so a load waits for a running join. `show`,
   `explain` and `list` don't wait for them, except that `show` waits for the moment in which one is
   removing unused files. What those three report counts as committed, so they sync the store's

@@ -44,7 +44,7 @@ start,end,passes.satellite,antennas.antenna,staff.name
 | `list`, `drop NAME` | Lists the tables and joins, or removes one |
 
 It exits with 1 if a request or its input is refused, 2 for a wrong command line, and 3 if a file
-can't be read or written, or is damaged.
+can't be read or written, or is damaged, or if the store is removed or replaced as it's changed.
 
 ### Showing a period
 `--from` and `--until` have `show` print only the windows that share some time with a period:
@@ -80,6 +80,17 @@ only the windows whose records also agree on both columns.
 matching band: passes, antennas
 matching site: passes, antennas, staff
 ```
+
+### Commands at the same time
+Commands that change a store wait for each other, in no promised order.
+
+A command keeps to the store that it began with. If that's moved, or a link to it is switched, the
+command finishes there. If it's removed, the command says so and exits with 3.
+
+To restore a backup, move the store aside and put the backup in its place. If one is copied into a
+busy store's own folder, a command that's changing that store notices before its next change, and
+exits with 3. But it can't see a copy that's still under way and hasn't reached the catalog. A
+command that's waiting notices only if the catalog couldn't have come from the one that it first saw.
 
 ### Limits
 - A time in a leap second, such as 23:59:60, is refused. Every day counts as 86,400 seconds.
@@ -171,11 +182,11 @@ are compared with a plain filter of the whole plan, including while a join is pa
 lost power at each of its file operations.
 
 ### Keeping them
-These proofs are about which file operations a command makes, and in what order. They assume that
-STORE stays the same folder. **Don't move or replace a store, or change a link to it, while a
-command is changing it.** It can wipe out the store that takes its place (REVIEWS.md, bug 1).
+These proofs are about which file operations a command makes, and in what order.
 
 Proved:
+- A command opens at most one folder to change, and never locks, writes or removes anything by a
+  path, which could have come to lead to another store.
 - A data file counts as finished only once it's been written in full, and it and its folder have
   been synced.
 - No catalog is saved between beginning a data file and finishing one, and a change succeeds only
@@ -188,6 +199,8 @@ Proved:
 - A slice counts as finished only with the result of joining what it was given.
 
 Only tested:
+- That a command finishes in its own store if that's moved or relinked, and that it notices if that's
+  removed or has a backup restored into it.
 - That those operations add up to recovery. That's tried under simulated kills, power cuts, disk
   errors and damage, including misplaced data, and by really killing a join of 600,000 records.
   Matched joins are tried under simulated kills and power cuts.

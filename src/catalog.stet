@@ -61,6 +61,17 @@ pub fn Catalog.files_in_use(self) -> Set<FileNumber> {
   files
 }
 
+// False if no commits could have led here from `earlier`, as when a backup has been restored. A
+// commit uses only new file numbers, and never brings back an old one.
+pub fn Catalog.could_follow(self, earlier: Catalog) -> Bool {
+  old_files = earlier.files_in_use()
+  @next_file >= earlier.next_file
+    and @files_in_use().all(file => file >= earlier.next_file or old_files.has(file))
+    and @tables.all((name, table) => {
+      table.records.file >= earlier.next_file or earlier.tables.get(name) == table
+    })
+}
+
 // Whether none of the join's tables has changed since it began.
 pub fn Catalog.is_current(self, join: Join) -> Bool {
   every i in 0..join.sources.size { @tables.get(join.query.tables[i]) == join.sources[i] }

@@ -2,6 +2,7 @@
 import io
 import ./frames
 import ./problems { Problem }
+import ./store_folder { StoreFolder }
 
 const max_buffered_bytes = 4 << 20
 
@@ -32,15 +33,21 @@ pub fn NewFile.empty_extent(self, offset: Size) -> Extent {
   Extent { file: @number, offset, size: 0, salt: @salt }
 }
 
-pub data DataFolder { path: Path }
+pub type DataFolder { store: read StoreFolder, pub readonly folder: read io.Folder }
 
-fn DataFolder.path_of(self, file: FileNumber) -> Path { "{@path}/{file}.frames" }
+pub fn DataFolder.new(store: StoreFolder) -> DataFolder {
+  DataFolder { store, folder: store.data_folder() }
+}
 
-pub fn DataFolder.damage_in(self, file: FileNumber) -> Problem { :damaged("{@path_of(file)}") }
+fn name_of(file: FileNumber) -> Text { "{file}.frames" }
+
+pub fn DataFolder.damage_in(self, file: FileNumber) -> Problem {
+  :damaged(@folder.name_of(name_of(file)))
+}
 
 // Passes on the body of each frame, once its checksum has been checked.
 pub fn DataFolder.each_frame<E>(self, extent: Extent, handle: fn([u8]) fails E) {
-  file = io.open(@path_of(extent.file))
+  file = @folder.open(name_of(extent.file))
   var reader = file.reader(at: extent.offset, max_bytes: extent.size), left = Int(extent.size)
   while left > 0 {
     _ = reader.fill(frames.max_header_size)
@@ -54,22 +61,38 @@ pub fn DataFolder.each_frame<E>(self, extent: Extent, handle: fn([u8]) fails E) 
 }
 
 // Fills a new file, which has one or more extents that grow side by side.
-pub type Writer { file: io.File, lanes: List<Lane>, buffered_bytes: Int = 0 }
+pub type Writer {
+  files: DataFolder,
+  number: FileNumber,
+  file: io.File,
+  lanes: List<Lane>,
+  written_size: Int = 0,
+  buffered_bytes: Int = 0,
+}
+
 type Lane { written: Extent, buffer: List<u8> = [] }
 
 // The file has an extent at each of `offsets`. The caller has to leave each one room to grow.
 pub fn DataFolder.create(self, new_file: NewFile, offsets: [Size] = [0]) -> Writer {
-  claim before io.remove(removed, _) { removed == @path_of(new_file.number) }
+  claim before io.Folder.remove(folder, removed, _) {
+    identical(folder, @folder) and removed == name_of(new_file.number)
+  }
+
   claim if succeeds {
-    any io.create_new(made, _) returned file {
-      made == @path_of(new_file.number) and identical(result.file, file)
+    any io.Folder.create_new(folder, made, _, _, _) returned file {
+      identical(folder, @folder)
+        and made == name_of(new_file.number)
+        and identical(result.file, file)
     }
   }
 
-  path = @path_of(new_file.number)
-  io.remove(path, durable: false)  // A run that was killed may have begun this file.
+  name = name_of(new_file.number)
+  @store.fail_if_replaced()
+  @folder.remove(name, durable: false)  // A run that was killed may have begun this file.
   Writer {
-    file: io.create_new(path, replacing: none),
+    files: self,
+    number: new_file.number,
+    file: @folder.create_new(name, replacing: none),
     lanes: offsets.map(offset => Lane { written: new_file.empty_extent(offset) }),
   }
 }
@@ -97,6 +120,15 @@ spec fn is_written(file: io.File, lane: Lane) -> Bool {
   }
 }
 
+// A restore can remove this file or write over it, and still leave the catalog as it was.
+fn Writer.fail_if_replaced(self) {
+  @files.store.fail_if_replaced()
+  named = @files.folder.stat(name_of(@number)) else fail @files.store.replaced()
+  if not named.is_same_file(@file.stat()) or named.size != @written_size {
+    fail @files.store.replaced()
+  }
+}
+
 fn Writer.flush(edit self) {
   claim if succeeds {
     @lanes.size == (old @lanes).size and every index, lane in old @lanes {
@@ -106,10 +138,12 @@ fn Writer.flush(edit self) {
     }
   }
 
+  @fail_if_replaced()
   for edit lane in @lanes {
     if lane.buffer.is_empty() { continue }
     @file.write_at(lane.written.offset + lane.written.size, lane.buffer)
     lane.written.size += lane.buffer.size
+    @written_size = max(@written_size, lane.written.offset + lane.written.size)
     lane.buffer = []  // If each lane kept its capacity, together they'd exceed the limit.
   }
 
@@ -122,11 +156,13 @@ pub fn DataFolder.finish(self, take writer: Writer) -> List<Extent> {
     any io.File.sync(file) returned _ { identical(file, (old writer).file) }
   }
 
-  claim if succeeds { io.sync(path: @path) returned _ }
+  claim if succeeds {
+    any io.Folder.sync(folder, name) returned _ { identical(folder, @folder) and name == "" }
+  }
 
   // Nothing is written after the sync, and nothing that was buffered is left out.
   claim before io.File.write_at(_, _, _) { io.File.sync never called }
-  claim never uses files except [io.File.write_at, io.File.sync, io.sync]
+  claim never uses files except [files.read, io.File.write_at, io.File.sync, io.Folder.sync]
   claim if succeeds {
     result.size == (old writer).lanes.size and every index, lane in (old writer).lanes {
       is_written((old writer).file, lane) and is_whole(lane, result[index])
@@ -135,19 +171,23 @@ pub fn DataFolder.finish(self, take writer: Writer) -> List<Extent> {
 
   writer.flush()
   writer.file.sync()
-  io.sync(@path)
+  @folder.sync()
+  writer.fail_if_replaced()
   writer.lanes.map(lane => lane.written)
 }
 
 // The numbers of the data files that are on disk.
 pub fn DataFolder.list(self) -> List<FileNumber> {
-  io.list_names(@path).filter_map(name => {
+  @folder.list_names().filter_map(name => {
     FileNumber.of(try (try name.strip_suffix(".frames")).parse_digits(10))
   })
 }
 
 pub fn DataFolder.remove(self, file: FileNumber) {
-  claim before io.remove(removed, _) { removed == @path_of(file) }
+  claim before io.Folder.remove(folder, removed, _) {
+    identical(folder, @folder) and removed == name_of(file)
+  }
 
-  io.remove(@path_of(file), durable: false)
+  @store.fail_if_replaced()
+  @folder.remove(name_of(file), durable: false)
 }

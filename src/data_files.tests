@@ -1,11 +1,7 @@
 import system { FakeDisk }
+import ./piles { new_store }
 
 with Fs, Disk, FileInfo, FileControl = FakeDisk.new()
-
-fn new_folder() -> DataFolder {
-  io.make_folders("data")
-  DataFolder { path: "data" }
-}
 
 fn bodies(folder: DataFolder, extent: Extent) -> List<Text> {
   var found = List<Text>()
@@ -20,7 +16,8 @@ fn write_all(folder: DataFolder, texts: [Text]) -> Extent {
 }
 
 test "extents that are written side by side read back apart, across a flush" {
-  folder = new_folder()
+  store = new_store()
+  folder = DataFolder(store)
   large = "x".repeat(max_buffered_bytes)
   var writer = folder.create(NewFile(1), [0, 100])
   writer.add_frame("a", lane: 0)
@@ -33,14 +30,16 @@ test "extents that are written side by side read back apart, across a flush" {
 }
 
 test "a file that's cut short anywhere is damaged, even between frames" {
-  folder = new_folder()
+  store = new_store()
+  folder = DataFolder(store)
   extent = write_all(folder, ["one", "two"])
   io.save("data/1.frames", io.read("data/1.frames")[..each(0..16)])
   expect bodies(folder, extent) fails Problem.damaged(_)
 }
 
 test "a file that a killed run began is replaced" {
-  folder = new_folder()
+  store = new_store()
+  folder = DataFolder(store)
   io.save("data/1.frames", "what a killed run left behind")
   extent = write_all(folder, ["new"])
   expect bodies(folder, extent) == ["new"]
@@ -48,14 +47,16 @@ test "a file that a killed run began is replaced" {
 }
 
 test "only data files are listed" {
-  folder = new_folder()
+  store = new_store()
+  folder = DataFolder(store)
   _ = write_all(folder, [])
   io.save("data/notes.txt", "")
   expect folder.list() == [1]
 }
 
 test "a writer holds back less than its limit, however much it's given" {
-  folder = new_folder()
+  store = new_store()
+  folder = DataFolder(store)
   var writer = folder.create(NewFile(1))
   for count in 1..=5 {
     writer.add_frame("x".repeat(max_buffered_bytes / 2))

@@ -12,6 +12,7 @@ import ./progress { Outcome, Progress, Slice, SliceSize }
 import ./reports
 import ./spans { Instant, Span }
 import ./store { Store }
+import ./store_folder { StoreFolder }
 import ./times
 import ./window_lines
 
@@ -23,9 +24,11 @@ claim before store.save_catalog(_, _) {
 // These are the only ways to change a file, so the claims in store and data_files cover every one.
 claim never uses files except [
   files.read,
-  io.lock,
-  io.sync,
-  io.make_folders,
+  io.Folder.open_to_edit,
+  io.Folder.open_or_create,
+  io.Folder.lock,
+  io.Folder.sync,
+  io.Folder.make_folders,
   store.save_catalog,
   DataFolder.create,
   Writer.flush,
@@ -34,7 +37,6 @@ claim never uses files except [
 ]
 
 // A path can lead to another store at any moment, so nothing is locked, written or removed by one.
-// A command opens one folder to change, and reaches everything through that.
 claim never uses files except [
   files.read,
   io.Folder.open_to_edit,
@@ -50,11 +52,12 @@ claim never uses files except [
   io.File.sync,
 ]
 
-// This is the only way to read the catalog, so its claim covers every command.
-claim never uses io.read except [store.read_catalog]
+// This is the only way to be given the catalog, so its claim covers every command.
+claim never uses io.read
+claim never uses io.Folder.read except [store.try_read_catalog, StoreFolder.fail_if_replaced]
 
-claim never uses DataFolder.remove except [Store.remove_unused_files]
-claim never uses Store.remove_unused_files except [store.open_to_change, Store.commit]
+claim never uses DataFolder.remove except [store.remove_unused_files]
+claim never uses store.remove_unused_files except [store.open_to_change, Store.commit]
 claim never uses store.save_catalog except [store.create, Store.commit]
 
 // This is the only way to finish a slice, so the claims on it cover every one.
@@ -238,7 +241,7 @@ fn unfinished_period(name: Name, progress: Progress) -> Problem {
 }
 
 fn explain(folder: Path, name: Name) {
-  catalog = store.read_catalog(folder)
+  catalog = store.latest_catalog(folder)
   explained = catalog.join_named(name)
   io.write_stdout(reports.matching(explained) + reports.slices(explained))
 }
@@ -249,7 +252,8 @@ fn drop(folder: Path, name: Name) {
 }
 
 fn run(options: Options) {
-  claim io.Folder.open_to_edit.calls.size + io.Folder.open_or_create.calls.size <= 1
+  // A command opens only one folder to change. `open_or_create` counts too, since it calls this.
+  claim io.Folder.open_to_edit.calls.size <= 1
 
   // No command passes off a change that failed as a success.
   claim if succeeds { Store.commit never failed }
@@ -263,7 +267,7 @@ fn run(options: Options) {
     :show(name, show_options) => show(folder, name, show_options.period())
     :explain(name) => explain(folder, name)
     :drop(name) => drop(folder, name)
-    :list => io.write_stdout(reports.contents(store.read_catalog(folder)))
+    :list => io.write_stdout(reports.contents(store.latest_catalog(folder)))
   }
 }
 
@@ -277,6 +281,9 @@ fn main() -> u8 {
     return match e {
       Problem(:refused(message)) => report(1, message)
       Problem(:damaged(file)) => report(3, "{file} is damaged")
+      Problem(:replaced(name)) => {
+        report(3, "{name} was removed or replaced while this command was using it")
+      }
       io.Error(failure) => report(3, failure.unquoted())
     }
   }

@@ -5,13 +5,16 @@ import ./model { Interval }
 import ./progress { Pile }
 import ./records { Record }
 import ./spans { Span }
+import ./store_folder { StoreFolder }
 
 pub type Intervals = List<Interval> where it.size <= 8
 pub type Tables = List<Intervals> where 2 <= it.size <= 3
 
-pub fn new_folder() -> DataFolder {
+pub fn new_store() -> StoreFolder {
   io.make_folders("data")
-  DataFolder { path: "data" }
+  var store = StoreFolder(".", io.Folder.open_to_edit("."))
+  store.hold_data()
+  store
 }
 
 // Each table gets a file, and each record's row is its position in its table.

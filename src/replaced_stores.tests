@@ -24,8 +24,8 @@ fn make_station(store: Str) {
 }
 
 // Returns once the command has got as far as it can.
-fn start(command: Str) -> HostProcess {
-  process = start_command(command)
+fn start(command: Str, input: [u8]? = none) -> HostProcess {
+  process = start_command(command, piped_input: input)
   expect process.wait_for_exit(1s) is none
   process
 }
@@ -112,7 +112,7 @@ fn Swap.make(self, files: Map<Text, List<u8>>) {
   write_all(@new_folder(), files)
 }
 
-const changes: List<Text> = ["init", "load a t.csv", "join second a b", "drop plan"]
+const changes: List<Text> = ["init", "load a -", "join second a b", "drop plan"]
 
 test "whenever a store is swapped, a command changes only the one that it began with"
     with scenarios {
@@ -124,7 +124,7 @@ test "whenever a store is swapped, a command changes only the one that it began 
     make_station("first")
     first = files_in("first")
     second = if is_copy { first } else { other_store() }
-    expected = run_command("first {change}")
+    expected = run_command("first {change}", input: one_row)
     changed = contents_of("first")
 
     // Its first operation is the one that finds the store.
@@ -134,7 +134,7 @@ test "whenever a store is swapped, a command changes only the one that it began 
       (result, swapped) = sim.pause_at_file_operation(
         operation,
         2s,
-        () => run_command("db {change}"),
+        () => run_command("db {change}", input: one_row),
         _ => swap.make(second),
       )
 
@@ -161,7 +161,7 @@ test "a command that's waiting when its store is swapped keeps to that store" wi
     first = files_in("first")
     swap.prepare(first)
     load = start("db load late -")
-    waiter = start("db {change}")
+    waiter = start("db {change}", one_row.bytes)
     swap.make(first)
 
     exit_codes = (finish(load), waiter.wait_for_exit(1m))
@@ -170,7 +170,7 @@ test "a command that's waiting when its store is swapped keeps to that store" wi
       expect exit_codes == (3, 3)
       expect load.stderr() == replaced.stderr and waiter.stderr() == replaced.stderr
     } else {
-      for command in ["load late t.csv", change] { _ = output_of("first {command}") }
+      for command in ["load late t.csv", change] { _ = output_of("first {command}", one_row) }
       expect exit_codes == (0, 0) and contents_of("old") == contents_of("first")
     }
   })
@@ -188,7 +188,7 @@ test "a backup that's restored into a busy store's folder is left as it was" wit
     backup = if is_of_other_store { other_store() } else { files_in("db") }
     _ = output_of("db load newer t.csv")
     load = start("db load late -")
-    waiter = start("db {change}")
+    waiter = start("db {change}", one_row.bytes)
     main_host().run_function(() => {
       if restore is :into_emptied_folder { io.remove_tree("db/data") }
       if restore is :in_place_of_files {
@@ -232,7 +232,7 @@ test "a store's catalog and data folder can be links to other names in it" with 
       file_details.make_symlink("index", "db/catalog")
     })
 
-    for change in changes { _ = output_of("db {change}") }
+    for change in changes { _ = output_of("db {change}", one_row) }
     expect output_of("db show second").lines().size == 2
     expect files_in("db").keys().sorted()
       == ["files/2.frames", "files/4.frames", "files/5.frames", "index"]

@@ -1,7 +1,7 @@
 import system { FakeDisk }
 import ./commands { random_tables }
 import ./model { Interval, Tick }
-import ./piles { Tables, new_folder, write_piles }
+import ./piles { Tables, new_store, write_piles }
 import ./progress { Pile }
 
 with Fs, Disk, FileInfo, FileControl = FakeDisk.new()
@@ -17,7 +17,8 @@ data Crowd { count: u8, span: Span = Span { start: 0, end: 10 } }
 
 // Returns the number of passes, and each window's rows, such as "ab".
 fn joined(crowds: [Crowd], slice_size: SliceSize) -> (Size, List<Text>) {
-  files = new_folder()
+  store = new_store()
+  files = DataFolder(store)
   var own = List<Pile>(), body = List<u8>(), found = List<Text>()
   for table, crowd in crowds {
     var writer = files.create(NewFile(table))
@@ -51,7 +52,8 @@ test "crowded tables take no passes when a third has nothing for them" {
 }
 
 fn outcome_of(tables: [List<Interval>], min_length: MinLength, slice_size: SliceSize) -> Outcome {
-  files = new_folder()
+  store = new_store()
+  files = DataFolder(store)
   work = Work { span: spans.all_time, own: write_piles(files, tables), long: [] }
   join_by_time(work, Query { tables: tables.map(_ => "t"), min_length }, slice_size, files)
 }
@@ -82,7 +84,8 @@ fn frames_of(
   min_length: MinLength,
   slice_size: SliceSize,
 ) -> List<Text> {
-  files = new_folder()
+  store = new_store()
+  files = DataFolder(store)
   piles = write_piles(files, tables)
   query = Query { tables: tables.map(_ => "t"), min_length }
   outcome = join_by_time(Work { span, own: piles[1..], long: piles[..1] }, query, slice_size, files)

@@ -1,6 +1,6 @@
 import system { FakeDisk }
 import ./model { Tick }
-import ./piles { Tables, new_folder, write_piles }
+import ./piles { Tables, new_store, write_piles }
 
 with Fs, Disk, FileInfo, FileControl = FakeDisk.new()
 
@@ -25,7 +25,8 @@ test "each part reads back just the records in which a window could start there"
   slice_size: u8,
 ) {
   tables = generated.map(table => table.map(row => row))
-  files = new_folder()
+  store = new_store()
+  files = DataFolder(store)
   min_length = 1 + extra_length / 8
   work = Work {
     span: Span { start: slice_start / 2, end: 30 },

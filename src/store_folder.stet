@@ -1,0 +1,92 @@
+// A store's folder, held open so that a command keeps to it whatever happens to its name.
+//
+// That's no help if a backup is restored into the folder itself, so it also remembers what it found
+// there, and `fail_if_replaced` is called before each change.
+import file_details
+import io
+import ./problems { Problem }
+
+// A new catalog is written here first. One that a killed run left is replaced.
+const draft_name = "catalog.new"
+
+pub type StoreFolder {
+  pub readonly top: io.Folder,
+  pub readonly catalog_name: Text,
+  pub readonly data_name: Text,
+  data: io.Folder? = none,
+  seen_catalog: List<u8>? = none,  // As this command last read or saved it.
+}
+
+// `top` is what `path` was opened as.
+pub fn StoreFolder.new(path: Path, take top: io.Folder) -> StoreFolder {
+  catalog_name = followed(path, top, "catalog")
+  data_name = followed(path, top, "data")
+  StoreFolder { top, catalog_name, data_name }
+}
+
+// An open folder follows no links, so this gives the name in it that a link leads to. One that
+// leads out of it is left for whatever uses it to fail on.
+fn followed(path: Path, top: io.Folder, name: Str) -> Text {
+  if not (top.stat(name) is some(found) and found.kind is :link) { return "{name}" }
+  file_details.resolve_inside_text(path, name, :follow) catch io.Error {
+    reason: :denied | :missing,
+    ..,
+  } {
+    "{name}"
+  }
+}
+
+// Opens the data folder if there is one, unless it's open already.
+pub fn StoreFolder.hold_data(edit self) {
+  if @data is not none { return }
+  @data = @top.subfolder(@data_name) catch io.Error { reason: :missing, .. } { return }
+}
+
+pub fn StoreFolder.data_folder(self) -> read io.Folder {
+  @data else fail @top.error("{@data_name}/", :missing)
+}
+
+fn StoreFolder.catalog_on_disk(self) -> List<u8>? {
+  @top.read(@catalog_name) catch io.Error { reason: :missing, .. } { none }
+}
+
+pub fn StoreFolder.read_catalog(edit self) -> List<u8>? {
+  @seen_catalog = @catalog_on_disk()
+  @seen_catalog
+}
+
+pub fn StoreFolder.save_catalog(edit self, take contents: List<u8>) {
+  claim if succeeds {
+    (any io.Folder.stage(folder, _, staged, at, _, durable, _) returned _ {
+      identical(folder, @top) and staged == old contents and at == draft_name and durable
+    })
+      and any io.Folder.rename(folder, from, to, durable, _) returned _ {
+        identical(folder, @top) and from == draft_name and to == @catalog_name and durable
+      }
+  }
+
+  @fail_if_replaced()
+  @top.remove(draft_name, durable: false)
+  @top.stage(@catalog_name, contents, at: draft_name)
+  @fail_if_replaced()  // Syncing the draft takes most of a commit's time.
+  @top.rename(draft_name, @catalog_name)
+  @seen_catalog = contents
+}
+
+// For a command that holds the writer's lock, so that no other can have made a change.
+pub fn StoreFolder.fail_if_replaced(self) {
+  if @has_lost_data() or @catalog_on_disk() != @seen_catalog { fail @replaced() }
+}
+
+// Whether the data folder that's open isn't in the store any more.
+fn StoreFolder.has_lost_data(self) -> Bool {
+  data = @data else return false
+  named = @top.stat(@data_name) else return true
+  not (data.stat() is some(held) and held.is_same_file(named))
+}
+
+pub fn StoreFolder.is_removed(self) -> Bool {
+  file_details.metadata_of(@top).links == 0 or @has_lost_data()
+}
+
+pub fn StoreFolder.replaced(self) -> Problem { :replaced(@top.name) }
