@@ -1,0 +1,44 @@
+// Loads that have to wait for another command.
+import io
+import server/scenarios { main_host, start_command, write_file }
+import ./commands { minute, output_of }
+import ./main as tool
+
+// Versions of a feed differ in their number of rows.
+fn feed(row_count: Size) -> Text {
+  "start,end\n" + "{minute(0)},{minute(1)}\n".repeat(row_count)
+}
+
+// Runs `meanwhile` while a slow load keeps the store busy.
+fn while_busy<R>(meanwhile: fn() -> R) -> R {
+  slow = start_command("db load slow -")
+  expect slow.wait_for_exit(1s) is none
+  made = meanwhile()
+  slow.type_text(feed(0))
+  slow.close_input()
+  expect slow.wait_for_exit(1m) == 0
+  made
+}
+
+fn with_store(scene: fn()) {
+  scenarios.run(tool.main, autostart: false, () => {
+    _ = output_of("db init")
+    scene()
+  })
+}
+
+test "a load that has waited doesn't put back rows that have since been replaced" with scenarios {
+  with_store(() => {
+    write_file("feed.csv", feed(2))
+    load = while_busy(() => {
+      waiter = start_command("db load feed feed.csv")
+      expect waiter.wait_for_exit(1s) is none
+      write_file("new.csv", feed(3))
+      main_host().run_function(() => io.rename("new.csv", "feed.csv"))
+      waiter
+    })
+
+    expect load.wait_for_exit(1m) == 0
+    expect output_of("db list") == "table  slow  0 records\ntable  feed  3 records\n"
+  })
+}
