@@ -1,12 +1,5 @@
 # Notes
 
-## Open question
-- **Should `show` print part of a period that an unfinished join hasn't got through?** The ticket has
-  either option work "from the slices committed so far". But if the period runs past those, windows
-  that are open in it may be missing, against rule 7 and the ticket's own rule 9. So that's refused
-  for now, and the message gives the latest `--until` that works. It means that `--from` alone needs
-  a finished join. If a partial list is wanted, it needs a way to ask for one, such as `--partial`.
-
 ## Rules that must always hold
 1. Every combination of one record from each table that shares a long enough window is reported,
    with that window and those records, and nothing else is. A matched join gives exactly those
@@ -41,7 +34,7 @@
 - A join is refused, and nothing changes, if fewer than two of its tables have a matched column.
   That includes one that would start over, which keeps its old answer.
 - `show` refuses an unfinished join, and prints nothing, unless the committed slices reach as far as
-  its `--until`. If it meets damage, it stops there and exits with 3. It doesn't read the slices
+  its `--until`, so `--from` alone needs a finished join. If it meets damage, it stops there and exits with 3. It doesn't read the slices
   that start at or after `--until`, so it doesn't notice damage in those.
 - Damage is bytes that were changed, moved, cut off or lost, or a data file that's been put in
   another's place. In a file from before checksums had a salt, moved frames can go unnoticed.

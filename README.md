@@ -82,7 +82,10 @@ matching site: passes, antennas, staff
 ```
 
 ### Commands at the same time
-Commands that change a store wait for each other, in no promised order.
+Commands that change a store wait for each other, in no promised order. A load reads the file that
+has its name when its turn comes, and exits with 3 if there's none. Standard input can't be looked
+up again, even after `< feed.csv`, and nor can a pipe. So if two such loads of one table are waiting,
+the older rows may be the ones that stay. Give a file's name, or let one load end before the next starts.
 
 A command keeps to the store that it began with. If that's moved, or a link to it is switched, the
 command finishes there. If it's removed, the command says so and exits with 3.
@@ -187,6 +190,7 @@ These proofs are about which file operations a command makes, and in what order.
 Proved:
 - A command opens at most one folder to change, and never locks, writes or removes anything by a
   path, which could have come to lead to another store.
+- A load opens its file only once it has the store to itself.
 - A data file counts as finished only once it's been written in full, and it and its folder have
   been synced.
 - No catalog is saved between beginning a data file and finishing one, and a change succeeds only

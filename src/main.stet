@@ -147,10 +147,15 @@ ShowOptions is cli.Cli { from as "--from TIME", until as "--until TIME" }
 fn load(folder: Path, name: Name, source: Path?) {
   // The file is opened only once it's this command's turn, so it can't be older than the table.
   claim before io.reader_or_stdin(_) { store.open_to_change returned _ }
-  claim never uses files except [io.reader_or_stdin, store.open_to_change, Store.commit, loading.write_table]
+  claim never uses files except [
+    io.reader_or_stdin,
+    store.open_to_change,
+    Store.commit,
+    loading.write_table,
+  ]
 
-  var input = io.reader_or_stdin(source)
   var opened = store.open_to_change(folder)
+  var input = io.reader_or_stdin(source)
   opened.commit((edit catalog, files) => {
     if catalog.joins.has(name) {
       fail Problem.refused("{name} is a join, so it can't name a table")
