@@ -1,0 +1,55 @@
+"""Helpers for the scripts that time joins. Times are of the processor, so other jobs hardly count."""
+import functools
+import os
+import resource
+import subprocess
+import time
+
+PROGRAM = os.environ["PROGRAM"]
+DAY = 86_400
+MONTH = 30 * DAY
+
+
+@functools.lru_cache(maxsize=None)
+def minute(number):
+    return time.strftime("%Y-%m-%dT%H:%M", time.gmtime(1_798_761_600 + 60 * number))
+
+
+def timestamp(second):
+    return f"{minute(second // 60)}:{second % 60:02}Z"
+
+
+def run(*arguments, **options):
+    command = [PROGRAM, "db", *arguments]
+    return subprocess.run(command, text=True, stdout=subprocess.PIPE, check=True, **options).stdout
+
+
+def load(name, columns, rows):
+    """Each row is its cells as CSV, and its start and end in seconds."""
+    lines = (f"{cells},{timestamp(start)},{timestamp(end)}\n" for cells, start, end in rows)
+    run("init")
+    run("load", name, "-", input=f"{columns},start,end\n" + "".join(lines))
+
+
+def seconds_used():
+    return resource.getrusage(resource.RUSAGE_CHILDREN).ru_utime
+
+
+def join(tables, matched, limit=30):
+    """Returns the number of windows and the seconds taken, and fails if that's over `limit`."""
+    began = seconds_used()
+    options = [f"--match={column}" for column in matched]
+    summary = run("join", "plan", *tables, *options, timeout=60 + limit).splitlines()[-1]
+    seconds = seconds_used() - began
+    run("drop", "plan")
+    print(f"{' '.join(tables)}: {summary}, in {seconds:.2f} s", flush=True)
+    assert seconds <= limit, f"that's over the limit of {limit:.1f} s"
+    return int(summary.split()[0].replace(",", "")), seconds
+
+
+def expect_alike(joins, matched):
+    """Every join has to give as many windows as the first, in not much more time."""
+    window_count, seconds = join(joins[0], matched)
+    for tables in joins[1:]:
+        assert join(tables, matched, limit=1 + 4 * seconds)[0] == window_count, "the windows differ"
+    return window_count
