@@ -53,13 +53,43 @@ pub fn Values.shared_with(self, cell: [u8]) -> Values {
 
 // One table's rows, as the lines of CSV that `load` stored. Each runs from one of the `bounds` to
 // the next. `positions` says where each matched column is, if the table has it.
-pub data Rows { text: [u8], bounds: [Size], positions: [Size?] }
+pub data Rows { text: [u8], bounds: [Size], positions: [Size?], marks: [Mark] = [] }
+
+// Where in its row a matched cell begins. These are in order, and there are just enough that no
+// cell is `mark_spacing` bytes past the last mark or the row's start. Short rows need none.
+pub data Mark { row: Size, position: Size, offset: Size }
+
+const mark_spacing = 128
+
+pub fn add_marks(edit marks: List<Mark>, row: Size, line: [u8], positions: [Size?]) {
+  if line.size < mark_spacing { return }
+  var passed = Size(0), offset = Size(0), marked = Size(0)
+  for position in positions.filter_map(position => position).sorted() {
+    offset += cells_size(line[offset..], position - passed)
+    passed = position
+    if offset - marked < mark_spacing { continue }
+    marks.push(Mark { row, position, offset })
+    marked = offset
+  }
+}
 
 // A table that doesn't have the column takes no part in it, just as if its cells were all `*`.
 // Cells are read as they're needed, since parsed values take many times the memory of their text.
 pub fn Rows.cell(self, row: Size, column: Size) -> [u8] {
   position = @positions[column] else return wildcard
-  cell_at(@text[@bounds[row]..@bounds[row + 1]], position)
+  line = @text[@bounds[row]..@bounds[row + 1]]
+  if line.size >= mark_spacing and @mark_before(row, position) is some(mark) {
+    return cell_at(line[mark.offset..], position - mark.position)
+  }
+
+  cell_at(line, position)
+}
+
+// The row's last mark that isn't past the cell at `position`.
+fn Rows.mark_before(self, row: Size, position: Size) -> Mark? {
+  count = @marks.partition_point(mark => (mark.row, mark.position) <= (row, position))
+  mark = try @marks[..count].last()
+  if mark.row == row { mark } else { none }
 }
 
 pub spec fn Rows.has(self, row: Size, column: Size, value: [u8]) -> Bool {
@@ -147,10 +177,16 @@ pub inline fn Rows.narrow(self, row: Size, common: [Values]) -> List<Values>? {
 // A quote inside the cell is left doubled. Every stored cell is written that way, so two values are
 // still equal just if they were when they were loaded.
 fn cell_at(line: [u8], position: Size) -> [u8] {
-  var rest = line
-  for _ in 0..position { rest = rest[first_cell_size(rest) + 1..] }
+  rest = line[cells_size(line, position)..]
   cell = rest[..first_cell_size(rest)]
   if cell.starts_with("\"") { cell[1..cell.size - 1] } else { cell }
+}
+
+// The bytes that the first `count` cells take, with the comma after each.
+fn cells_size(line: [u8], count: Size) -> Size {
+  var size = Size(0)
+  for _ in 0..count { size += first_cell_size(line[size..]) + 1 }
+  size
 }
 
 fn first_cell_size(line: [u8]) -> Size {

@@ -72,3 +72,31 @@ test "stored cells agree as they did when loaded, whatever is quoted around them
 test "a table without the column agrees with any value" {
   expect Values.of(Rows { text: "a", bounds: [0, 1], positions: [none] }.cell(0, 0)).is_everything()
 }
+
+type Width = Int where 0 <= it <= 200
+type WideCells = [(Cell, Width); 5]
+type Position = Int where 0 <= it < 5
+
+test "marks lead to the same cells as reading each row from its start, and are few" (
+  rows: [WideCells; 3],
+  matched: [Position?; 3],
+) {
+  positions = matched.map(position => position.map(at => Size(at)))
+  var text = "", bounds: List<Size> = [0], marks = List<Mark>()
+  for row, cells in rows {
+    var line = ""
+    texts = cells.map(((cell, width)) => text_of(cell) + "x".repeat(width))
+    csv.add_exact_row(edit line, texts, ',', line_ending: :lf)
+    add_marks(edit marks, row, line.trim_suffix("\n"), positions)
+    text.add(line.trim_suffix("\n"))
+    bounds.push(text.size)
+  }
+
+  expect marks.size <= text.size / mark_spacing
+  for row in 0..rows.size {
+    for column in 0..positions.size {
+      expect Rows { text, bounds, positions, marks }.cell(row, column)
+        == Rows { text, bounds, positions }.cell(row, column)
+    }
+  }
+}

@@ -6,7 +6,7 @@
 // with the batches before it, so crowded tables aren't swept against each other for nothing.
 import ./catalog { Query }
 import ./data_files { DataFolder, FileNumber, NewFile }
-import ./matching { Rows }
+import ./matching { Mark, Rows }
 import ./periods { Periods }
 import ./progress { Outcome, SliceSize, Work, load_of }
 import ./records { Record }
@@ -21,10 +21,12 @@ type Batch {
   spans: List<Span> = [],
   rows: List<u8> = [],
   row_bounds: List<Size> = [0],
+  marks: List<Mark> = [],
   load: Int = 0,
 }
 
-fn Batch.add(edit self, record: Record) {
+fn Batch.add(edit self, record: Record, positions: [Size?]) {
+  matching.add_marks(edit @marks, @spans.size, record.row, positions)
   @spans.push(record.span)
   @rows.extend(record.row)
   @row_bounds.push(@rows.size)
@@ -83,7 +85,7 @@ fn Passes.run(edit self, unread: [Size], starts: Periods, room: Int) {
         @use_batch(unread, starts, room, share)
       }
 
-      @batches[table].add(record)
+      @batches[table].add(record, @positions[table])
     })
   }
 
@@ -112,6 +114,7 @@ fn Passes.sweep_batches(edit self) {
     text: @batches[table].rows,
     bounds: @batches[table].row_bounds,
     positions: @positions[table],
+    marks: @batches[table].marks,
   })
 
   _ = sweep.each_window(
