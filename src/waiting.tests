@@ -72,3 +72,49 @@ test "rows that the index has no room for are still found" {
     expect waiting.found("x0", 500).has(500) and waiting.found("x0", 500).size < 100
   })
 }
+
+// Rows that each list `value_count` values in one column, and have one of 50 sites in each of the
+// others. A row starts on one of `days`, and lasts until the next.
+data Lists { row_count: Size, value_count: Size, days: Size, list_at: Size, column_count: Size }
+
+// The most rows that a search has to check, whenever a day's rows have all arrived. It gives a
+// site or a listed value, and leaves the other columns open.
+fn Lists.most_checked(self, column: Size) -> Size {
+  var spans = List<Span>(), text = "", bounds: List<Size> = [0]
+  for row in 0..@days * @row_count {
+    spans.push(Span { start: row / @row_count, end: row / @row_count + 1 })
+    list = List.filled_by(@value_count, i => "{row * @value_count + i}").join(";")
+    text.add(
+      List
+        .filled_by(@column_count, at => if at == @list_at { list } else { "{row % 50}" })
+        .join(",")
+    )
+    bounds.push(text.size)
+  }
+
+  cells = Rows { text, bounds, positions: List.filled_by(@column_count, at => some(Size(at))) }
+  wanted = List.filled_by(@column_count, at => Values.of(if at == column { "7" } else { "*" }))
+  var waiting = Waiting(spans, cells, 1), most = Size(0)
+  for row, span in spans {
+    waiting.add(row, cells.all_values(row) else panic("no cell is blank"))
+    if (row + 1) % @row_count != 0 { continue }
+    waiting.select(wanted, span.start)
+    most = max(most, waiting.candidates().size)
+  }
+
+  most
+}
+
+test "lists that are too long for the index don't keep a row's other cells out of it" {
+  (row_count, value_count) = each((200, 1000), (500, 200), (4000, 20))
+  (list_at, column_count) = each((0, 2), (1, 2), (1, 4))
+  lists = Lists { row_count, value_count, days: 2, list_at, column_count }
+  expect lists.most_checked(if list_at == 0 { 1 } else { 0 }) <= 2 * row_count / 50
+}
+
+test "rows that have ended don't keep those in progress out of the index" {
+  days = each(2, 3, 4)
+  value_count = each(120, 160, 200)
+  lists = Lists { row_count: 200, value_count, days, list_at: 0, column_count: 1 }
+  expect lists.most_checked(0) <= 25
+}
