@@ -3,6 +3,9 @@
 const separator = ';'
 const space = ascii_set(" ")
 
+const min_searched_size = 64
+const max_searches = 8
+
 // The value that stands for every value.
 pub const wildcard: [u8] = "*"
 
@@ -31,6 +34,7 @@ pub fn Values.shared_with(self, cell: [u8]) -> Values {
   claim every value: List<u8> { result.has(value) == (@has(value) and cell_has(cell, value)) }
 
   var listed = Set<[u8]>()
+  if @are_missing_from(cell) { return Values { listed } }
   is_everything = @is_everything()
   spec parts = cell.parts(';')
   spec var done = 0
@@ -49,6 +53,44 @@ pub fn Values.shared_with(self, cell: [u8]) -> Values {
   }
 
   Values { listed }
+}
+
+// True only if the cell has none of the values. It's much quicker to search a long cell for a few
+// values than to split it.
+fn Values.are_missing_from(self, cell: [u8]) -> Bool {
+  claim if result {
+    every value: List<u8> { not (@has(value) and cell_has(cell, value)) }
+  }
+
+  prove every value: List<u8> {
+    if lists(cell, value) { cell.contains(value) }
+  } by {
+    listed_value_appears(cell, value)
+  }
+
+  cell.size >= min_searched_size
+    and @listed.size <= max_searches
+    and not @is_everything()
+    and not @listed.any(value => cell.contains(value))
+    and not cell.contains(wildcard)
+}
+
+proof fn listed_value_appears(cell: [u8], value: [u8]) {
+  decreases cell.size
+
+  claim if lists(cell, value) { cell.contains(value) }
+
+  end = cell.find_or_end(';')
+  first = cell[..end]
+  if first.trim_chars(space) == value {
+    prove appears_at(cell, value, first.trim_end_chars(space).size - value.size)
+  } else if end < cell.size {
+    rest = cell[end + 1..]
+    listed_value_appears(rest, value)
+    prove every at in 0..rest.size + 1 {
+      if appears_at(rest, value, at) { appears_at(cell, value, end + 1 + at) }
+    }
+  }
 }
 
 // One table's rows, as the lines of CSV that `load` stored. Each runs from one of the `bounds` to

@@ -100,3 +100,9 @@ test "marks lead to the same cells as reading each row from its start, and are f
     }
   }
 }
+
+test "a long cell agrees just when the model says so" (a: Cell, b: Cell) {
+  padding = ";".repeat(min_searched_size)
+  cells = [text_of(a), each("{padding}{text_of(b)}", "{text_of(b)}{padding}")]
+  expect cells_agree(cells) == model.agree(cells)
+}

@@ -7,13 +7,15 @@ import ./spans { Instant, MinLength, Span }
 
 // Values share buckets by their hash, so that a million different ones don't take a million lists.
 const min_buckets = 4096
-const rows_per_bucket = 16
+const bytes_per_bucket = 768
 
-// The index has room for this many entries, and for one more for every so many bytes of rows.
+// The index has room for this many entries, and for one more for every so many bytes of rows. Cells
+// that take only one entry have half as much again, so that long lists can't crowd them out.
 const min_entries = 1 << 15
 const bytes_per_entry = 16
 
-// A row is filed under each of its values, or as unfiled if the index had no room for them.
+// A row is filed under each of its values. A list that there's no room for is filed as `*`, and a
+// row that there's no room for at all as unfiled.
 data Bucket { column: Int, hash: Int }
 
 const unfiled = Bucket { column: -1, hash: 0 }
@@ -33,8 +35,8 @@ pub type Waiting {
   rows: List<Size> = [],
   pub readonly last_end: Instant = spans.all_time.start,
   buckets: Map<Bucket, List<Size>> = Map(),
-  entry_count: Int = 0,  // Searches don't lower this, but tidying does.
-  tidy_at: Int = 1,
+  entry_count: Int = 0,          // Searches don't lower this, but tidying does.
+  until_tidy: Int = 1,           // The work to be done before another tidying is worth its cost.
   selected: List<Size>? = none,  // With none, all the rows are.
 }
 
@@ -57,7 +59,7 @@ pub fn Waiting.new(records: [Span], cells: Rows, min_length: MinLength) -> Waiti
   claim result.is_of(records, cells, min_length) and result.added.size == 0
   claim every now: Int { result.is_intact(now) }
 
-  bucket_count = min_buckets + records.size / rows_per_bucket
+  bucket_count = min_buckets + cells.text.size / bytes_per_bucket
   hash_count = 1 + bucket_count / max(cells.positions.size, 1)
   Waiting { spans: records, cells, min_length, hash_count }
 }
@@ -73,24 +75,32 @@ pub inline fn Waiting.add(edit self, row: Size, values: [Values]) {
 
   claim @is_intact(@spans[row].start) and @added == old @added + [row]
 
-  if @entry_count >= @tidy_at { @tidy(@spans[row].start) }
+  if @until_tidy <= 0 { @tidy(@spans[row].start) }
+  @until_tidy -= values.sum(cell => cell.listed.size)
   @rows.push(row)
   @added = proof_only(@added + [row])
   @last_end = max(@last_end, @spans[row].end)
   if not values.is_empty() { @index(row, values) }
 }
 
+fn Waiting.room(self) -> Int { min_entries + @cells.text.size / bytes_per_entry }
+
 fn Waiting.index(edit self, row: Size, values: [Values]) {
   proved require @cells.has_just(row, values)
 
   claim gains_only(old @buckets, @buckets, row) and is_filed(@buckets, @cells, @hash_count, row)
 
-  room = min_entries + @cells.text.size / bytes_per_entry
-  if @entry_count + values.sum(cell => cell.listed.size) > room { return @file(row, unfiled) }
+  room = @room()
+  if @entry_count + values.size > room + room / 2 { return @file(row, unfiled) }
   for column, cell in values {
     invariant every done in 0..column { is_filed_in(@buckets, @cells, @hash_count, row, done) }
 
     if @cells.positions[column] is none { continue }
+    if cell.listed.size > 1 and @entry_count + cell.listed.size > room {
+      @file(row, bucket_for(column, wildcard, @hash_count))
+      continue
+    }
+
     spec before = @buckets
     for value in cell.listed {
       invariant gains_only(before, @buckets, row)
@@ -142,7 +152,9 @@ fn Waiting.tidy(edit self, now: Instant) {
   prove loses_only_ended(old @buckets, @buckets, @spans, now, @min_length)
   @buckets.retain((_, rows) => not rows.is_empty())
   prove loses_only_ended(old @buckets, @buckets, @spans, now, @min_length)
-  @tidy_at = 2 * @entry_count + 256
+
+  // So rows that have ended since never hold more than an eighth of the room.
+  @until_tidy = min(max(@entry_count, @rows.size) + 256, @room() / 8)
 }
 
 // Buckets that between them have every row that could agree with the values, or none if the values

@@ -65,12 +65,30 @@ test "rows that the index has no room for are still found" {
 
   column.add(1000, List.filled_by(2000, i => "x{i}").join(";"))
   with_all_added(column, (edit waiting) => {
-    expect waiting.buckets.has(unfiled)
+    expect waiting.rows_of(bucket_for(0, wildcard, waiting.hash_count)).has(500)
     expect waiting.buckets.values().sum(rows => rows.size)
       <= min_entries + column.text.size / bytes_per_entry + 500
     for row in 0..500 { expect waiting.found("{100 * row + 99}", 500).has(row) }
     expect waiting.found("x0", 500).has(500) and waiting.found("x0", 500).size < 100
   })
+}
+
+test "rows that the index has no room for in any column are still found" {
+  (row_count, column_count) = (4000, 20)
+  line = List.filled(column_count, "a").join(",")
+  spans = List.filled(row_count, Span { start: 0, end: 1 })
+  text = line.repeat(row_count)
+  bounds = List.filled_by(row_count + 1, row => Size(row * line.size))
+  cells = Rows { text, bounds, positions: List.filled_by(column_count, at => some(Size(at))) }
+  values = List.filled(column_count, Values.of("a"))
+  var waiting = Waiting(spans, cells, 1)
+  for row in 0..row_count { waiting.add(row, values) }
+
+  expect waiting.buckets.has(unfiled)
+  expect waiting.buckets.values().sum(rows => rows.size)
+    <= 3 * (min_entries + text.size / bytes_per_entry) / 2 + row_count
+  waiting.select(values, 0)
+  expect waiting.candidates().size == row_count
 }
 
 // Rows that each list `value_count` values in one column, and have one of 50 sites in each of the
