@@ -30,3 +30,34 @@ load("leases", "customer,site", ((f"{pick(2000)},{pick(30)}", 0, END) for _ in r
 load("antennas", "site", slots(lambda antenna: antenna, 30, END))
 orders = list(itertools.permutations(["passes", "contracts", "leases", "antennas"]))
 assert expect_alike(orders, ["satellite", "customer", "site"]) > 0
+
+
+def draw_tables(rng, end):
+    """Loads tables that are linked in a tree, and maybe some with no matched column."""
+    linked_count = rng.randint(2, 4)
+    columns = [[] for _ in range(linked_count + rng.randint(4 - linked_count, 5 - linked_count))]
+    for table in range(1, linked_count):
+        columns[table].append(f"c{table}")
+        columns[rng.randrange(table)].append(f"c{table}")
+
+    # One linked table has a few records in progress, and each of the others has a row for each value.
+    short = rng.randrange(linked_count)
+    value_count = rng.choice([2000, 10_000])
+    for table, names in enumerate(columns):
+        if table == short or not names:
+            spans = [(start, start + 400) for start in range(rng.randrange(100), end, 100)]
+        else:
+            spans = [(0, end)] * value_count
+        values = [rng.sample(range(value_count), len(spans)) for _ in names]
+        rows = zip(map(str, range(len(spans))), *(map(str, column) for column in values))
+        load(f"t{table}", ",".join(["id", *names]), ((",".join(row), *span) for row, span in zip(rows, spans)))
+
+    return [f"t{table}" for table in range(len(columns))], f"t{short}", [f"c{n}" for n in range(1, linked_count)]
+
+
+for seed in range(10):
+    rng = random.Random(seed)
+    tables, short, matched = draw_tables(rng, 2 * DAY)
+    orders = [rng.sample(tables, len(tables)) for _ in range(8)]
+    orders.insert(0, sorted(tables, key=lambda table: table != short))
+    assert expect_alike(orders, matched) > 0
