@@ -114,6 +114,10 @@ command that's waiting notices only if the catalog couldn't have come from the o
 - **Matching.** The slices and passes are the same as without it. The sweep keeps an index of the
   records in progress, by value. For each table in turn, it looks up the values that the records
   chosen so far share, in whichever column has the fewest entries for them, and checks what it finds.
+  Long rows have marks, so that a check goes straight to the matched cells.
+- **Looking ahead.** If the next table has many records to try, or they keep leading to nothing, the
+  sweep first reads cheaper tables that come later, and keeps only the values that they allow. The
+  windows still come in the order of the join's tables, so none has to be held and sorted.
 - **Commits.** Each load, split and finished slice writes one new checksummed file in STORE/data,
   syncs it, and then replaces STORE/catalog, which names the files that count.
 
@@ -123,20 +127,25 @@ took 10 s to join into 8 million windows, in 82 MB. Each slice reads all the lon
 it, so where very many records overlap at once, a larger slice size is faster.
 
 A month at 200 sites, with 1.4 million passes, takes about 4 s and 50 MB to match on site and band.
-The order of the `--match` options makes no difference. These shapes of data are much slower:
+The order of the `--match` options makes no difference, and that of a table's columns very little.
+The order of the tables can change the time by a few times: with 20,000 contracts and 2,000 leases
+linking a month of passes to antennas, it was from 3 s to 9 s. These shapes of data are much slower:
 - **Columns that only rule records out together.** If many records in progress agree on each column
-  alone, they're checked one by one. 200,000 passes that each had 200 such antennas took 3 s to
+  alone, they're checked one by one. 130,000 passes that each had 200 such contracts took 2 s to
   find nothing.
-- **A linking table that's listed last.** If one table has only `site` and another only `satellite`,
-  every pair of theirs in progress is tried against the table that has both. List that one first: in
-  one trial, that took 1 s in place of about a minute.
+- **Crowded tables that only rule each other out.** If a record's own values narrow down none of the
+  other tables, as when it has no matched column, at least one is read right through. That's slow if
+  they all have many records in progress: 4,800 antenna slots took 140 s against 30,000 licenses and
+  30,000 contracts. The same goes for a crowded table that's listed before a small one which has `*`
+  in each of their shared columns, even in different records. List the small one first.
 - **More records at one instant than fit in the slice size.** Each batch is still swept against
   every batch of the other tables, whatever their values. Two tables of a million such records took
   26 s. A larger `--slice-size` cures that.
-- **Very many values.** A cell is read again each time that it's checked, so one with thousands of
-  values is slow. The index also has room for only about 32,000 values and one more for each 16
-  bytes of a table's rows in the slice. If the records in progress list more than that, the rest
-  are checked one by one.
+- **Very many values, with no other column to rule records out.** The index has room for only about
+  28,000 values and one more for each 18 bytes of a table's rows in the slice. Lists beyond that are
+  searched one by one. Matching 47,000 passes on satellite alone took 5 s, against 1,000 antennas
+  that each list 200. A cell is also read again each time that it's checked, so one with thousands
+  of values is slow.
 
 ## What's proved, and what's tested
 The proofs cover single steps, for all inputs. None says that a command succeeds, ends or doesn't
@@ -150,7 +159,7 @@ Proved of one sweep, which joins the records that are in memory:
 - Each window has the right times, and they come in order of start. A slice that takes several
   passes has a sweep for each, so a whole plan can be out of order.
 
-That covers splitting a cell into values, and the index. The proof is about a list of the reported
+That covers splitting a cell into values, the index and looking ahead. The proof is about a list of the reported
 windows, so it's only tested that each one on the list is really passed on.
 
 Proved of the slices:
@@ -168,7 +177,7 @@ in between aren't proved: reading CSV, storing each record where it was assigned
 back, choosing those that a pass needs, and turning windows into CSV.
 
 For matching, these are also only tested: finding a column's cell in a row, that windows which start
-together keep the order that they have without `--match`, and the refusals.
+together keep the order that they have without `--match`, the refusals, and how long a join takes.
 
 ### Showing them
 Proved:
@@ -220,6 +229,6 @@ Only tested:
 - Slices and groups of long records have to line up, in each split and each catalog that's read.
 
 ### Measured
-Peak memory is measured by hand, with `slow/memory.py ./overlap`, on twelve shapes of data, seven of
+Peak memory is measured by hand, with `slow/memory.py ./overlap`, on sixteen shapes of data, eleven of
 them matched, and six slice sizes. It fails if a join takes more than three times its slice size
 plus 12 MB. The tests check only the sizes of batches, write buffers and the index.

@@ -53,6 +53,10 @@ def crowd(count):
     return [nested(count), [(count, count + 1)], [(0, 2 * count)]]
 
 
+def many_values(row):
+    return ";".join(f"{row * 50 + value:x}" for value in range(50))
+
+
 # These are joined with --match on every column. Each has three tables, and for each column, a
 # function from a row's number to its cell.
 MATCHED_SHAPES = {
@@ -63,6 +67,12 @@ MATCHED_SHAPES = {
     "many values": (crowd(MANY // 3), [lambda row: ";".join(string.ascii_letters)]),
     "three columns": (crowd(MANY), [lambda row: "aaaaaa*b"[row % 8]] * 3),
     "many columns": (crowd(MANY // 2), [lambda row: "a"] * 20),
+    "lists and a site": (crowd(MANY // 10), [many_values, lambda row: row % 200]),
+    "long cells": (crowd(MANY // 5), [lambda row: f"{row:128}"] * 2),
+    "looking ahead": (
+        [alike(MANY // 2), alike(MANY // 10), [(1, 2)]], [lambda row: f"{row:x}" if row else "*"]
+    ),
+    "many matches": ([alike(150), alike(150), alike(150)], [lambda row: "a"]),
 }
 
 

@@ -6,11 +6,16 @@ const space = ascii_set(" ")
 const min_searched_size = 64
 const max_searches = 8
 
+// This limits the memory that `narrow_by_any` takes, over all the columns.
+const max_gathered_values = 1 << 14
+
 // The value that stands for every value.
 pub const wildcard: [u8] = "*"
 
-// The values that a cell lists, or that several records have in common.
-pub type Values { pub readonly listed: Set<[u8]> }
+// The values that a cell lists, or that several records have in common. They're shared, since many
+// rows can leave them as they are.
+pub type Values { pub readonly listed: Frozen<Set<List<u8>>>, has_wildcard: Bool }
+  claim @has_wildcard == @listed.has(wildcard)
 
 // Whether the value is one of those that the cell separates, without the spaces around it.
 pub spec fn lists(cell: [u8], value: [u8]) -> Bool { is_among(cell.parts(';'), value) }
@@ -23,18 +28,33 @@ pub spec fn cell_has(cell: [u8], value: [u8]) -> Bool { lists(cell, value) or li
 
 pub spec fn Values.has(self, value: [u8]) -> Bool { @listed.has(value) or @listed.has(wildcard) }
 
-pub fn Values.everything() -> Values { Values { listed: Set.of([wildcard]) } }
+fn Values.new(take listed: Set<List<u8>>) -> Values {
+  Values { has_wildcard: listed.has(wildcard), listed: Frozen.of(listed) }
+}
+
+pub fn Values.everything() -> Values { Values(Set.of([wildcard.list()])) }
 
 pub fn Values.of(cell: [u8]) -> Values { Values.everything().shared_with(cell) }
 
-pub fn Values.is_everything(self) -> Bool { @listed.has(wildcard) }
+pub fn Values.is_everything(self) -> Bool { @has_wildcard }
 
 // Those of the values that the cell has too.
 pub fn Values.shared_with(self, cell: [u8]) -> Values {
   claim every value: List<u8> { result.has(value) == (@has(value) and cell_has(cell, value)) }
 
-  var listed = Set<[u8]>()
-  if @are_missing_from(cell) { return Values { listed } }
+  var listed = Set<List<u8>>()
+  if @add_listed(cell, edit listed) { Values(listed) } else { self }
+}
+
+// Adds those of the values that the cell lists to `listed`. Returns false if it stopped at a `*`.
+fn Values.add_listed(self, cell: [u8], edit listed: Set<List<u8>>) -> Bool {
+  claim result == not lists(cell, "*")
+  claim if result {
+    every value: List<u8> {
+      listed.has(value) == ((old listed).has(value) or (@has(value) and lists(cell, value)))
+    }
+  }
+
   is_everything = @is_everything()
   spec parts = cell.parts(';')
   spec var done = 0
@@ -42,22 +62,56 @@ pub fn Values.shared_with(self, cell: [u8]) -> Values {
     invariant 0 <= done <= parts.size and _rest.remaining() == parts[done..]
     invariant not is_among(parts[..done], "*")
     invariant every other: List<u8> {
-      listed.has(other) == (@has(other) and is_among(parts[..done], other))
+      listed.has(other)
+        == ((old listed).has(other) or (@has(other) and is_among(parts[..done], other)))
     }
 
     prove part == parts[done]
     spec done += 1
     value = part.trim_chars(space)
-    if value == wildcard { return self }
+    if value == wildcard { return false }
     if not value.is_empty() and (is_everything or @listed.has(value)) { listed.add(value) }
   }
 
-  Values { listed }
+  true
+}
+
+// Whether the cell has one of the values. Most cells don't, so this allocates nothing.
+fn Values.meets(self, cell: [u8]) -> Bool {
+  proved require not @is_everything()
+
+  claim result == any value: List<u8> { @has(value) and cell_has(cell, value) }
+
+  if @listed.is_empty() or @are_missing_from(cell) { return false }
+  spec parts = cell.parts(';')
+  spec var done = 0
+  for part in cell.split(separator) {
+    invariant 0 <= done <= parts.size and _rest.remaining() == parts[done..]
+    invariant not is_among(parts[..done], "*")
+    invariant every other: List<u8> { not (@has(other) and is_among(parts[..done], other)) }
+
+    prove part == parts[done]
+    spec done += 1
+    value = part.trim_chars(space)
+    if value == wildcard {
+      prove @has(@listed.key_at(0)) and cell_has(cell, @listed.key_at(0))
+      return true
+    }
+
+    if not value.is_empty() and @listed.has(value) {
+      prove @has(value) and cell_has(cell, value)
+      return true
+    }
+  }
+
+  false
 }
 
 // True only if the cell has none of the values. It's much quicker to search a long cell for a few
 // values than to split it.
 fn Values.are_missing_from(self, cell: [u8]) -> Bool {
+  proved require not @is_everything()
+
   claim if result {
     every value: List<u8> { not (@has(value) and cell_has(cell, value)) }
   }
@@ -70,7 +124,6 @@ fn Values.are_missing_from(self, cell: [u8]) -> Bool {
 
   cell.size >= min_searched_size
     and @listed.size <= max_searches
-    and not @is_everything()
     and not @listed.any(value => cell.contains(value))
     and not cell.contains(wildcard)
 }
@@ -149,6 +202,48 @@ pub spec fn agree(tables: [Rows], rows: [Size]) -> Bool {
   }
 }
 
+// Whether `values` has every value that all the rows share.
+pub spec fn keeps_shared(values: [Values], tables: [Rows], rows: [Size]) -> Bool {
+  opaque
+  every column in 0..values.size {
+    every value: List<u8> {
+      if every table in 0..tables.size { tables[table].has(rows[table], column, value) } {
+        values[column].has(value)
+      }
+    }
+  }
+}
+
+pub spec fn are_within(part: [Values], whole: [Values]) -> Bool {
+  part.size == whole.size and every column in 0..whole.size {
+    every value: List<u8> {
+      if part[column].has(value) { whole[column].has(value) }
+    }
+  }
+}
+
+pub proof fn agreeing_rows_fit(tables: [Rows], rows: [Size], values: [Values], table: Size) {
+  require rows.size == tables.size, table < tables.size, values.size == tables[0].positions.size
+  require agree(tables, rows), keeps_shared(values, tables, rows)
+
+  claim tables[table].fits(rows[table], values)
+}
+
+pub proof fn shared_values_stay(
+  tables: [Rows],
+  rows: [Size],
+  values: [Values],
+  table: Size,
+  found: [Size],
+  narrowed: [Values],
+) {
+  require rows.size == tables.size, table < tables.size, narrowed.size == values.size
+  require keeps_shared(values, tables, rows), tables[table].fits(rows[table], values)
+  require found.has(rows[table]), tables[table].leave_no_more(found, values, narrowed)
+
+  claim keeps_shared(narrowed, tables, rows)
+}
+
 // Two records that each name one site are never put together unless it's the same site.
 pub proof fn plain_cells_share_only_themselves(a: [u8], b: [u8], value: [u8]) {
   require every byte in a + b { byte != ';' and byte != ' ' and byte != '*' }
@@ -179,7 +274,9 @@ pub spec fn Rows.has_just(self, row: Size, all: [Values]) -> Bool {
 }
 
 // The row's values in each matched column, or none if it has a cell with no value.
-pub inline fn Rows.all_values(self, row: Size) -> List<Values>? {
+pub inline fn Rows.all_values(self, row: Size, everything: Values) -> List<Values>? {
+  proved require everything.is_everything()
+
   claim if result is none { @has_blank(row) }
   claim if result is some(all) {
     @has_just(row, all) and every values in all { not values.listed.is_empty() }
@@ -187,7 +284,7 @@ pub inline fn Rows.all_values(self, row: Size) -> List<Values>? {
 
   var all = List<Values>()
   for column in 0..@positions.size {
-    values = Values.of(@cell(row, column))
+    values = everything.shared_with(@cell(row, column))
     if values.listed.is_empty() { return none }
     all.push(values)
   }
@@ -195,25 +292,150 @@ pub inline fn Rows.all_values(self, row: Size) -> List<Values>? {
   all
 }
 
-// What's left of the `common` values of each column once the row joins in, or none if it disagrees.
-pub inline fn Rows.narrow(self, row: Size, common: [Values]) -> List<Values>? {
-  claim if result is none { not @fits(row, common) }
-  claim if result is some(left) {
-    left.size == common.size and every column in 0..common.size {
-      not left[column].listed.is_empty() and every value: List<u8> {
-        left[column].has(value) == (common[column].has(value) and @has(row, column, value))
-      }
+// Whether `left` are just the `common` values that the row has, with one or more in each column.
+pub spec fn Rows.leaves(self, row: Size, common: [Values], left: [Values]) -> Bool {
+  left.size == common.size and every column in 0..common.size {
+    not left[column].listed.is_empty() and every value: List<u8> {
+      left[column].has(value) == (common[column].has(value) and @has(row, column, value))
     }
   }
+}
 
+// What's left of the `common` values of each column once the row joins in, or none if it disagrees.
+pub inline fn Rows.narrow(self, row: Size, common: [Values]) -> List<Values>? {
+  proved require common.size == @positions.size
+
+  claim if result is none { not @fits(row, common) }
+  claim if result is some(left) { @leaves(row, common, left) }
+
+  if not @meets_all(row, common) { return none }
   var left = List<Values>()
+  left.reserve(common.size)
   for column, values in common {
-    shared = values.shared_with(@cell(row, column))
+    invariant @leaves(row, common[..column], left)
+
+    is_settled =
+      @positions[column] is none or (values.listed.size == 1 and not values.is_everything())
+    shared = if is_settled { values } else { values.shared_with(@cell(row, column)) }
+    prove @meets(row, column, values)
+    prove every value: List<u8> {
+      shared.has(value) == (values.has(value) and @has(row, column, value))
+    } by {
+      cases is_settled
+      cases @positions[column] is none
+    }
+
     if shared.listed.is_empty() { return none }
     left.push(shared)
   }
 
   left
+}
+
+// Whether the row has one of the `common` values in each of its columns that can't have just any.
+fn Rows.meets_all(self, row: Size, common: [Values]) -> Bool {
+  proved require common.size == @positions.size
+
+  claim result == every column in 0..common.size { @meets(row, column, common[column]) }
+
+  for column, values in common {
+    invariant every done in 0..column { @meets(row, done, common[done]) }
+
+    if @positions[column] is none or values.is_everything() { continue }
+    if not values.meets(@cell(row, column)) { return false }
+  }
+
+  true
+}
+
+spec fn Rows.meets(self, row: Size, column: Size, values: Values) -> Bool {
+  @positions[column] is none
+    or values.listed.has(wildcard)
+    or any value: List<u8> { values.has(value) and @has(row, column, value) }
+}
+
+// Whether none of the rows that fit the `common` values leaves one that isn't in `left`.
+pub spec fn Rows.leave_no_more(self, rows: [Size], common: [Values], left: [Values]) -> Bool {
+  every row in rows {
+    if @fits(row, common) {
+      every column in 0..common.size {
+        every value: List<u8> {
+          if common[column].has(value) and @has(row, column, value) { left[column].has(value) }
+        }
+      }
+    }
+  }
+}
+
+// What's left of the `common` values once some one of the rows joins in. A column may keep more
+// than that, as it does if the rows have too many values to hold.
+pub fn Rows.narrow_by_any(self, rows: [Size], common: [Values]) -> List<Values> {
+  proved require common.size == @positions.size
+
+  claim are_within(result, common) and @leave_no_more(rows, common, result)
+
+  var gathered = common.map(_ => some(Set<List<u8>>()))
+  for at, row in rows {
+    invariant gathered.size == common.size
+    invariant every column in 0..common.size {
+      @are_gathered(rows[..at], common, column, gathered[column])
+    }
+
+    if not @meets_all(row, common) { continue }
+    for column, values in common {
+      invariant gathered.size == common.size
+      invariant every c in 0..common.size {
+        @are_gathered(rows[..if c < column { at + 1 } else { at }], common, c, gathered[c])
+      }
+
+      edit listed = gathered[column] else continue
+      is_narrower = values.add_listed(@cell(row, column), edit listed)
+        and listed.size <= max_gathered_values / common.size
+        and (values.is_everything() or listed.size < values.listed.size)
+      if not is_narrower { gathered[column] = none }
+    }
+
+    if gathered.all(listed => listed is none) { return common.list() }
+  }
+
+  spec all = gathered
+  var narrowed = List<Values>()
+  for column, found in take gathered {
+    invariant narrowed.size == column and every done in 0..column {
+      if all[done] is some(listed) {
+        narrowed[done].listed.value == listed
+      } else {
+        identical(narrowed[done], common[done])
+      }
+    }
+
+    narrowed.push(if take found is some(listed) { Values(listed) } else { common[column] })
+  }
+
+  narrowed
+}
+
+spec fn Rows.are_gathered(
+  self,
+  rows: [Size],
+  common: [Values],
+  column: Size,
+  gathered: Set<List<u8>>?,
+) -> Bool {
+  if gathered is some(listed) {
+    (every value: List<u8> {
+      if listed.has(value) { common[column].has(value) and value != wildcard }
+    })
+      and every row in rows {
+        if @fits(row, common) {
+          every value: List<u8> {
+            if common[column].has(value) and @has(row, column, value) { listed.has(value) }
+          }
+        }
+      }
+  } else {
+    true
+  }
 }
 
 // A quote inside the cell is left doubled. Every stored cell is written that way, so two values are

@@ -106,3 +106,16 @@ test "a long cell agrees just when the model says so" (a: Cell, b: Cell) {
   cells = [text_of(a), each("{padding}{text_of(b)}", "{text_of(b)}{padding}")]
   expect cells_agree(cells) == model.agree(cells)
 }
+
+test "rows narrow down a column only if their values are few enough to hold" {
+  (row_count, is_held) = each((max_gathered_values, true), (max_gathered_values + 1, false))
+  var text = "", bounds: List<Size> = [0]
+  for row in 0..row_count {
+    text.add("{row}")
+    bounds.push(text.size)
+  }
+
+  all = List.filled_by(row_count, row => Size(row))
+  left = Rows { text, bounds, positions: [0] }.narrow_by_any(all, [Values.everything()])
+  expect if is_held { left[0].listed.size == row_count } else { left[0].is_everything() }
+}

@@ -1,9 +1,13 @@
 // The join of one slice's records, in memory.
 part proofs/sweep
 
-import ./matching { Rows, Values, agree }
+import ./looking_ahead { small_cost }
+import ./matching { Rows, Values, agree, are_within, keeps_shared }
 import ./spans { Instant, MinLength, Span }
 import ./waiting { Waiting }
+
+// Waste counts towards tidying the tables, but only at this rate, since that may gain nothing.
+const waste_per_tidying = 64
 
 // Sorting these is most of a sweep's memory, so they don't hold their times.
 data Arrival { table: Size, row: Size }
@@ -108,6 +112,7 @@ pub fn each_window<E>(
   var waiting =
     List.filled_by(tables.size, table => Waiting(tables[table], cells[table], min_length))
   var rows = List.filled(tables.size, Size(0))
+  everything = Values.everything()
   var reports: ProofOnly<List<Report>> = proof_only([])
   spec var swept_to: Int = spans.all_time.start
   for at, arrival in all {
@@ -123,7 +128,7 @@ pub fn each_window<E>(
     prove all[..at + 1] == arrived + [arrival]
     proof time_passes(tables, cells, waiting, arrived, swept_to, window.start, min_length)
     spec swept_to = window.start
-    values = cells[arrival.table].all_values(arrival.row) else {
+    values = cells[arrival.table].all_values(arrival.row, everything) else {
       proof blank_changes_nothing(tables, cells, waiting, arrived, arrival, slice, min_length)
       continue
     }
@@ -131,8 +136,10 @@ pub fn each_window<E>(
     if slice.has(window.start) and has_partners(waiting, arrival.table, window.start, min_length) {
       rows[arrival.table] = arrival.row
       proof choices_become_due(tables, cells, waiting, arrived, arrival, slice, min_length, rows)
-      proof own_values_are_common(tables, cells, rows, arrival.table, values)
-      each_choice(
+      proof own_values_are_common(
+        tables, cells, arrived, window.start, min_length, rows, arrival.table, values,
+      )
+      wasted = each_choice(
         tables,
         cells,
         min_length,
@@ -146,6 +153,11 @@ pub fn each_window<E>(
         edit reports,
         report,
       )
+
+      // Rows that have ended could make a table seem too costly to look ahead to, for good.
+      if wasted >= waste_per_tidying {
+        for edit table in waiting { table.tidy_if_due(wasted / waste_per_tidying, window.start) }
+      }
     } else {
       proof nothing_becomes_due(tables, cells, waiting, arrived, arrival, slice, min_length)
     }
@@ -220,7 +232,11 @@ fn has_partners(waiting: [Waiting], own: Size, now: Instant, min_length: MinLeng
 
 // Reports each way to choose a waiting row of every table from `first` on, apart from `fixed`, so
 // that they all agree. `rows` has the other tables' rows already. Those share the time `window` and
-// the values `common`.
+// the values `common`, which may lack some that no choice has. Returns roughly what it spent on
+// rows that led to nothing.
+//
+// The tables are gone through in the join's order, since that's the order of windows that start
+// together. So where that's costly, it first has the later tables narrow down the values.
 fn each_choice<E>(
   tables: [[Span]],
   cells: [Rows],
@@ -234,10 +250,13 @@ fn each_choice<E>(
   edit rows: [Size],
   edit reports: ProofOnly<List<Report>>,
   report: fn(Span, [Size]) fails E,
-) {
+) -> Int {
   proved require have_same_columns(tables, cells), first <= tables.size
   proved require is_window_so_far(tables, rows, fixed, first, window)
   proved require are_common(cells, rows, fixed, first, common)
+  proved require suit_choices(
+    tables, cells, arrived, window.start, min_length, fixed, first, rows, common,
+  )
   proved require are_waiting(tables, cells, waiting, arrived, window.start, min_length)
   proved require are_windows(tables, reports, window.start)
 
@@ -268,7 +287,7 @@ fn each_choice<E>(
     // The claims are about `reports`, so this has to stay the only call of `report`.
     report(window, rows)
     reports = proof_only(reports + [Report { window, rows }])
-    return
+    return 0
   }
 
   proof choices_fit(
@@ -277,15 +296,42 @@ fn each_choice<E>(
 
   // Without this, crowded tables would be combined before a later one was found to have nothing.
   for later in table + 1..tables.size {
-    if later != fixed and not waiting[later].may_agree(common) { return }
+    if later != fixed and not waiting[later].may_agree(common) { return 1 }
   }
 
-  waiting[table].select(common, window.start)
+  var wanted = common.list()
+  var spent = looking_ahead.narrow(edit wanted, cells, edit waiting, fixed, table, window.start)
+  proof choices_fit(
+    tables, cells, waiting, arrived, window.start, min_length, fixed, first, rows, wanted,
+  )
+
+  waiting[table].select(wanted, window.start)
+  row_count = waiting[table].candidates().size
+  own_cost = row_count * waiting[table].row_cost()
+  var wasted = 0, look_again_at = max(own_cost, small_cost)
   spec selected = waiting[table]
   spec found = selected.candidates()
-  for at in 0..waiting[table].candidates().size {
+  prove every other: List<Size> {
+    if is_choice(tables, cells, arrived, window.start, min_length, fixed, first, rows, other) {
+      found.has(other[table])
+    }
+  }
+
+  for at in 0..row_count {
     invariant identical(waiting[table], selected)
     invariant are_waiting(tables, cells, waiting, arrived, window.start, min_length)
+    invariant are_within(wanted, common)
+    invariant suit_choices(
+      tables,
+      cells,
+      arrived,
+      window.start,
+      min_length,
+      fixed,
+      first,
+      old rows,
+      wanted,
+    )
     invariant every other: List<Size> {
       times_reported(reports, other)
         == times_reported(old reports, other) + Int(
@@ -294,13 +340,75 @@ fn each_choice<E>(
         )
     }
 
+    // If the rows so far have wasted a lot, costlier tables may be worth reading after all.
+    if wasted >= look_again_at {
+      expected_waste = wasted / at * (row_count - at)
+      if expected_waste > 2 * own_cost {
+        narrowed = cells[table].narrow_by_any(waiting[table].candidates(), wanted)
+        proof narrowed_suit_choices(
+          tables,
+          cells,
+          arrived,
+          window.start,
+          min_length,
+          fixed,
+          first,
+          table,
+          old rows,
+          found,
+          wanted,
+          narrowed,
+        )
+        wanted = narrowed
+        proof choices_fit(
+          tables,
+          cells,
+          waiting,
+          arrived,
+          window.start,
+          min_length,
+          fixed,
+          first,
+          old rows,
+          wanted,
+        )
+        spent += own_cost + looking_ahead.narrow(
+          edit wanted,
+          cells,
+          edit waiting,
+          fixed,
+          table,
+          window.start,
+          expected_waste,
+        )
+      }
+
+      look_again_at = 2 * (wasted + spent)
+    }
+
+    proof choices_fit(
+      tables,
+      cells,
+      waiting,
+      arrived,
+      window.start,
+      min_length,
+      fixed,
+      first,
+      old rows,
+      wanted,
+    )
     row = waiting[table].candidates()[at]
     prove row == found[at] and not found[..at].has(row)
     prove selected.added.has(row) and selected.is_in_reach(row, window.start)
     prove times_arrived(arrived, table, row) > 0 and tables[table][row].start <= window.start
-    left = cells[table].narrow(row, common) else continue
+    left = cells[table].narrow(row, wanted) else {
+      spent += waiting[table].row_cost()
+      continue
+    }
+
     rows[table] = row
-    proof common_narrows(cells, old rows, rows, fixed, first, table, common, left)
+    proof common_narrows(cells, old rows, rows, fixed, first, table, common, wanted, left)
     proof choices_split(
       tables,
       cells,
@@ -313,8 +421,22 @@ fn each_choice<E>(
       old rows,
       rows,
     )
+    proof left_suit_choices(
+      tables,
+      cells,
+      arrived,
+      window.start,
+      min_length,
+      fixed,
+      first,
+      table,
+      old rows,
+      rows,
+      wanted,
+      left,
+    )
     shared = Span { start: window.start, end: min(window.end, tables[table][row].end) }
-    each_choice(
+    wasted += each_choice(
       tables,
       cells,
       min_length,
@@ -329,4 +451,6 @@ fn each_choice<E>(
       report,
     )
   }
+
+  spent + wasted + Int(row_count == 0)
 }

@@ -107,3 +107,26 @@ test "crowded tables cost little where their values differ, or a third has none 
   late = crowd.map(_ => Interval { start: 1, length: 5 })
   expect swept([late, late, first], spans.all_time, 1, [[here, here, ["there"]]]).is_empty()
 }
+
+test "looking ahead leaves out no window, and keeps the order" (seed: Int) {
+  // One table is crowded enough to look past, and the values are many enough to rule rows out.
+  var rng = random.new(seed), tables = List<List<Interval>>(), columns = List<Cells>()
+  for row_count in [24, 10, 5, 3] {
+    tables.push(List.filled_by(row_count, _ => Interval { start: rng.between(0, 3), length: 6 }))
+  }
+
+  rng.shuffle(edit tables)
+  for _ in 0..rng.between(1, 4) {
+    var cells: Cells = tables.map(table => some(table.map(_ => match rng.below(12) {
+      0 => "*"
+      1 => "{rng.below(6)};{rng.below(6)}"
+      else => "{rng.below(6)}"
+    })))
+
+    for _ in 0..2 { cells[rng.below(tables.size)] = none }
+    columns.push(cells)
+  }
+
+  expect swept(tables, spans.all_time, 1, columns)
+    == model.agreeing(swept(tables, spans.all_time, 1), columns)
+}

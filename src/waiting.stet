@@ -14,6 +14,9 @@ const bytes_per_bucket = 768
 const min_entries = 1 << 15
 const bytes_per_entry = 16
 
+// `may_agree` is asked often, so it looks up no more values than this in a column.
+const few_values = 8
+
 // A row is filed under each of its values. A list that there's no room for is filed as `*`, and a
 // row that there's no room for at all as unfiled.
 data Bucket { column: Int, hash: Int }
@@ -35,7 +38,9 @@ pub type Waiting {
   rows: List<Size> = [],
   pub readonly last_end: Instant = spans.all_time.start,
   buckets: Map<Bucket, List<Size>> = Map(),
-  entry_count: Int = 0,          // Searches don't lower this, but tidying does.
+  entry_count: Int = 0,  // Searches don't lower this, but tidying does.
+  row_count: Int = 0,    // These two count all that were ever added.
+  value_count: Int = 0,
   until_tidy: Int = 1,           // The work to be done before another tidying is worth its cost.
   selected: List<Size>? = none,  // With none, all the rows are.
 }
@@ -53,6 +58,10 @@ pub spec fn Waiting.is_intact(self, now: Int) -> Bool {
 
 pub spec fn Waiting.is_of(self, records: [Span], cells: Rows, min_length: Int) -> Bool {
   @spans == records and identical(@cells, cells) and @min_length == min_length
+}
+
+pub spec fn Waiting.has_same_rows(self, other: Waiting) -> Bool {
+  @is_of(other.spans, other.cells, other.min_length) and @added == other.added
 }
 
 pub fn Waiting.new(records: [Span], cells: Rows, min_length: MinLength) -> Waiting {
@@ -75,8 +84,10 @@ pub inline fn Waiting.add(edit self, row: Size, values: [Values]) {
 
   claim @is_intact(@spans[row].start) and @added == old @added + [row]
 
-  if @until_tidy <= 0 { @tidy(@spans[row].start) }
-  @until_tidy -= values.sum(cell => cell.listed.size)
+  value_count = values.sum(cell => cell.listed.size)
+  @tidy_if_due(value_count, @spans[row].start)
+  @row_count += 1
+  @value_count += value_count
   @rows.push(row)
   @added = proof_only(@added + [row])
   @last_end = max(@last_end, @spans[row].end)
@@ -134,6 +145,16 @@ fn prune(edit rows: List<Size>, records: [Span], now: Instant, min_length: MinLe
   rows.retain(row => records[row].end - now >= min_length)
 }
 
+// Tidies once enough work has been done that it adds little.
+pub fn Waiting.tidy_if_due(edit self, work: Int, now: Instant) {
+  proved require @is_intact(now)
+
+  claim @is_intact(now)
+
+  if @until_tidy <= 0 { @tidy(now) }
+  @until_tidy -= work
+}
+
 // Frees room in the index, and keeps its buckets' sizes near enough to choose between them.
 fn Waiting.tidy(edit self, now: Instant) {
   proved require @is_intact(now)
@@ -154,21 +175,25 @@ fn Waiting.tidy(edit self, now: Instant) {
   prove loses_only_ended(old @buckets, @buckets, @spans, now, @min_length)
 
   // So rows that have ended since never hold more than an eighth of the room.
-  @until_tidy = min(max(@entry_count, @rows.size) + 256, @room() / 8)
+  @until_tidy = min(max(@entry_count, @rows.size) + 16, @room() / 8)
 }
 
 // Buckets that between them have every row that could agree with the values, or none if the values
-// rule no row out. Any one column's would do, so this takes the column with the fewest entries.
-fn Waiting.search_for(self, common: [Values]) -> Search? {
+// rule no row out. Any one column's would do, so this takes the column with the fewest entries. It
+// passes over one that has more than `max_values`, or whose values would cost more to look up than
+// they could save.
+fn Waiting.search_for(self, common: [Values], max_values: Int = Int.max_value()) -> Search? {
   proved require common.size == @cells.positions.size
 
   claim if result is some(search) { @is_covered(search, common) }
 
   var best: Search? = none
-  for column, values in common {
+  for column in common.sorted_indexes((a, b) => a.listed.size < b.listed.size) {
     invariant if best is some(search) { @is_covered(search, common) }
 
+    values = common[column]
     if values.is_everything() or @cells.positions[column] is none { continue }
+    if values.listed.size > min(max_values, @row_cost() * (best?.size else @rows.size)) { break }
     var buckets: List<Bucket> = [unfiled, bucket_for(column, wildcard, @hash_count)]
     for value in values.listed { buckets.push(bucket_for(column, value, @hash_count)) }
     prove @has_buckets_for(buckets, column, values)
@@ -184,6 +209,20 @@ fn Waiting.rows_of(self, bucket: Bucket) -> [Size] {
   if @buckets.get(bucket) is some(rows) { rows } else { [] }
 }
 
+pub fn Waiting.is_matched(self) -> Bool { @cells.positions.any(position => position is not none) }
+
+// Roughly what it costs to check a row, which is 1 if its cells each have one value.
+pub fn Waiting.row_cost(self) -> Int {
+  max(1, @value_count / max(1, @row_count * @cells.positions.size))
+}
+
+// Roughly what it would cost to check the rows that `select` would pick out.
+pub fn Waiting.cost_of(self, common: [Values]) -> Int {
+  proved require common.size == @cells.positions.size
+
+  @row_cost() * min(@search_for(common)?.size else @rows.size, @rows.size)
+}
+
 // False if it's plain, without reading any rows, that none agrees with the values.
 pub inline fn Waiting.may_agree(self, common: [Values]) -> Bool {
   proved require common.size == @cells.positions.size
@@ -194,7 +233,7 @@ pub inline fn Waiting.may_agree(self, common: [Values]) -> Bool {
     }
   }
 
-  common.is_empty() or not (@search_for(common) is some(search) and search.size == 0)
+  common.is_empty() or not (@search_for(common, few_values) is some(search) and search.size == 0)
 }
 
 // Whether `found` are different rows in reach, among which are all those that fit the values.

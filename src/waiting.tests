@@ -114,7 +114,7 @@ fn Lists.most_checked(self, column: Size) -> Size {
   wanted = List.filled_by(@column_count, at => Values.of(if at == column { "7" } else { "*" }))
   var waiting = Waiting(spans, cells, 1), most = Size(0)
   for row, span in spans {
-    waiting.add(row, cells.all_values(row) else panic("no cell is blank"))
+    waiting.add(row, cells.all_values(row, Values.everything()) else panic("no cell is blank"))
     if (row + 1) % @row_count != 0 { continue }
     waiting.select(wanted, span.start)
     most = max(most, waiting.candidates().size)

@@ -5,7 +5,7 @@ import random
 import sys
 
 sys.dont_write_bytecode = True
-from timed import DAY, MONTH, expect_alike, load
+from timed import DAY, MONTH, expect_alike, join, load
 
 pick = random.Random(1).randrange
 
@@ -21,6 +21,19 @@ load("passes", "satellite", ((pick(30_000), s, s + 600) for s in range(0, END, 1
 load("antennas", "antenna", slots(lambda antenna: antenna, 10, END))
 orders = list(itertools.permutations(["passes", "licenses", "antennas"]))
 assert expect_alike(orders, ["satellite"]) == 734_344
+
+# A burst of passes that have ended doesn't make the few that are left seem too many to look at.
+burst = [(30_000 + satellite, 0, 1) for satellite in range(200_000)]
+load("passes", "satellite", burst + [(satellite, 0, END) for satellite in range(3)])
+assert expect_alike(orders, ["satellite"]) == 3 * 43_200
+
+# Between them these passes rule out no contract, so reading the contracts first would take minutes.
+END = 5 * DAY
+cells = [f"*,{pick(10**6)}" if pick(2) else f"{pick(10**6)},*" for _ in range(0, END, 60)]
+load("passes", "site,satellite", ((cell, 60 * at, 60 * at + 3000) for at, cell in enumerate(cells)))
+load("contracts", "site,satellite", ((f"{pick(10**6)},{pick(10**6)}", 0, END) for _ in range(100_000)))
+load("staff", "name", (("Ann", start, start + 30) for start in range(0, END, 60)))
+join(["staff", "passes", "contracts"], ["site", "satellite"], limit=10)
 
 # Two tables link the passes to the antennas.
 END = 2 * DAY

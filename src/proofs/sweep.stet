@@ -44,13 +44,13 @@ spec fn is_window_so_far(
     }
 }
 
-// `common` are the values that the rows of `fixed` and of the tables before `first` all have, and
+// `common` are values that the rows of `fixed` and of the tables before `first` all have, and
 // there's at least one in every column.
 spec fn are_common(cells: [Rows], rows: [Size], fixed: Size, first: Int, common: [Values]) -> Bool {
   opaque
   common.size == cells[0].positions.size and every column in 0..common.size {
     not common[column].listed.is_empty() and every value: List<u8> {
-      common[column].has(value) == all_have(cells, rows, fixed, first, column, value)
+      if common[column].has(value) { all_have(cells, rows, fixed, first, column, value) }
     }
   }
 }
@@ -92,6 +92,25 @@ spec fn is_choice(
           and tables[table][rows[table]].end - now >= min_length
       }
     }
+}
+
+// `values` has every value that the rows of a choice share.
+spec fn suit_choices(
+  tables: [[Span]],
+  cells: [Rows],
+  arrived: [Arrival],
+  now: Int,
+  min_length: Int,
+  fixed: Size,
+  first: Int,
+  given: [Size],
+  values: [Values],
+) -> Bool {
+  values.size == cells[0].positions.size and every rows: List<Size> {
+    if is_choice(tables, cells, arrived, now, min_length, fixed, first, given, rows) {
+      keeps_shared(values, cells, rows)
+    }
+  }
 }
 
 // The rows that have been added are those that have arrived, apart from any with a blank cell.
@@ -374,6 +393,9 @@ proof fn arrival_waits(
 proof fn own_values_are_common(
   tables: [[Span]],
   cells: [Rows],
+  arrived: [Arrival],
+  now: Int,
+  min_length: Int,
   rows: [Size],
   fixed: Size,
   own: [Values],
@@ -383,6 +405,7 @@ proof fn own_values_are_common(
     every values in own { not values.listed.is_empty() }
 
   claim are_common(cells, rows, fixed, 0, own)
+  claim suit_choices(tables, cells, arrived, now, min_length, fixed, 0, rows, own)
 }
 
 proof fn common_narrows(
@@ -393,6 +416,7 @@ proof fn common_narrows(
   first: Size,
   table: Size,
   common: [Values],
+  wanted: [Values],
   left: [Values],
 ) {
   require given.size == cells.size, rows.size == cells.size, table < cells.size
@@ -402,13 +426,7 @@ proof fn common_narrows(
     if t < first or t == fixed { rows[t] == given[t] }
   }
 
-  require left.size == common.size,
-    every column in 0..common.size {
-      not left[column].listed.is_empty() and every value: List<u8> {
-        left[column].has(value)
-          == (common[column].has(value) and cells[table].has(rows[table], column, value))
-      }
-    }
+  require are_within(wanted, common), cells[table].leaves(rows[table], wanted, left)
 
   claim are_common(cells, rows, fixed, table + 1, left)
 }
@@ -440,28 +458,6 @@ proof fn only_choice(
   }
 }
 
-proof fn agreeing_rows_fit(
-  tables: [[Span]],
-  cells: [Rows],
-  fixed: Size,
-  first: Size,
-  given: [Size],
-  rows: [Size],
-  common: [Values],
-  table: Size,
-) {
-  require have_same_columns(tables, cells),
-    given.size == tables.size,
-    rows.size == tables.size,
-    table < tables.size
-  require are_common(cells, given, fixed, first, common), agree(cells, rows)
-  require every t in 0..tables.size {
-    if t < first or t == fixed { rows[t] == given[t] }
-  }
-
-  claim cells[table].fits(rows[table], common)
-}
-
 // So a search for the common values misses no choice.
 proof fn choices_fit(
   tables: [[Span]],
@@ -476,10 +472,9 @@ proof fn choices_fit(
   common: [Values],
 ) {
   require have_same_columns(tables, cells), given.size == tables.size, fixed < tables.size
-  require are_common(cells, given, fixed, first, common)
+  require suit_choices(tables, cells, arrived, now, min_length, fixed, first, given, common)
   require are_waiting(tables, cells, waiting, arrived, now, min_length)
 
-  claim common.size == cells[0].positions.size
   claim every rows: List<Size> {
     every table in first..tables.size {
       if table != fixed
@@ -490,7 +485,7 @@ proof fn choices_fit(
       }
     }
   } by {
-    agreeing_rows_fit(tables, cells, fixed, first, given, rows, common, table)
+    matching.agreeing_rows_fit(cells, rows, common, table)
   }
 }
 
@@ -521,5 +516,66 @@ proof fn choices_split(
     is_choice(tables, cells, arrived, now, min_length, fixed, table + 1, chosen, rows)
       == (is_choice(tables, cells, arrived, now, min_length, fixed, first, given, rows)
         and rows[table] == chosen[table])
+  }
+}
+
+proof fn left_suit_choices(
+  tables: [[Span]],
+  cells: [Rows],
+  arrived: [Arrival],
+  now: Int,
+  min_length: Int,
+  fixed: Size,
+  first: Size,
+  table: Size,
+  given: [Size],
+  chosen: [Size],
+  wanted: [Values],
+  left: [Values],
+) {
+  require have_same_columns(tables, cells), chosen.size == tables.size, table < tables.size
+  require suit_choices(tables, cells, arrived, now, min_length, fixed, first, given, wanted)
+  require cells[table].leaves(chosen[table], wanted, left)
+  require every rows: List<Size> {
+    if is_choice(tables, cells, arrived, now, min_length, fixed, table + 1, chosen, rows) {
+      is_choice(tables, cells, arrived, now, min_length, fixed, first, given, rows)
+    }
+  }
+
+  claim suit_choices(tables, cells, arrived, now, min_length, fixed, table + 1, chosen, left)
+}
+
+proof fn narrowed_suit_choices(
+  tables: [[Span]],
+  cells: [Rows],
+  arrived: [Arrival],
+  now: Int,
+  min_length: Int,
+  fixed: Size,
+  first: Size,
+  table: Size,
+  given: [Size],
+  found: [Size],
+  wanted: [Values],
+  narrowed: [Values],
+) {
+  require have_same_columns(tables, cells), table < tables.size
+  require suit_choices(tables, cells, arrived, now, min_length, fixed, first, given, wanted)
+  require are_within(narrowed, wanted), cells[table].leave_no_more(found, wanted, narrowed)
+  require every rows: List<Size> {
+    if is_choice(tables, cells, arrived, now, min_length, fixed, first, given, rows) {
+      found.has(rows[table])
+    }
+  }
+
+  claim suit_choices(tables, cells, arrived, now, min_length, fixed, first, given, narrowed)
+
+  prove every rows: List<Size> {
+    if is_choice(tables, cells, arrived, now, min_length, fixed, first, given, rows) {
+      keeps_shared(narrowed, cells, rows)
+    }
+  } by {
+    matching.agreeing_rows_fit(cells, rows, wanted, table)
+    matching.shared_values_stay(cells, rows, wanted, table, found, narrowed)
   }
 }
