@@ -140,9 +140,6 @@ proof fn listed_value_appears(cell: [u8], value: [u8]) {
   } else if end < cell.size {
     rest = cell[end + 1..]
     listed_value_appears(rest, value)
-    prove every at in 0..rest.size + 1 {
-      if appears_at(rest, value, at) { appears_at(cell, value, end + 1 + at) }
-    }
   }
 }
 
@@ -339,8 +336,6 @@ fn Rows.meets_all(self, row: Size, common: [Values]) -> Bool {
   claim result == every column in 0..common.size { @meets(row, column, common[column]) }
 
   for column, values in common {
-    invariant every done in 0..column { @meets(row, done, common[done]) }
-
     if @positions[column] is none or values.is_everything() { continue }
     if not values.meets(@cell(row, column)) { return false }
   }
@@ -376,14 +371,12 @@ pub fn Rows.narrow_by_any(self, rows: [Size], common: [Values]) -> List<Values> 
 
   var gathered = common.map(_ => some(Set<List<u8>>()))
   for at, row in rows {
-    invariant gathered.size == common.size
     invariant every column in 0..common.size {
       @are_gathered(rows[..at], common, column, gathered[column])
     }
 
     if not @meets_all(row, common) { continue }
     for column, values in common {
-      invariant gathered.size == common.size
       invariant every c in 0..common.size {
         @are_gathered(rows[..if c < column { at + 1 } else { at }], common, c, gathered[c])
       }

@@ -119,12 +119,11 @@ pub fn each_window<E>(
     // The rows that have arrived are waiting, and the combinations of them have been reported.
     invariant every later in at..all.size { swept_to <= start_of(tables, all[later]) }
     invariant are_waiting(tables, cells, waiting, all[..at], swept_to, min_length)
-    invariant are_windows(tables, reports, swept_to)
+    invariant are_windows(tables, reports, swept_to)  // Not needed, but it's why they're in order.
     invariant are_reported(tables, cells, reports, slice, min_length, all[..at])
 
     window = tables[arrival.table][arrival.row]
     spec arrived = all[..at]
-    prove times_arrived(arrived, arrival.table, arrival.row) == 0
     prove all[..at + 1] == arrived + [arrival]
     proof time_passes(tables, cells, waiting, arrived, swept_to, window.start, min_length)
     spec swept_to = window.start
@@ -162,7 +161,6 @@ pub fn each_window<E>(
       proof nothing_becomes_due(tables, cells, waiting, arrived, arrival, slice, min_length)
     }
 
-    prove are_reported(tables, cells, reports, slice, min_length, arrived + [arrival])
     spec before = waiting
     waiting[arrival.table].add(arrival.row, values)
     proof arrival_waits(tables, cells, before, waiting, arrived, arrival, min_length)
@@ -179,7 +177,6 @@ pub fn each_window<E>(
       and agree(cells, made.rows)
   } by {
     prove times_reported(reports, made.rows) > 0
-    window_decides(tables, made.rows, made.window, slice, min_length)
   }
 
   reports

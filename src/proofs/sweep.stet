@@ -162,19 +162,6 @@ spec fn is_due(
     and every table in 0..rows.size { times_arrived(arrived, table, rows[table]) > 0 }
 }
 
-proof fn window_decides(
-  tables: [[Span]],
-  rows: [Size],
-  window: Span,
-  slice: Span,
-  min_length: Int,
-) {
-  require is_window_of(tables, rows, window)
-
-  claim qualifies(tables, rows, slice, min_length)
-    == (window.end - window.start >= min_length and slice.start <= window.start < slice.end)
-}
-
 proof fn time_passes(
   tables: [[Span]],
   cells: [Rows],
@@ -576,6 +563,5 @@ proof fn narrowed_suit_choices(
     }
   } by {
     matching.agreeing_rows_fit(cells, rows, wanted, table)
-    matching.shared_values_stay(cells, rows, wanted, table, found, narrowed)
   }
 }
