@@ -448,10 +448,13 @@ fn cells_size(line: [u8], count: Size) -> Size {
 
 fn first_cell_size(line: [u8]) -> Size {
   if not line.starts_with("\"") { return line.find_or_end(',') }
-  var is_quoted = false
-  for at, byte in line {
-    if byte == '"' { is_quoted = not is_quoted }
-    if byte == ',' and not is_quoted { return at }
+
+  // It ends at the first quote and comma that leave no quote open.
+  var size = Size(0), quote_count = 0
+  while line[size..].find_bytes("\",") is some(at) {
+    quote_count += line[size..size + at + 1].count(byte => byte == '"')
+    size += at + 1
+    if quote_count % 2 == 0 { return size }
   }
 
   line.size
