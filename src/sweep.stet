@@ -277,9 +277,11 @@ fn each_choice<E>(
     }
   }
 
+  now = window.start
+  spec given = rows
   table = if first == fixed { first + 1 } else { first }
   if table == tables.size {
-    proof only_choice(tables, cells, arrived, window.start, min_length, fixed, first, rows, common)
+    proof only_choice(tables, cells, arrived, now, min_length, fixed, first, rows, common)
 
     // The claims are about `reports`, so this has to stay the only call of `report`.
     report(window, rows)
@@ -287,9 +289,7 @@ fn each_choice<E>(
     return 0
   }
 
-  proof choices_fit(
-    tables, cells, waiting, arrived, window.start, min_length, fixed, first, rows, common,
-  )
+  proof choices_fit(tables, cells, waiting, arrived, now, min_length, fixed, first, rows, common)
 
   // Without this, crowded tables would be combined before a later one was found to have nothing.
   for later in table + 1..tables.size {
@@ -297,42 +297,30 @@ fn each_choice<E>(
   }
 
   var wanted = common.list()
-  var spent = looking_ahead.narrow(edit wanted, cells, edit waiting, fixed, table, window.start)
-  proof choices_fit(
-    tables, cells, waiting, arrived, window.start, min_length, fixed, first, rows, wanted,
-  )
+  var spent = looking_ahead.narrow(edit wanted, cells, edit waiting, fixed, table, now)
+  proof choices_fit(tables, cells, waiting, arrived, now, min_length, fixed, first, rows, wanted)
 
-  waiting[table].select(wanted, window.start)
+  waiting[table].select(wanted, now)
   row_count = waiting[table].candidates().size
   own_cost = row_count * waiting[table].row_cost()
   var wasted = 0, look_again_at = max(own_cost, small_cost)
   spec selected = waiting[table]
   spec found = selected.candidates()
   prove every other: List<Size> {
-    if is_choice(tables, cells, arrived, window.start, min_length, fixed, first, rows, other) {
+    if is_choice(tables, cells, arrived, now, min_length, fixed, first, rows, other) {
       found.has(other[table])
     }
   }
 
   for at in 0..row_count {
     invariant identical(waiting[table], selected)
-    invariant are_waiting(tables, cells, waiting, arrived, window.start, min_length)
+    invariant are_waiting(tables, cells, waiting, arrived, now, min_length)
     invariant are_within(wanted, common)
-    invariant suit_choices(
-      tables,
-      cells,
-      arrived,
-      window.start,
-      min_length,
-      fixed,
-      first,
-      old rows,
-      wanted,
-    )
+    invariant suit_choices(tables, cells, arrived, now, min_length, fixed, first, given, wanted)
     invariant every other: List<Size> {
       times_reported(reports, other)
         == times_reported(old reports, other) + Int(
-          is_choice(tables, cells, arrived, window.start, min_length, fixed, first, old rows, other)
+          is_choice(tables, cells, arrived, now, min_length, fixed, first, given, other)
             and found[..at].has(other[table])
         )
     }
@@ -343,31 +331,12 @@ fn each_choice<E>(
       if expected_waste > 2 * own_cost {
         narrowed = cells[table].narrow_by_any(waiting[table].candidates(), wanted)
         proof narrowed_suit_choices(
-          tables,
-          cells,
-          arrived,
-          window.start,
-          min_length,
-          fixed,
-          first,
-          table,
-          old rows,
-          found,
-          wanted,
+          tables, cells, arrived, now, min_length, fixed, first, table, given, found, wanted,
           narrowed,
         )
         wanted = narrowed
         proof choices_fit(
-          tables,
-          cells,
-          waiting,
-          arrived,
-          window.start,
-          min_length,
-          fixed,
-          first,
-          old rows,
-          wanted,
+          tables, cells, waiting, arrived, now, min_length, fixed, first, given, wanted,
         )
         spent += own_cost + looking_ahead.narrow(
           edit wanted,
@@ -375,7 +344,7 @@ fn each_choice<E>(
           edit waiting,
           fixed,
           table,
-          window.start,
+          now,
           expected_waste,
         )
       }
@@ -383,56 +352,23 @@ fn each_choice<E>(
       look_again_at = 2 * (wasted + spent)
     }
 
-    proof choices_fit(
-      tables,
-      cells,
-      waiting,
-      arrived,
-      window.start,
-      min_length,
-      fixed,
-      first,
-      old rows,
-      wanted,
-    )
+    proof choices_fit(tables, cells, waiting, arrived, now, min_length, fixed, first, given, wanted)
     row = waiting[table].candidates()[at]
     prove row == found[at] and not found[..at].has(row)
-    prove selected.added.has(row) and selected.is_in_reach(row, window.start)
-    prove times_arrived(arrived, table, row) > 0 and tables[table][row].start <= window.start
+    prove selected.added.has(row) and selected.is_in_reach(row, now)
+    prove times_arrived(arrived, table, row) > 0 and tables[table][row].start <= now
     left = cells[table].narrow(row, wanted) else {
       spent += waiting[table].row_cost()
       continue
     }
 
     rows[table] = row
-    proof common_narrows(cells, old rows, rows, fixed, first, table, common, wanted, left)
-    proof choices_split(
-      tables,
-      cells,
-      arrived,
-      window.start,
-      min_length,
-      fixed,
-      first,
-      table,
-      old rows,
-      rows,
-    )
+    proof common_narrows(cells, given, rows, fixed, first, table, common, wanted, left)
+    proof choices_split(tables, cells, arrived, now, min_length, fixed, first, table, given, rows)
     proof left_suit_choices(
-      tables,
-      cells,
-      arrived,
-      window.start,
-      min_length,
-      fixed,
-      first,
-      table,
-      old rows,
-      rows,
-      wanted,
-      left,
+      tables, cells, arrived, now, min_length, fixed, first, table, given, rows, wanted, left,
     )
-    shared = Span { start: window.start, end: min(window.end, tables[table][row].end) }
+    shared = Span { start: now, end: min(window.end, tables[table][row].end) }
     wasted += each_choice(
       tables,
       cells,
