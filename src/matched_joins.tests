@@ -192,3 +192,57 @@ test "a matched join is the join by time with the windows that disagree left out
     expect all.lines().filter(line => kept.has(line)) == kept
   })
 }
+
+const licenses = """
+  license,satellite,start,end
+  L1,AQUA;TERRA,2027-01-01T00:00:00Z,2027-04-01T00:00:00Z
+  L2,NOAA; TERRA,2027-01-01T00:00:00Z,2027-04-01T00:00:00Z
+  L3,METOP,2027-01-01T00:00:00Z,2027-04-01T00:00:00Z
+  """
+
+const licensed_passes = """
+  satellite,site,start,end
+  TERRA,kiruna,2027-01-07T09:00:00Z,2027-01-07T09:12:00Z
+  AQUA,troll,2027-01-07T09:01:00Z,2027-01-07T09:14:00Z
+  SUOMI,kiruna,2027-01-07T09:02:00Z,2027-01-07T09:13:00Z
+  METOP,troll,2027-01-07T09:30:00Z,2027-01-07T09:40:00Z
+  NOAA,troll,2027-01-07T09:55:00Z,2027-01-07T10:10:00Z
+  """
+
+const masked_rows: List<Text> = [
+  "\"0.0 5.10,troll,\"\"ridge\"\"\n180.0 2.25\",north,kiruna,2027-01-07T09:05:00Z,2027-01-07T09:30:00Z",
+  "\"0.0 1.00,kiruna,180.0 3.50\",south,troll,2027-01-07T09:50:00Z,2027-01-07T10:05:00Z",
+]
+
+test "windows that start together are in the order of the join's tables" with scenarios {
+  (license, pass, antenna) = (licenses.lines(), licensed_passes.lines(), masked_rows)
+  with_store(() => {
+    _ = output_of("db load licenses -", licenses)
+    _ = output_of("db load passes -", licensed_passes)
+    _ = output_of("db load antennas -", "mask,antenna,site,start,end\n{antenna.join("\n")}")
+    late = "{minute(55)},2027-01-07T10:05:00Z"
+
+    expect output_of("db join any_site licenses passes antennas --match satellite")
+      == "matching satellite: licenses, passes\n4 windows from 1 slice\n"
+    expect output_of("db show any_site").cut('\n').1 == """
+      {minute(5)},{minute(12)},{license[1]},{pass[1]},{antenna[0]}
+      {minute(5)},{minute(14)},{license[1]},{pass[2]},{antenna[0]}
+      {minute(5)},{minute(12)},{license[2]},{pass[1]},{antenna[0]}
+      {late},{license[2]},{pass[5]},{antenna[1]}
+
+      """
+
+    expect output_of("db join plan antennas licenses passes --match site --match satellite") == """
+      matching satellite: licenses, passes
+      matching site: antennas, passes
+      3 windows from 1 slice
+
+      """
+    expect output_of("db show plan").cut('\n').1 == """
+      {minute(5)},{minute(12)},{antenna[0]},{license[1]},{pass[1]}
+      {minute(5)},{minute(12)},{antenna[0]},{license[2]},{pass[1]}
+      {late},{antenna[1]},{license[2]},{pass[5]}
+
+      """
+  })
+}
