@@ -10,15 +10,19 @@ from timed import DAY, MONTH, expect_alike, join, load
 pick = random.Random(1).randrange
 
 
-def slots(cell, count, end):
-    return ((cell(a), s, s + 1500) for a in range(count) for s in range(a * 1800 // count, end, 1800))
+def slots(count, end):
+    return ((a, s, s + 1500) for a in range(count) for s in range(a * 1800 // count, end, 1800))
+
+
+def lasting_pairs(count, first_limit, second_limit, end):
+    return ((f"{pick(first_limit)},{pick(second_limit)}", 0, end) for _ in range(count))
 
 
 # The antennas don't have the matched column.
 END = 3 * MONTH
 load("licenses", "satellite", ((satellite, 0, END) for satellite in range(30_000)))
 load("passes", "satellite", ((pick(30_000), s, s + 600) for s in range(0, END, 120)))
-load("antennas", "antenna", slots(lambda antenna: antenna, 10, END))
+load("antennas", "antenna", slots(10, END))
 orders = list(itertools.permutations(["passes", "licenses", "antennas"]))
 assert expect_alike(orders, ["satellite"]) == 734_344
 
@@ -31,16 +35,16 @@ assert expect_alike(orders, ["satellite"]) == 3 * 43_200
 END = 5 * DAY
 cells = [f"*,{pick(10**6)}" if pick(2) else f"{pick(10**6)},*" for _ in range(0, END, 60)]
 load("passes", "site,satellite", ((cell, 60 * at, 60 * at + 3000) for at, cell in enumerate(cells)))
-load("contracts", "site,satellite", ((f"{pick(10**6)},{pick(10**6)}", 0, END) for _ in range(100_000)))
+load("contracts", "site,satellite", lasting_pairs(100_000, 10**6, 10**6, END))
 load("staff", "name", (("Ann", start, start + 30) for start in range(0, END, 60)))
 join(["staff", "passes", "contracts"], ["site", "satellite"], limit=10)
 
 # Two tables link the passes to the antennas.
 END = 2 * DAY
 load("passes", "satellite", ((pick(20_000), s, s + 600) for s in range(0, END, 30)))
-load("contracts", "satellite,customer", ((f"{pick(20_000)},{pick(2000)}", 0, END) for _ in range(20_000)))
-load("leases", "customer,site", ((f"{pick(2000)},{pick(30)}", 0, END) for _ in range(2000)))
-load("antennas", "site", slots(lambda antenna: antenna, 30, END))
+load("contracts", "satellite,customer", lasting_pairs(20_000, 20_000, 2000, END))
+load("leases", "customer,site", lasting_pairs(2000, 2000, 30, END))
+load("antennas", "site", slots(30, END))
 orders = list(itertools.permutations(["passes", "contracts", "leases", "antennas"]))
 assert expect_alike(orders, ["satellite", "customer", "site"]) > 0
 
@@ -53,7 +57,7 @@ def draw_tables(rng, end):
         columns[table].append(f"c{table}")
         columns[rng.randrange(table)].append(f"c{table}")
 
-    # One linked table has a few records in progress, and each of the others has a row for each value.
+    # One linked table has a few records in progress, and the others have a row for each value.
     short = rng.randrange(linked_count)
     value_count = rng.choice([2000, 10_000])
     for table, names in enumerate(columns):
@@ -63,9 +67,11 @@ def draw_tables(rng, end):
             spans = [(0, end)] * value_count
         values = [rng.sample(range(value_count), len(spans)) for _ in names]
         rows = zip(map(str, range(len(spans))), *(map(str, column) for column in values))
-        load(f"t{table}", ",".join(["id", *names]), ((",".join(row), *span) for row, span in zip(rows, spans)))
+        records = ((",".join(row), *span) for row, span in zip(rows, spans))
+        load(f"t{table}", ",".join(["id", *names]), records)
 
-    return [f"t{table}" for table in range(len(columns))], f"t{short}", [f"c{n}" for n in range(1, linked_count)]
+    matched = [f"c{number}" for number in range(1, linked_count)]
+    return [f"t{table}" for table in range(len(columns))], f"t{short}", matched
 
 
 for seed in range(10):

@@ -1,4 +1,4 @@
-"""Helpers for the scripts that time joins. Times are of the processor, so other jobs hardly count."""
+"""Helpers for the scripts that time joins. They count only the processor's time."""
 import functools
 import os
 import resource
