@@ -34,8 +34,9 @@
 - A join is refused, and nothing changes, if fewer than two of its tables have a matched column.
   That includes one that would start over, which keeps its old answer.
 - `show` refuses an unfinished join, and prints nothing, unless the committed slices reach as far as
-  its `--until`, so `--from` alone needs a finished join. If it meets damage, it stops there and exits with 3. It doesn't read the slices
-  that start at or after `--until`, so it doesn't notice damage in those.
+  its `--until`, so `--from` alone needs a finished join. If it meets damage, it stops there and
+  exits with 3. It doesn't read the slices that start at or after `--until`, so it doesn't notice
+  damage in those.
 - Damage is bytes that were changed, moved, cut off or lost, or a data file that's been put in
   another's place. In a file from before checksums had a salt, moved frames can go unnoticed.
   A build from before then calls a catalog with a salt in it damaged, and changes nothing.

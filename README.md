@@ -84,8 +84,9 @@ matching site: passes, antennas, staff
 ### Commands at the same time
 Commands that change a store wait for each other, in no promised order. A load reads the file that
 has its name when its turn comes, and exits with 3 if there's none. Standard input can't be looked
-up again, even after `< feed.csv`, and nor can a pipe. So if two such loads of one table are waiting,
-the older rows may be the ones that stay. Give a file's name, or let one load end before the next starts.
+up again, even after `< feed.csv`, and nor can a pipe. So if two such loads of one table are
+waiting, the older rows may be the ones that stay. Give a file's name, or let one load end before
+the next starts.
 
 A command keeps to the store that it began with. If that's moved, or a link to it is switched, the
 command finishes there. If it's removed, the command says so and exits with 3.
@@ -93,7 +94,8 @@ command finishes there. If it's removed, the command says so and exits with 3.
 To restore a backup, move the store aside and put the backup in its place. If one is copied into a
 busy store's own folder, a command that's changing that store notices before its next change, and
 exits with 3. But it can't see a copy that's still under way and hasn't reached the catalog. A
-command that's waiting notices only if the catalog couldn't have come from the one that it first saw.
+command that's waiting notices only if the catalog couldn't have come from the one that it first
+saw.
 
 ### Limits
 - A time in a leap second, such as 23:59:60, is refused. Every day counts as 86,400 seconds.
@@ -127,6 +129,7 @@ took 10 s to join into 8 million windows, in 82 MB. Each slice reads all the lon
 it, so where very many records overlap at once, a larger slice size is faster.
 
 A month at 200 sites, with 1.4 million passes, takes about 4 s and 50 MB to match on site and band.
+It takes about 5 s on site and satellite, with 1,000 antennas that each list 200 satellites.
 The order of the `--match` options makes no difference, and that of a table's columns very little.
 The order of the tables can change the time by a few times: with 20,000 contracts and 2,000 leases
 linking a month of passes to antennas, it was from 3 s to 9 s. These shapes of data are much slower:
@@ -159,8 +162,8 @@ Proved of one sweep, which joins the records that are in memory:
 - Each window has the right times, and they come in order of start. A slice that takes several
   passes has a sweep for each, so a whole plan can be out of order.
 
-That covers splitting a cell into values, the index and looking ahead. The proof is about a list of the reported
-windows, so it's only tested that each one on the list is really passed on.
+That covers splitting a cell into values, the index and looking ahead. The proof is about a list of
+the reported windows, so it's only tested that each one on the list is really passed on.
 
 Proved of the slices:
 - Every instant is in exactly one of a join's slices, and a finished slice never changes.
@@ -197,8 +200,8 @@ lost power at each of its file operations.
 These proofs are about which file operations a command makes, and in what order.
 
 Proved:
-- A command opens at most one folder to change, and never locks, writes or removes anything by a
-  path, which could have come to lead to another store.
+- A command opens at most one folder to change, and never locks, writes or removes a file by a path,
+  which could have come to lead to another store.
 - A load opens its file only once it has the store to itself.
 - A data file counts as finished only once it's been written in full, and it and its folder have
   been synced.
@@ -212,8 +215,8 @@ Proved:
 - A slice counts as finished only with the result of joining what it was given.
 
 Only tested:
-- That a command finishes in its own store if that's moved or relinked, and that it notices if that's
-  removed or has a backup restored into it.
+- That a command finishes in its own store if that's moved or relinked, and that it notices if
+  that's removed or has a backup restored into it.
 - That those operations add up to recovery. That's tried under simulated kills, power cuts, disk
   errors and damage, including misplaced data, and by really killing a join of 600,000 records.
   Matched joins are tried under simulated kills and power cuts.
@@ -229,6 +232,6 @@ Only tested:
 - Slices and groups of long records have to line up, in each split and each catalog that's read.
 
 ### Measured
-Peak memory is measured by hand, with `slow/memory.py ./overlap`, on sixteen shapes of data, eleven of
-them matched, and six slice sizes. It fails if a join takes more than three times its slice size
+Peak memory is measured by hand, with `slow/memory.py ./overlap`, on sixteen shapes of data, eleven
+of them matched, and six slice sizes. It fails if a join takes more than three times its slice size
 plus 12 MB. The tests check only the sizes of batches, write buffers and the index.

@@ -1,4 +1,5 @@
 # Reviews
+Each is as it was written. Bugs 1 to 4 and item 7 have since been fixed, and item 1 is settled.
 
 ## 2027-01-07, at 3125dfc
 Two bugs were found, and neither is fixed. No join gave a wrong window.
