@@ -370,6 +370,37 @@ test "a join outlives its tables, and dropping everything frees every file" with
   })
 }
 
+test "a plan keeps its cells as loaded, through a refused load and a dropped table" with scenarios {
+  noaa = "\"NOAA 20, JPSS\",2027-01-07T14:00:00.5Z,2027-01-07T14:15:00Z"
+  terra = "TERRA,2027-01-07T11:50:00.000001Z,2027-01-07T12:10:00Z"
+  suomi = "SUOMI,2027-01-07T09:30:00Z,2027-01-07T09:30:00Z"
+  aqua = "AQUA,2027-01-07T10:00:00+01:00,2027-01-07T10:10:00+01:00"
+  backwards = "METOP,2027-01-07T10:00:00Z,2027-01-07T10:30:00+01:00"
+  north = "north,2027-01-07T08:00:00Z,2027-01-07T12:00:00Z"
+  south = "south,2027-01-07T12:00:00Z,2027-01-07T18:00:00Z"
+  header = "satellite,start,end"
+  with_store(() => {
+    _ = output_of("db load passes -", "{header}\n{noaa}\n{terra}\n{suomi}\n{aqua}\n{noaa}\n")
+    write_file("antennas.csv", "antenna,start,end\r\n{north}\r\n{south}\r\n")
+    _ = output_of("db load antennas antennas.csv")
+    expect output_of("db join plan passes antennas --min 10m") == "4 windows from 1 slice\n"
+    expect run_command("db load passes -", input: "{header}\n{aqua}\n{backwards}\n")
+      == failure(1, "line 3: end is before start")
+
+    expect output_of("db drop antennas") == ""
+    expect output_of("db list")
+      == "table  passes  5 records\njoin   plan    4 windows from 1 slice, out of date\n"
+    expect run_command("db show plan") == CommandResult {
+      stdout: "start,end,passes.satellite,passes.start,passes.end,"
+        + "antennas.antenna,antennas.start,antennas.end\n"
+        + "2027-01-07T09:00:00Z,2027-01-07T09:10:00Z,{aqua},{north}\n"
+        + "2027-01-07T12:00:00Z,2027-01-07T12:10:00Z,{terra},{south}\n"
+        + "2027-01-07T14:00:00.5Z,2027-01-07T14:15:00Z,{noaa},{south}\n".repeat(2),
+      stderr: "overlap: the tables have changed since the join plan ran\n",
+    }
+  })
+}
+
 test "quotes, line breaks, repeated rows and the ends of time survive a join" with scenarios {
   forever = "0000-01-01T00:00:00Z,9999-12-31T23:59:59.999999Z"
   odd = "\"two\nlines, \"\"é\"\"\",{forever}"
