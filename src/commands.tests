@@ -1,7 +1,24 @@
 // Helpers for the tests that run commands on a store named db.
 import random
-import server/scenarios { CommandResult, run_command }
+import server/scenarios { CommandResult, read_file_bytes, run_command }
+import ./main as tool
 import ./model { Cells, Interval }
+
+pub type TableCount = Int where 2 <= it <= 4
+pub type SmallSliceSize = Int where 1 <= it <= 1500
+
+pub const one_row = "start,end\n2027-01-07T09:00:00Z,2027-01-07T10:00:00Z\n"
+
+// Runs the scene on a simulated machine that has the program, and no files.
+pub fn with_machine(scene: fn()) { scenarios.run(tool.main, autostart: false, scene) }
+
+// Runs the scene on a machine where db is an empty store.
+pub fn with_store(scene: fn()) {
+  with_machine(() => {
+    _ = output_of("db init")
+    scene()
+  })
+}
 
 // Runs a command that has to succeed, and returns what it printed.
 pub fn output_of(arguments: Str, input: Str = "") -> Text {
@@ -9,6 +26,8 @@ pub fn output_of(arguments: Str, input: Str = "") -> Text {
   expect (result.exit_code, result.stderr) == (0, "")
   result.stdout
 }
+
+pub fn bytes_of(file: Str) -> List<u8> { read_file_bytes(file) else panic("it's there") }
 
 pub fn failure(exit_code: Int, message: Str) -> CommandResult {
   CommandResult { exit_code, stderr: "overlap: {message}\n" }

@@ -2,10 +2,11 @@
 import server/scenarios {
   CommandResult, check_all_or_nothing, read_file, read_file_bytes, run_command, write_file,
 }
-import ./commands { expect_model_windows, failure, load_all, minute, output_of, random_tables }
+import ./commands {
+  SmallSliceSize, TableCount, expect_model_windows, failure, load_all, minute, one_row, output_of,
+  random_tables, with_machine, with_store,
+}
 import ./model { Interval }
-
-fn with_machine(scene: fn()) { scenarios.run(main, autostart: false, scene) }
 
 test "init makes an empty store, and can be repeated" with scenarios {
   with_machine(() => {
@@ -35,15 +36,6 @@ const passes = """
   TERRA,2027-01-07T11:55:00Z,2027-01-07T12:10:00Z
   "NOAA 20, ""JPSS-1""\",2027-01-07T15:00:00+01:00,2027-01-07T15:14:30.5+01:00
   """
-
-const one_row = "start,end\n2027-01-07T09:00:00Z,2027-01-07T10:00:00Z\n"
-
-fn with_store(scene: fn()) {
-  with_machine(() => {
-    _ = output_of("db init")
-    scene()
-  })
-}
 
 test "load makes a table from a file or standard input, and replaces it" with scenarios {
   with_store(() => {
@@ -187,17 +179,15 @@ test "a request that makes no sense is refused" with scenarios {
   })
 }
 
-type TableCount = Int where 2 <= it <= 4
 type RowCount = Int where 0 <= it <= 12
 type MinMinutes = Int where 0 <= it <= 4
-type SmallSize = Int where 1 <= it <= 1500
 
 test "a join matches the model, however it's sliced" (
   seed: Int,
   table_count: TableCount,
   missing_rows: RowCount,
   min_minutes: MinMinutes,
-  slice_size: SmallSize,
+  slice_size: SmallSliceSize,
 ) with scenarios {
   tables = random_tables(seed, table_count, 12 - missing_rows)
   with_store(() => {

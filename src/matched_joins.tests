@@ -2,9 +2,9 @@
 import random
 import server/scenarios { read_file_bytes, run_command }
 import ./commands {
-  expect_model_windows, failure, load_all, minute, output_of, random_cells, random_tables,
+  TableCount, expect_model_windows, failure, load_all, minute, output_of, random_cells,
+  random_tables, with_store,
 }
-import ./main as tool
 
 const passes = """
   satellite,site,band,start,end
@@ -32,14 +32,7 @@ const staff = """
   Di,svalbard;kiruna,2027-01-07T11:05:00Z,2027-01-07T11:20:00Z
   """
 
-fn with_store(scene: fn()) {
-  scenarios.run(tool.main, autostart: false, () => {
-    _ = output_of("db init")
-    scene()
-  })
-}
-
-fn with_station(scene: fn()) {
+fn with_sites(scene: fn()) {
   with_store(() => {
     _ = output_of("db load passes -", passes)
     _ = output_of("db load antennas -", antennas)
@@ -51,7 +44,7 @@ fn with_station(scene: fn()) {
 const plan = "db join plan passes antennas staff --min 5m"
 const matching_lines = "matching band: passes, antennas\nmatching site: passes, antennas, staff\n"
 
-// The line for a window on the station's day, given the lines that its records were loaded from.
+// The line for a window on the sites' day, given the lines that its records were loaded from.
 fn window(start: Str, end: Str, pass: Size, antenna: Size, person: Size) -> Text {
   sources = [passes.lines()[pass], antennas.lines()[antenna], staff.lines()[person]]
   "2027-01-07T{start}:00Z,2027-01-07T{end}:00Z,{sources.join(",")}"
@@ -59,7 +52,7 @@ fn window(start: Str, end: Str, pass: Size, antenna: Size, person: Size) -> Text
 
 test "a matched join gives the windows whose records agree, with their cells as loaded"
     with scenarios {
-  with_station(() => {
+  with_sites(() => {
     expect output_of("{plan} --match site --match band")
       == "{matching_lines}5 windows from 1 slice\n"
     expect output_of("db show plan").lines() == [
@@ -76,7 +69,7 @@ test "a matched join gives the windows whose records agree, with their cells as 
 }
 
 test "explain says what was matched, even once the tables have changed" with scenarios {
-  with_station(() => {
+  with_sites(() => {
     _ = output_of("{plan} --match site --match band")
     explained = output_of("db explain plan")
     expect explained.starts_with("{matching_lines}from ")
@@ -108,7 +101,7 @@ test "a column that fewer than two tables have is refused, and nothing changes" 
     ("--match Site", "Site"),
     ("--match name --match site --match bnad", "bnad, or name"),
   )
-  with_station(() => {
+  with_sites(() => {
     before = read_file_bytes("db/catalog")
     expect run_command("{plan} {options}") == failure(1, lacking(named))
     expect read_file_bytes("db/catalog") == before
@@ -117,13 +110,13 @@ test "a column that fewer than two tables have is refused, and nothing changes" 
 
 test "start and end can't be matched" with scenarios {
   column = each("start", "end")
-  with_station(() => {
+  with_sites(() => {
     expect run_command("{plan} --match site --match {column}").exit_code == 2
   })
 }
 
 test "a join that can't start over for lack of a column keeps its old answer" with scenarios {
-  with_station(() => {
+  with_sites(() => {
     _ = output_of("{plan} --match site --match band")
     before = output_of("db show plan")
     _ = output_of("db load antennas -", antennas.replace("band", "Band"))
@@ -133,7 +126,7 @@ test "a join that can't start over for lack of a column keeps its old answer" wi
 }
 
 test "a join that starts over finds the columns where they are now" with scenarios {
-  with_station(() => {
+  with_sites(() => {
     _ = output_of("{plan} --match site --match band")
     _ = output_of("db load staff -", "band,start,end\nX,{minute(0)},{minute(59)}\n")
     expect output_of("{plan} --match site --match band") == """
@@ -146,7 +139,7 @@ test "a join that starts over finds the columns where they are now" with scenari
 }
 
 test "the matched columns are part of a join, but their order and repeats aren't" with scenarios {
-  with_station(() => {
+  with_sites(() => {
     printed = output_of("{plan} --match site --match band")
     before = read_file_bytes("db/catalog")
     expect output_of("{plan} --match band --match site --match band") == printed
@@ -163,17 +156,16 @@ test "the matched columns are part of a join, but their order and repeats aren't
   })
 }
 
-type TableCount = Int where 2 <= it <= 4
 type ColumnCount = Int where 1 <= it <= 3
-type MinMinutes = Int where 0 <= it <= 2
-type SmallSize = Int where 1 <= it <= 3000
+type MatchedMinMinutes = Int where 0 <= it <= 2
+type MatchedSliceSize = Int where 1 <= it <= 3000
 
 test "a matched join is the join by time with the windows that disagree left out" (
   seed: Int,
   table_count: TableCount,
   column_count: ColumnCount,
-  min_minutes: MinMinutes,
-  slice_size: SmallSize,
+  min_minutes: MatchedMinMinutes,
+  slice_size: MatchedSliceSize,
 ) with scenarios {
   tables = random_tables(seed, table_count, 12)
   var rng = random.new(seed)

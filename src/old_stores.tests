@@ -1,8 +1,7 @@
 // Reads a store that an earlier build wrote.
 import codec
 import server/scenarios { run_command, write_file }
-import ./commands { minute, output_of }
-import ./main as tool
+import ./commands { minute, output_of, with_machine }
 
 // From before checksums had a salt: the tables a and b, of one record each, and their join, plan.
 const unsalted_store: List<(Text, Text)> = [
@@ -47,7 +46,7 @@ fn write_store(files: [(Text, Text)]) {
 }
 
 test "a store with no salts can be shown, and its tables joined with new ones" with scenarios {
-  scenarios.run(tool.main, autostart: false, () => {
+  with_machine(() => {
     write_store(unsalted_store)
     sources = "{minute(0)},{minute(10)},{minute(5)},{minute(20)}"
     expect output_of("db show plan").lines()[1..] == ["{minute(5)},{minute(10)},{sources}"]
@@ -119,7 +118,7 @@ const unmatched_store: List<(Text, Text)> = [
 ]
 
 test "a store from before --match can resume its join, and match its tables" with scenarios {
-  scenarios.run(tool.main, autostart: false, () => {
+  with_machine(() => {
     write_store(unmatched_store)
     expect output_of("db list").ends_with("unfinished, with 1 window from 1 of 3 slices\n")
     expect run_command("db join plan a b --match site").stderr.contains("drop it first")

@@ -6,25 +6,25 @@ import server/scenarios {
   remove_file, run_command, start_command, write_file,
 }
 import ./commands {
-  expect_model_windows, failure, load_all, minute, output_of, part_of, period_options,
+  bytes_of, expect_model_windows, failure, load_all, minute, output_of, part_of, period_options,
+  with_machine,
 }
 import ./frames
-import ./main as tool
 import ./model { Cells, Interval }
 
 // With this slice size there are several slices, long records, and a slice with several passes.
 const join_command = "db join plan t0 t1 t2 --min 1m --slice-size 400"
 
 const tables: List<List<Interval>> = [
-  [span(0, 3), span(4, 9), span(9, 12), span(15, 20)],
-  [span(0, 24), span(5, 6), span(8, 16)],
-  [span(1, 5), span(5, 10), span(5, 10), span(11, 22)],
+  [interval(0, 3), interval(4, 9), interval(9, 12), interval(15, 20)],
+  [interval(0, 24), interval(5, 6), interval(8, 16)],
+  [interval(1, 5), interval(5, 10), interval(5, 10), interval(11, 22)],
 ]
 
-fn span(start: Int, end: Int) -> Interval { Interval { start, length: end - start } }
+fn interval(start: Int, end: Int) -> Interval { Interval { start, length: end - start } }
 
 fn with_tables(scene: fn()) {
-  scenarios.run(tool.main, autostart: false, () => {
+  with_machine(() => {
     _ = output_of("db init")
     _ = load_all(tables)
     scene()
@@ -152,7 +152,7 @@ test "a resumed join doesn't redo its committed slices, even with another slice 
 test "a join that's resumed after a table was replaced doesn't mix the two" with scenarios {
   with_tables(() => {
     stop_join_partway()
-    replaced: List<List<Interval>> = [[span(2, 23)], tables[1], tables[2]]
+    replaced: List<List<Interval>> = [[interval(2, 23)], tables[1], tables[2]]
     _ = load_all(replaced[..1])
     _ = output_of(join_command)
     expect_model_windows(replaced, 1)
@@ -239,13 +239,11 @@ test "drop happens wholly or not at all" with scenarios {
   })
 }
 
-fn contents_of(name: Str) -> List<u8> { read_file_bytes(name) else panic("it's there") }
-
 data Frame { file: Text, at: Size, bytes: List<u8> }
 
 fn frames_in(file: Str) -> List<Frame> {
   var found = List<Frame>(), at = Size(0)
-  contents = contents_of(file)
+  contents = bytes_of(file)
   while frames.size_of_first(contents[at..], contents.size - at) is some(size) {
     found.push(Frame { file, at, bytes: contents[at..at + size] })
     at += size
@@ -267,7 +265,7 @@ fn misplace_a_frame(names: [Text], choice: u16) -> Text {
   }
 
   moved = moves[Int(choice) % moves.size]
-  held = contents_of(moved.file)
+  held = bytes_of(moved.file)
   write_file(moved.file, concat([
     held[..moved.at],
     moved.bytes,
@@ -283,7 +281,7 @@ fn harm_a_file(file_choice: u8, harm: Harm, position: u16) -> Text {
   all_names = List.filled_by(30, n => "db/data/{n}.frames") + ["db/catalog"]
   names = all_names.filter(name => read_file_bytes(name) is some(held) and not held.is_empty())
   name = names[Int(file_choice) % names.size]
-  var contents = contents_of(name)
+  var contents = bytes_of(name)
   at = Int(position) % contents.size
   match harm {
     :flip_a_bit => {
@@ -352,7 +350,7 @@ test "harm to any file never changes a period's windows unreported" (
 
 test "a record that's written over its neighbor is reported, and not joined twice" with scenarios {
   with_tables(() => {
-    held = contents_of("db/data/1.frames")
+    held = bytes_of("db/data/1.frames")
     size = held.size / tables[0].size
     write_file("db/data/1.frames", concat([held[..size], held[..size], held[2 * size..]]))
     expect run_command(join_command) == failure(3, "db/data/1.frames is damaged")
@@ -364,8 +362,8 @@ test "a data file from another store is reported, even with the same name and si
     _ = output_of("other init")
     rows = List.filled_by(4, id => "{id},{minute(id)},{minute(30)}\n").join("")
     _ = output_of("other load t0 -", "id,start,end\n{rows}")
-    expect contents_of("other/data/1.frames").size == contents_of("db/data/1.frames").size
-    write_file("db/data/1.frames", contents_of("other/data/1.frames"))
+    expect bytes_of("other/data/1.frames").size == bytes_of("db/data/1.frames").size
+    write_file("db/data/1.frames", bytes_of("other/data/1.frames"))
     expect run_command(join_command) == failure(3, "db/data/1.frames is damaged")
   })
 }
@@ -373,7 +371,7 @@ test "a data file from another store is reported, even with the same name and si
 test "show reports a lost data folder, and doesn't say that there's no store" with scenarios {
   with_tables(() => {
     _ = output_of(join_command)
-    write_file("copy/catalog", contents_of("db/catalog"))
+    write_file("copy/catalog", bytes_of("db/catalog"))
     expect run_command("copy show plan") == failure(3, "copy/data/: no such file or folder")
   })
 }
@@ -394,7 +392,7 @@ test "with half of a store lost, each command works as before or reports damage"
     write_file("new.csv", "start,end\n")
     _ = output_of("db join plan t0 t1")
     for name in List.filled_by(4, n => "data/{n + 1}.frames") + ["catalog"] {
-      if name.starts_with(kept) { write_file("copy/{name}", contents_of("db/{name}")) }
+      if name.starts_with(kept) { write_file("copy/{name}", bytes_of("db/{name}")) }
     }
 
     result = run_command("copy {command}")
@@ -425,7 +423,7 @@ test "a store outlasts a power cut once init has succeeded, even after a killed 
     with scenarios {
   past_the_end = 60
   operation = each(1..=past_the_end)
-  scenarios.run(tool.main, autostart: false, () => {
+  with_machine(() => {
     (_, killed) =
       sim.pause_at_file_operation(operation, 1m, () => run_command("db init"), _ => kill())
     expect operation < past_the_end or killed is none

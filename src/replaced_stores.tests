@@ -5,13 +5,10 @@ import sim
 import server/scenarios {
   CommandResult, HostProcess, main_host, run_command, start_command, write_file,
 }
-import ./commands { failure, output_of }
-import ./main as tool
+import ./commands { failure, one_row, output_of, with_machine }
 
-const one_row = "start,end\n2027-01-07T09:00:00Z,2027-01-07T10:00:00Z\n"
-
-fn with_machine(scene: fn()) {
-  scenarios.run(tool.main, autostart: false, () => {
+fn with_table_file(scene: fn()) {
+  with_machine(() => {
     write_file("t.csv", one_row)
     scene()
   })
@@ -38,7 +35,7 @@ fn finish(load: HostProcess) -> Int? {
 
 test "a slow load finishes in its store once that's moved, and leaves the new one alone"
     with scenarios {
-  with_machine(() => {
+  with_table_file(() => {
     _ = output_of("db init")
     load = start("db load late -")
     main_host().run_function(() => io.rename("db", "old"))
@@ -65,11 +62,12 @@ fn files_in(folder: Str) -> Map<Text, List<u8>> {
   })
 }
 
-fn write_all(folder: Str, files: Map<Text, List<u8>>) {
+fn write_files(folder: Str, files: Map<Text, List<u8>>) {
   for name, contents in files { write_file("{folder}/{name}", contents) }
 }
 
-fn contents_of(store: Str) -> List<Text> {
+// What `list` and `show` print.
+fn answers_of(store: Str) -> List<Text> {
   [output_of("{store} list"), run_command("{store} show plan").stdout]
 }
 
@@ -89,7 +87,7 @@ fn Swap.prepare(self, files: Map<Text, List<u8>>) {
     if self is :relink { file_details.make_symlink("old", "db") }
   })
 
-  write_all(if self is :relink { "old" } else { "db" }, files)
+  write_files(if self is :relink { "old" } else { "db" }, files)
 }
 
 fn Swap.new_folder(self) -> Text {
@@ -109,7 +107,7 @@ fn Swap.make(self, files: Map<Text, List<u8>>) {
     }
   })
 
-  write_all(@new_folder(), files)
+  write_files(@new_folder(), files)
 }
 
 const changes: List<Text> = ["init", "load a -", "join second a b", "drop plan"]
@@ -120,12 +118,12 @@ test "whenever a store is swapped, a command changes only the one that it began 
   swap = each(Swap.all)
   change = changes[each(0..changes.size)]
   is_copy = each(false, true)
-  with_machine(() => {
+  with_table_file(() => {
     make_station("first")
     first = files_in("first")
     second = if is_copy { first } else { other_store() }
     expected = run_command("first {change}", input: one_row)
-    changed = contents_of("first")
+    changed = answers_of("first")
 
     // Its first operation is the one that finds the store.
     var operation = 2
@@ -143,7 +141,7 @@ test "whenever a store is swapped, a command changes only the one that it began 
       if swap is :remove {
         expect result == expected or (result.exit_code, result.stderr) == (3, replaced.stderr)
       } else {
-        expect result == expected and contents_of("old") == changed
+        expect result == expected and answers_of("old") == changed
       }
 
       operation += 1
@@ -156,7 +154,7 @@ test "whenever a store is swapped, a command changes only the one that it began 
 test "a command that's waiting when its store is swapped keeps to that store" with scenarios {
   swap = each(Swap.all)
   change = changes[each(0..changes.size)]
-  with_machine(() => {
+  with_table_file(() => {
     make_station("first")
     first = files_in("first")
     swap.prepare(first)
@@ -171,7 +169,7 @@ test "a command that's waiting when its store is swapped keeps to that store" wi
       expect load.stderr() == replaced.stderr and waiter.stderr() == replaced.stderr
     } else {
       for command in ["load late t.csv", change] { _ = output_of("first {command}", one_row) }
-      expect exit_codes == (0, 0) and contents_of("old") == contents_of("first")
+      expect exit_codes == (0, 0) and answers_of("old") == answers_of("first")
     }
   })
 }
@@ -183,7 +181,7 @@ test "a backup that's restored into a busy store's folder is left as it was" wit
   restore = each(Restore.all)
   change = changes[each(1..changes.size)]
   is_of_other_store = each(false, true)
-  with_machine(() => {
+  with_table_file(() => {
     make_station("db")
     backup = if is_of_other_store { other_store() } else { files_in("db") }
     _ = output_of("db load newer t.csv")
@@ -196,7 +194,7 @@ test "a backup that's restored into a busy store's folder is left as it was" wit
       }
     })
 
-    write_all("db", backup)
+    write_files("db", backup)
     restored = files_in("db")
     expect (finish(load), waiter.wait_for_exit(1m)) == (3, 3)
     expect load.stderr() == replaced.stderr and waiter.stderr() == replaced.stderr
@@ -207,9 +205,9 @@ test "a backup that's restored into a busy store's folder is left as it was" wit
 test "a load isn't committed if a restore took its file, even with the same catalog"
     with scenarios {
   is_removed = each(false, true)
-  with_machine(() => {
+  with_table_file(() => {
     make_station("db")
-    before = contents_of("db")
+    before = answers_of("db")
     load = start("db load late -")
     if is_removed {
       main_host().run_function(() => io.remove("db/data/4.frames"))
@@ -218,12 +216,12 @@ test "a load isn't committed if a restore took its file, even with the same cata
     }
 
     expect finish(load) == 3 and load.stderr() == replaced.stderr
-    expect contents_of("db") == before
+    expect answers_of("db") == before
   })
 }
 
 test "a store's catalog and data folder can be links to other names in it" with scenarios {
-  with_machine(() => {
+  with_table_file(() => {
     make_station("db")
     main_host().run_function(() => {
       io.rename("db/data", "db/files")

@@ -1,13 +1,7 @@
 // Runs `show` with --from and --until.
 import server/scenarios { CommandResult, run_command }
-import ./commands { load_all, minute, output_of, part_of, period_options, random_tables }
-import ./main as tool
-
-fn with_store(scene: fn()) {
-  scenarios.run(tool.main, autostart: false, () => {
-    _ = output_of("db init")
-    scene()
-  })
+import ./commands {
+  SmallSliceSize, load_all, minute, output_of, part_of, period_options, random_tables, with_store,
 }
 
 const passes = """
@@ -134,14 +128,13 @@ test "cells with line breaks stay with their windows, through many frames" with 
   })
 }
 
-type Tick = Int where 0 <= it <= 29
-type SmallSize = Int where 1 <= it <= 1500
+type PeriodMinutes = Int where 0 <= it <= 29
 
 test "a period has just the model's lines of the whole plan, however it's sliced" (
   seed: Int,
-  from: Tick,
-  length: Tick,
-  slice_size: SmallSize,
+  from: PeriodMinutes,
+  length: PeriodMinutes,
+  slice_size: SmallSliceSize,
 ) with scenarios {
   until = from + length + 1
   periods: List<(Int?, Int?)> = [(from, until), (from, none), (none, from)]

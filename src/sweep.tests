@@ -1,9 +1,9 @@
 import random
 import ./commands { random_cells, random_tables }
 import ./model { Cells, Interval, Tick, Window }
+import ./piles { Intervals }
 
-type Intervals = List<Interval> where it.size <= 8
-type Tables = List<Intervals> where 2 <= it.size <= 4
+type UpToFourTables = List<Intervals> where 2 <= it.size <= 4
 
 // One table's cells, as lines of CSV.
 data Lines { text: Text = "", bounds: List<Size> = [0], positions: List<Size?> = [] }
@@ -47,7 +47,7 @@ fn swept(
 fn in_order(windows: [Window]) -> List<Window> { windows.sorted_by(window => copy window.rows) }
 
 test "two slices together report what the model does, each in order of start" (
-  generated: Tables,
+  generated: UpToFourTables,
   cut: Tick,
   extra_length: Tick,
 ) {

@@ -1,8 +1,7 @@
 // Loads that have to wait for another command.
 import io
 import server/scenarios { HostProcess, main_host, remove_file, start_command, write_file }
-import ./commands { minute, output_of }
-import ./main as tool
+import ./commands { minute, output_of, with_store }
 
 // Versions of a feed differ in their number of rows.
 fn feed(row_count: Size) -> Text {
@@ -18,13 +17,6 @@ fn while_busy<R>(meanwhile: fn() -> R) -> R {
   slow.close_input()
   expect slow.wait_for_exit(1m) == 0
   made
-}
-
-fn with_store(scene: fn()) {
-  scenarios.run(tool.main, autostart: false, () => {
-    _ = output_of("db init")
-    scene()
-  })
 }
 
 test "a load that has waited doesn't put back rows that have since been replaced" with scenarios {
