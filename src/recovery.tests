@@ -1,9 +1,8 @@
-// Kills, power cuts, failing disks and commands that run at the same time.
+// Recovery from kills, power cuts and failing disks.
 import sim
 import tasks
 import server/scenarios {
-  CommandResult, check_all_or_nothing, check_concurrent, kill, power_loss, read_file_bytes,
-  run_command, start_command, write_file,
+  CommandResult, check_all_or_nothing, kill, power_loss, read_file_bytes, run_command, write_file,
 }
 import ./commands {
   expect_model_windows, failure, load_all, minute, output_of, part_of, period_options, with_machine,
@@ -242,70 +241,5 @@ test "a table that list has shown outlasts a power cut, even if its load was kil
     listed = output_of("db list")
     power_loss()
     expect output_of("db list") == listed
-  })
-}
-
-test "readers don't wait for a writer" with scenarios {
-  with_tables(() => {
-    _ = output_of(join_command)
-    load = start_command("db load t0 -")
-    _ = tasks.sleep(1s)
-    for command in ["db list", "db explain plan"] { _ = output_of(command) }
-    expect_model_windows(tables, 1)
-    expect load.exit_code() is none  // It's still waiting for its input.
-  })
-}
-
-test "a show that has begun gives the whole answer, and doesn't hold up a drop" with scenarios {
-  with_tables(() => {
-    var operation = 1, whole_count = 0
-    loop {
-      _ = output_of(join_command)
-      whole = run_command("db show plan")
-      (shown, dropped_in) = sim.pause_at_file_operation(
-        operation,
-        1m,
-        () => run_command("db show plan"),
-        _ => {
-          began = Clock.monotonic()
-          _ = output_of("db drop plan")
-          Clock.monotonic() - began
-        },
-      )
-
-      expect (dropped_in else break) < 30s
-      if shown == whole {
-        whole_count += 1
-      } else {
-        expect whole_count == 0 and shown == failure(1, "there's no join plan")
-      }
-
-      operation += 1
-    }
-
-    expect whole_count >= 5
-  })
-}
-
-table Concurrent | arguments: Str {
-  init           | "db init"
-  load           | "db load t0 new.csv"
-  join           | "db join second t0 t1"
-  drop_join      | "db drop plan"
-  drop_table     | "db drop t1"
-  show           | "db show plan"
-}
-
-test "two commands at once act as if one ran after the other" (
-  first: Concurrent,
-  second: Concurrent,
-) with scenarios {
-  set_time_limit(300s)
-  with_tables(() => {
-    write_file("new.csv", "start,end\n2027-01-07T09:00:00Z,2027-01-07T09:06:00Z\n")
-    _ = output_of("db join plan t0 t1 t2")
-    check_concurrent(first.arguments, second.arguments, reads: [
-      "db list", "db show plan", "db show second",
-    ])
   })
 }

@@ -1,7 +1,77 @@
-// Loads that have to wait for another command.
+// Commands that run at the same time, or wait for each other.
 import io
-import server/scenarios { HostProcess, main_host, remove_file, start_command, write_file }
-import ./commands { minute, output_of, with_store }
+import sim
+import tasks
+import server/scenarios {
+  HostProcess, check_concurrent, main_host, remove_file, run_command, start_command, write_file,
+}
+import ./commands { expect_model_windows, failure, minute, output_of, with_store }
+import ./sample_join { join_command, tables, with_tables }
+
+test "readers don't wait for a writer" with scenarios {
+  with_tables(() => {
+    _ = output_of(join_command)
+    load = start_command("db load t0 -")
+    _ = tasks.sleep(1s)
+    for command in ["db list", "db explain plan"] { _ = output_of(command) }
+    expect_model_windows(tables, 1)
+    expect load.exit_code() is none  // It's still waiting for its input.
+  })
+}
+
+test "a show that has begun gives the whole answer, and doesn't hold up a drop" with scenarios {
+  with_tables(() => {
+    var operation = 1, whole_count = 0
+    loop {
+      _ = output_of(join_command)
+      whole = run_command("db show plan")
+      (shown, dropped_in) = sim.pause_at_file_operation(
+        operation,
+        1m,
+        () => run_command("db show plan"),
+        _ => {
+          began = Clock.monotonic()
+          _ = output_of("db drop plan")
+          Clock.monotonic() - began
+        },
+      )
+
+      expect (dropped_in else break) < 30s
+      if shown == whole {
+        whole_count += 1
+      } else {
+        expect whole_count == 0 and shown == failure(1, "there's no join plan")
+      }
+
+      operation += 1
+    }
+
+    expect whole_count >= 5
+  })
+}
+
+table Concurrent | arguments: Str {
+  init           | "db init"
+  load           | "db load t0 new.csv"
+  join           | "db join second t0 t1"
+  drop_join      | "db drop plan"
+  drop_table     | "db drop t1"
+  show           | "db show plan"
+}
+
+test "two commands at once act as if one ran after the other" (
+  first: Concurrent,
+  second: Concurrent,
+) with scenarios {
+  set_time_limit(300s)
+  with_tables(() => {
+    write_file("new.csv", "start,end\n2027-01-07T09:00:00Z,2027-01-07T09:06:00Z\n")
+    _ = output_of("db join plan t0 t1 t2")
+    check_concurrent(first.arguments, second.arguments, reads: [
+      "db list", "db show plan", "db show second",
+    ])
+  })
+}
 
 // Versions of a feed differ in their number of rows.
 fn feed(row_count: Size) -> Text {
