@@ -1,29 +1,21 @@
 #!/usr/bin/env python3
 """Kills a large join again and again, and compares its answer with one worked out here."""
 import bisect
-import os
 import random
 import re
 import subprocess
-import time
+import sys
 from datetime import datetime
 
-PROGRAM = os.environ["PROGRAM"]
+sys.dont_write_bytecode = True
+from commands import command_line, run, times
+
 ROWS = 200_000
 LONG_ROWS = 3
 SHORT_LIMIT = 90
 MIN_LENGTH = 10
 KILLS = 12
 JOIN = ["join", "plan", "a", "b", "c", "--min", f"{MIN_LENGTH}s", "--slice-size", "512K"]
-
-
-def run(*arguments, input=None):
-    command = [PROGRAM, "db", *arguments]
-    return subprocess.run(command, input=input, text=True, stdout=subprocess.PIPE, check=True).stdout
-
-
-def timestamp(second):
-    return time.strftime("%Y-%m-%dT%H:%M:%SZ", time.gmtime(1_800_000_000 + second))
 
 
 class Table:
@@ -33,7 +25,7 @@ class Table:
         for number in range(ROWS):
             start = rng.randrange(ROWS * 60)
             end = start + rng.randrange(ROWS * 20 if number < LONG_ROWS else SHORT_LIMIT)
-            rows.append((start, end, f"{name}{number},{timestamp(start)},{timestamp(end)}"))
+            rows.append((start, end, f"{name}{number},{times(start, end)}"))
         run("load", name, "-", input="id,start,end\n" + "\n".join(row[2] for row in rows))
         self.long, self.short = rows[:LONG_ROWS], sorted(rows[LONG_ROWS:])
 
@@ -58,7 +50,7 @@ a, b, c = Table("a"), Table("b"), Table("c")
 committed = kills = 0
 early_periods = []
 for _ in range(KILLS):
-    join = subprocess.Popen([PROGRAM, "db", *JOIN], stdout=subprocess.DEVNULL)
+    join = subprocess.Popen(command_line(*JOIN), stdout=subprocess.DEVNULL)
     while join.poll() is None and finished_slices() <= committed:
         pass
     join.kill()
@@ -75,7 +67,7 @@ assert kills > 0, "the join was never interrupted"
 print(f"{run(*JOIN).strip()}, after {kills} kills")
 
 expected = [
-    f"{timestamp(start)},{timestamp(end)},{a_row},{b_row},{c_row}"
+    f"{times(start, end)},{a_row},{b_row},{c_row}"
     for a_start, a_end, a_row in a.long + a.short
     for pair_start, pair_end, b_row in b.shared_with(a_start, a_end)
     for start, end, c_row in c.shared_with(pair_start, pair_end)

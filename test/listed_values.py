@@ -4,7 +4,8 @@ import random
 import sys
 
 sys.dont_write_bytecode = True
-from timed import DAY, join, load
+from commands import DAY, load
+from timed import join
 
 rng = random.Random(1)
 SATELLITES = range(40_000, 45_000)

@@ -4,7 +4,8 @@ import random
 import sys
 
 sys.dont_write_bytecode = True
-from timed import DAY, expect_alike, load
+from commands import DAY, load
+from timed import expect_alike
 
 rng = random.Random(1)
 END = 10 * DAY

@@ -1,35 +1,21 @@
 #!/usr/bin/env python3
 """Plans a month for 200 sites, and compares the answer with one worked out here."""
-import os
 import random
 import subprocess
+import sys
 import time
 
-PROGRAM = os.environ["PROGRAM"]
+sys.dont_write_bytecode = True
+from commands import DAY, MONTH, command_line, run, times
+
 SITES = [f"site{number}" for number in range(200)]
 PASSES = 1_400_000
-MONTH = 30 * 86_400
 SHIFT = 8 * 3600
-DAY_START, DAY_END = 20 * 86_400 + 3600, 21 * 86_400 + 3600  # Windows run across both of these.
+DAY_START, DAY_END = 20 * DAY + 3600, 21 * DAY + 3600  # Windows run across both of these.
 ANTENNA_BANDS = ["S;X", "Ka"]
 TIME_LIMIT = 60  # It takes a few seconds. Trying every combination would take hours.
 
 rng = random.Random(1)
-MINUTES = [
-    time.strftime("%Y-%m-%dT%H:%M", time.gmtime(1_800_000_000 + second))
-    for second in range(0, MONTH + 3600, 60)
-]
-
-
-def run(*arguments):
-    command = [PROGRAM, "db", *arguments]
-    return subprocess.run(
-        command, text=True, stdout=subprocess.PIPE, check=True, timeout=TIME_LIMIT
-    ).stdout
-
-
-def times(start, end):
-    return f"{MINUTES[start // 60]}:{start % 60:02}Z,{MINUTES[end // 60]}:{end % 60:02}Z"
 
 
 def random_sites():
@@ -79,22 +65,23 @@ with open("antennas.csv", "w") as file:
 with open("staff.csv", "w") as file:
     file.write("site,start,end\n" + "\n".join(row for shift in shifts for row in shift.values()))
 
-run("init")
+run("init", timeout=TIME_LIMIT)
 for table in ["passes", "antennas", "staff"]:
-    run("load", table, f"{table}.csv")
+    run("load", table, f"{table}.csv", timeout=TIME_LIMIT)
 
 for name, tables, columns in [
     ("plan", ["passes", "antennas", "staff"], ["site", "band"]),
     ("reversed", ["staff", "antennas", "passes"], ["band", "site"]),
 ]:
     began = time.monotonic()
-    summary = run("join", name, *tables, *[f"--match={column}" for column in columns])
+    matches = [f"--match={column}" for column in columns]
+    summary = run("join", name, *tables, *matches, timeout=TIME_LIMIT)
     print(f"{summary.splitlines()[-1]}, in {time.monotonic() - began:.1f} s")
     assert summary.splitlines()[-1].startswith(f"{count:,} windows"), f"expected {count:,}"
 
 day_from, day_until = times(DAY_START, DAY_END).split(",")
 for options, expected in [([], checksum), (["--from", day_from, "--until", day_until], day_checksum)]:
-    command = [PROGRAM, "db", "show", "plan", *options]
+    command = command_line("show", "plan", *options)
     with subprocess.Popen(command, text=True, stdout=subprocess.PIPE) as show:
         next(show.stdout)
         assert sum(map(hash, show.stdout)) == expected, f"the windows differ, given {options}"

@@ -5,7 +5,8 @@ import random
 import sys
 
 sys.dont_write_bytecode = True
-from timed import DAY, MONTH, expect_alike, join, load
+from commands import DAY, MONTH, load
+from timed import expect_alike, join
 
 pick = random.Random(1).randrange
 

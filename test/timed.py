@@ -1,34 +1,7 @@
 """Helpers for the scripts that time joins. They count only the processor's time."""
-import functools
-import os
 import resource
-import subprocess
-import time
 
-PROGRAM = os.environ["PROGRAM"]
-DAY = 86_400
-MONTH = 30 * DAY
-
-
-@functools.lru_cache(maxsize=None)
-def minute(number):
-    return time.strftime("%Y-%m-%dT%H:%M", time.gmtime(1_798_761_600 + 60 * number))
-
-
-def timestamp(second):
-    return f"{minute(second // 60)}:{second % 60:02}Z"
-
-
-def run(*arguments, **options):
-    command = [PROGRAM, "db", *arguments]
-    return subprocess.run(command, text=True, stdout=subprocess.PIPE, check=True, **options).stdout
-
-
-def load(name, columns, rows):
-    """Each row is its cells as CSV, and its start and end in seconds."""
-    lines = (f"{cells},{timestamp(start)},{timestamp(end)}\n" for cells, start, end in rows)
-    run("init")
-    run("load", name, "-", input=f"{columns},start,end\n" + "".join(lines))
+from commands import run
 
 
 def seconds_used():
