@@ -56,14 +56,32 @@ pub fn StoreFolder.read_catalog(edit self) -> List<u8>? {
 }
 
 pub fn StoreFolder.save_catalog(edit self, take contents: List<u8>) {
-  claim if succeeds {
-    (any io.Folder.stage(folder, _, staged, at, _, durable, _) returned _ {
-      identical(folder, @top) and staged == old contents and at == draft_name and durable
-    })
-      and any io.Folder.rename(folder, from, to, durable, _) returned _ {
-        identical(folder, @top) and from == draft_name and to == @catalog_name and durable
-      }
+  // It succeeds only once the draft has durably taken the catalog's place.
+  claim if succeeds { io.Folder.rename returned _ }
+  claim before io.Folder.rename(folder, from, to, durable, into) {
+    identical(folder, old @top)
+      and from == draft_name
+      and to == old @catalog_name
+      and durable
+      and into is none
   }
+
+  // By then, the contents have been durably written to the draft.
+  claim before io.Folder.rename(_, _, _, _, _) { last io.Folder.stage returned _ }
+  claim before io.Folder.stage(folder, _, staged, at, _, durable, drafts) {
+    identical(folder, old @top)
+      and staged == contents
+      and at == draft_name
+      and durable
+      and drafts is none
+  }
+
+  // Nothing undoes either step: all that's removed is a draft from before.
+  claim before io.Folder.remove(_, removed, _) {
+    removed == draft_name and io.Folder.stage never called
+  }
+
+  claim never uses files except [files.read, io.Folder.remove, io.Folder.stage, io.Folder.rename]
 
   @fail_if_replaced()
   @top.remove(draft_name, durable: false)
