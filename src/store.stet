@@ -18,7 +18,7 @@ pub type Store { folder: StoreFolder, writer_lock: io.Lock, pub readonly catalog
 // Makes an empty store, unless the folder has one already.
 pub fn create(path: Path) {
   claim before save_catalog(_, _) {
-    last StoreFolder.read_catalog returned none and has_data returned false
+    last StoreFolder.read_catalog_file returned none and has_data returned false
   }
 
   claim if succeeds { save_catalog returned _ or try_read_catalog returned some(_) }
@@ -67,12 +67,12 @@ fn read_catalog(edit folder: StoreFolder) -> Catalog {
 fn try_read_catalog(edit folder: StoreFolder) -> Catalog? {
   // Nobody is given a catalog that a power cut could take back.
   claim if succeeds and result is not none {
-    after StoreFolder.read_catalog(_) returned _ {
+    after StoreFolder.read_catalog_file(_) returned _ {
       any io.Folder.sync(synced, name) returned _ { identical(synced, folder.top) and name == "" }
     }
   }
 
-  saved = try folder.read_catalog()
+  saved = try folder.read_catalog_file()
 
   // Its writer may have been killed before it was durable, or may not have got that far yet.
   folder.top.sync()
@@ -112,11 +112,11 @@ fn damaged_catalog(folder: StoreFolder) -> Problem { :damaged(folder.top.name_of
 fn no_store(name: Str) -> Problem { :refused("there's no store in {name}: run init first") }
 
 fn save_catalog(edit folder: StoreFolder, catalog: Catalog) {
-  claim if succeeds { StoreFolder.save_catalog returned _ }
+  claim if succeeds { StoreFolder.replace_catalog_file returned _ }
 
   var frame = List<u8>()
   frames.put(edit frame, bytes.encode(catalog), catalog_seed)
-  folder.save_catalog(frame)
+  folder.replace_catalog_file(frame)
 }
 
 // Waits for any other writer to finish, and clears up after one that crashed.

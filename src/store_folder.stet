@@ -50,12 +50,12 @@ fn StoreFolder.catalog_on_disk(self) -> List<u8>? {
   @top.read(@catalog_name) catch io.Error { reason: :missing, .. } { none }
 }
 
-pub fn StoreFolder.read_catalog(edit self) -> List<u8>? {
+pub fn StoreFolder.read_catalog_file(edit self) -> List<u8>? {
   @seen_catalog = @catalog_on_disk()
   @seen_catalog
 }
 
-pub fn StoreFolder.save_catalog(edit self, take contents: List<u8>) {
+pub fn StoreFolder.replace_catalog_file(edit self, take contents: List<u8>) {
   // It succeeds only once the draft has durably taken the catalog's place.
   claim if succeeds { io.Folder.rename returned _ }
   claim before io.Folder.rename(folder, from, to, durable, into) {
