@@ -35,8 +35,8 @@ pub fn NewFile.empty_extent(self, offset: Size) -> Extent {
 
 pub type DataFolder { store: read StoreFolder, pub readonly folder: read io.Folder }
 
-pub fn DataFolder.new(store: StoreFolder) -> DataFolder {
-  DataFolder { store, folder: store.data_folder() }
+pub fn DataFolder.new(store: StoreFolder, folder: io.Folder) -> DataFolder {
+  DataFolder { store, folder }
 }
 
 fn name_of(file: FileNumber) -> Text { "{file}.frames" }
@@ -121,7 +121,7 @@ spec fn is_written(file: io.File, lane: Lane) -> Bool {
 }
 
 // A restore can remove this file or write over it, and still leave the catalog as it was.
-fn Writer.fail_if_replaced(self) {
+fn Writer.fail_if_file_replaced(self) {
   @files.store.fail_if_replaced()
   named = @files.folder.stat(name_of(@number)) else fail @files.store.replaced()
   if not named.is_same_file(@file.stat()) or named.size != @written_size {
@@ -138,7 +138,7 @@ fn Writer.flush(edit self) {
     }
   }
 
-  @fail_if_replaced()
+  @fail_if_file_replaced()
   for edit lane in @lanes {
     if lane.buffer.is_empty() { continue }
     @file.write_at(lane.written.offset + lane.written.size, lane.buffer)
@@ -172,7 +172,7 @@ pub fn DataFolder.finish(self, take writer: Writer) -> List<Extent> {
   writer.flush()
   writer.file.sync()
   @folder.sync()
-  writer.fail_if_replaced()
+  writer.fail_if_file_replaced()
   writer.lanes.map(lane => lane.written)
 }
 

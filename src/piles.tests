@@ -10,11 +10,10 @@ import ./store_folder { StoreFolder }
 pub type Intervals = List<Interval> where it.size <= 8
 pub type Tables = List<Intervals> where 2 <= it.size <= 3
 
-pub fn new_store() -> StoreFolder {
+pub fn with_data_folder<R: Owned, E>(use: fn(DataFolder) -> R fails E) -> R {
   io.make_folders("data")
   var store = StoreFolder(".", io.Folder.open_to_edit("."))
-  store.hold_data()
-  store
+  store.with_data(use)
 }
 
 // Each table gets a file, and each record's row is its position in its table.

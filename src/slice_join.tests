@@ -1,7 +1,7 @@
 import system { FakeDisk }
 import ./commands { random_tables }
 import ./model { Interval, Tick }
-import ./piles { Tables, new_store, write_piles }
+import ./piles { Tables, with_data_folder, write_piles }
 import ./progress { Pile }
 
 with Fs, Disk, FileInfo, FileControl = FakeDisk.new()
@@ -17,26 +17,26 @@ data Crowd { count: u8, span: Span = Span { start: 0, end: 10 } }
 
 // Returns the number of passes, and each window's rows, such as "ab".
 fn joined(crowds: [Crowd], slice_size: SliceSize) -> (Size, List<Text>) {
-  store = new_store()
-  files = DataFolder(store)
-  var own = List<Pile>(), body = List<u8>(), found = List<Text>()
-  for table, crowd in crowds {
-    var writer = files.create(NewFile(table))
-    for id in 0..crowd.count {
-      Record { span: crowd.span, row: ['a' + u8(id)] }.encode(edit body)
-      writer.add_frame(body)
+  with_data_folder(files => {
+    var own = List<Pile>(), body = List<u8>(), found = List<Text>()
+    for table, crowd in crowds {
+      var writer = files.create(NewFile(table))
+      for id in 0..crowd.count {
+        Record { span: crowd.span, row: ['a' + u8(id)] }.encode(edit body)
+        writer.add_frame(body)
+      }
+
+      own.push(Pile { table, records: files.finish(writer)[0] })
     }
 
-    own.push(Pile { table, records: files.finish(writer)[0] })
-  }
+    query = Query { tables: crowds.map(_ => "t"), min_length: 1 }
+    outcome = join_by_time(Work { span: spans.all_time, own, long: [] }, query, slice_size, files)
+    files.each_frame(outcome.windows, frame => {
+      for line in frame.utf8_lossy().lines() { found.push(line.split(',').list()[2..].join("")) }
+    })
 
-  query = Query { tables: crowds.map(_ => "t"), min_length: 1 }
-  outcome = join_by_time(Work { span: spans.all_time, own, long: [] }, query, slice_size, files)
-  files.each_frame(outcome.windows, frame => {
-    for line in frame.utf8_lossy().lines() { found.push(line.split(',').list()[2..].join("")) }
+    (outcome.pass_count, found.sorted())
   })
-
-  (outcome.pass_count, found.sorted())
 }
 
 test "each combination is found once, whatever the number of passes" {
@@ -52,10 +52,10 @@ test "crowded tables take no passes when a third has nothing for them" {
 }
 
 fn outcome_of(tables: [List<Interval>], min_length: MinLength, slice_size: SliceSize) -> Outcome {
-  store = new_store()
-  files = DataFolder(store)
-  work = Work { span: spans.all_time, own: write_piles(files, tables), long: [] }
-  join_by_time(work, Query { tables: tables.map(_ => "t"), min_length }, slice_size, files)
+  with_data_folder(files => {
+    work = Work { span: spans.all_time, own: write_piles(files, tables), long: [] }
+    join_by_time(work, Query { tables: tables.map(_ => "t"), min_length }, slice_size, files)
+  })
 }
 
 test "crowded tables take no passes when a third has records only on either side of them" {
@@ -84,15 +84,16 @@ fn frames_of(
   min_length: MinLength,
   slice_size: SliceSize,
 ) -> List<Text> {
-  store = new_store()
-  files = DataFolder(store)
-  piles = write_piles(files, tables)
-  query = Query { tables: tables.map(_ => "t"), min_length }
-  outcome = join_by_time(Work { span, own: piles[1..], long: piles[..1] }, query, slice_size, files)
-  var found = List<Text>()
-  files.each_frame(outcome.windows, frame => found.push(frame.utf8_lossy()))
-  expect outcome.window_count == found.sum(frame => frame.count("\n"))
-  found
+  with_data_folder(files => {
+    piles = write_piles(files, tables)
+    query = Query { tables: tables.map(_ => "t"), min_length }
+    outcome =
+      join_by_time(Work { span, own: piles[1..], long: piles[..1] }, query, slice_size, files)
+    var found = List<Text>()
+    files.each_frame(outcome.windows, frame => found.push(frame.utf8_lossy()))
+    expect outcome.window_count == found.sum(frame => frame.count("\n"))
+    found
+  })
 }
 
 fn expect_model_lines(frames: [Text], windows: [model.Window]) {

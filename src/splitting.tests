@@ -1,6 +1,6 @@
 import system { FakeDisk }
 import ./model { Tick }
-import ./piles { Tables, new_store, write_piles }
+import ./piles { Tables, with_data_folder, write_piles }
 
 with Fs, Disk, FileInfo, FileControl = FakeDisk.new()
 
@@ -25,37 +25,38 @@ test "each part reads back just the records in which a window could start there"
   slice_size: u8,
 ) {
   tables = generated.map(table => table.map(row => row))
-  store = new_store()
-  files = DataFolder(store)
-  min_length = 1 + extra_length / 8
-  work = Work {
-    span: Span { start: slice_start / 2, end: 30 },
-    own: write_piles(files, tables),
-    long: [],
-  }
-
-  planned = plan(work, min_length, 1 + Int(slice_size), files, 99)
-  planned.write(work, min_length, files)
-
-  split = planned.split()
-  for part in split.parts {
-    var expected = List<Text>()
-    for table, intervals in tables {
-      for row, interval in intervals {
-        earliest = max(interval.start, part.span.start)
-        if earliest < part.span.end and earliest + min_length <= interval.start + interval.length {
-          expected.push("{table}:{row}")
-        }
-      }
+  with_data_folder(files => {
+    min_length = 1 + extra_length / 8
+    work = Work {
+      span: Span { start: slice_start / 2, end: 30 },
+      own: write_piles(files, tables),
+      long: [],
     }
 
-    long = split.long_piles.filter(long => long.span.has(part.span.start)).map(long => long.pile)
-    expect contents(files, part.own + long) == expected.sorted()
-  }
+    planned = plan(work, min_length, 1 + Int(slice_size), files, 99)
+    planned.write(work, min_length, files)
 
-  stored = contents(
-    files,
-    split.parts.flat_map(part => part.own) + split.long_piles.map(long => long.pile),
-  )
-  expect stored.all(record => stored.count(other => other == record) <= 3)
+    split = planned.split()
+    for part in split.parts {
+      var expected = List<Text>()
+      for table, intervals in tables {
+        for row, interval in intervals {
+          earliest = max(interval.start, part.span.start)
+          if earliest < part.span.end
+              and earliest + min_length <= interval.start + interval.length {
+            expected.push("{table}:{row}")
+          }
+        }
+      }
+
+      long = split.long_piles.filter(long => long.span.has(part.span.start)).map(long => long.pile)
+      expect contents(files, part.own + long) == expected.sorted()
+    }
+
+    stored = contents(
+      files,
+      split.parts.flat_map(part => part.own) + split.long_piles.map(long => long.pile),
+    )
+    expect stored.all(record => stored.count(other => other == record) <= 3)
+  })
 }

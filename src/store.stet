@@ -23,9 +23,8 @@ pub fn create(path: Path) {
 
   claim if succeeds { save_catalog returned _ or try_read_catalog returned some(_) }
 
-  var folder = StoreFolder(path, io.Folder.open_or_create(path))
-  {
-    folder.hold_data()
+  var opened = StoreFolder(path, io.Folder.open_or_create(path))
+  opened.watch_for_removal((edit folder) => {
     _lock = folder.top.lock()
     found = try_read_catalog(edit folder)
     folder.fail_if_replaced()
@@ -35,15 +34,7 @@ pub fn create(path: Path) {
     // With an empty catalog, the next writer would remove all that's left of the data.
     if has_data(edit folder) { fail damaged_catalog(folder) }
     save_catalog(edit folder, Catalog {})
-  } catch e {
-    fail_if_removed(folder)
-    fail e
-  }
-}
-
-// After a failure, this says the cause in place of which file was missed first.
-fn fail_if_removed(folder: StoreFolder) {
-  if folder.is_removed() catch _ { false } { fail folder.replaced() }
+  })
 }
 
 fn open_to_read(path: Path) -> StoreFolder {
@@ -86,10 +77,9 @@ pub fn with_snapshot<E>(path: Path, use: fn(Catalog, DataFolder) fails E) {
 
   // Only the catalog says whether there's a store. A missing data folder is damage.
   if not folder.top.exists(folder.catalog_name) { fail missing_catalog(edit folder) }
-  folder.hold_data()
-  _reader_lock = folder.data_folder().lock(shared: true)
+  _reader_lock = folder.with_data(files => files.folder.lock(shared: true))
   catalog = read_catalog(edit folder)
-  use(catalog, DataFolder(folder))
+  folder.with_data(files => use(catalog, files))
 }
 
 fn has_data(edit folder: StoreFolder) -> Bool {
@@ -99,8 +89,7 @@ fn has_data(edit folder: StoreFolder) -> Bool {
   }
 
   if not folder.top.exists(folder.data_name) { return false }
-  folder.hold_data()
-  not DataFolder(folder).list().is_empty()
+  folder.with_data(files => not files.list().is_empty())
 }
 
 fn missing_catalog(edit folder: StoreFolder) -> Problem {
@@ -138,23 +127,25 @@ pub fn open_to_change(path: Path) -> Store {
     fail no_store("{path}")
   }
 
-  var folder = StoreFolder(path, top)
-  (writer_lock, catalog) = {
-    folder.hold_data()
-    earlier = try_read_catalog(edit folder)
-    lock = folder.top.lock()
-    latest = read_catalog(edit folder)
-    folder.hold_data()
-    folder.fail_if_replaced()
-    if earlier is some(first) and not latest.could_follow(first) { fail folder.replaced() }
-    remove_unused_files(folder, latest)
+  var opened = StoreFolder(path, top)
+  (writer_lock, catalog) = opened.watch_for_removal((edit folder) => {
+    (lock, latest) = wait_for_turn(edit folder)
+    remove_unused_files(edit folder, latest)
     (lock, latest)
-  } catch e {
-    fail_if_removed(folder)
-    fail e
-  }
+  })
 
-  Store { folder, writer_lock, catalog }
+  Store { folder: opened, writer_lock, catalog }
+}
+
+// Returns the writer's lock and the latest catalog. Other commands may commit during the wait, so a
+// catalog that has changed only shows a restore if no commits could have led to it.
+fn wait_for_turn(edit folder: StoreFolder) -> (io.Lock, Catalog) {
+  earlier = try_read_catalog(edit folder)
+  lock = folder.top.lock()
+  latest = read_catalog(edit folder)
+  folder.fail_if_replaced()
+  if earlier is some(first) and not latest.could_follow(first) { fail folder.replaced() }
+  (lock, latest)
 }
 
 // Commits whatever `change` does to the catalog, or nothing if it fails.
@@ -175,35 +166,37 @@ pub fn Store.commit<E>(edit self, change: fn(edit Catalog, DataFolder) fails E) 
   }
 
   var changed = copy @catalog
-  change(edit changed, DataFolder(@folder)) catch e {
-    // A restore can look like damage.
-    @folder.fail_if_replaced() catch io.Error(_) {}
-
-    // The disk may be full of what the change wrote. If this fails too, the next writer tries.
-    remove_unused_files(@folder, @catalog) catch _ {}
+  @folder.with_data(files => change(edit changed, files)) catch e {
+    @abandon_change()
     fail e
   }
 
-  {
-    save_catalog(edit @folder, changed)
+  @folder.watch_for_removal((edit folder) => {
+    save_catalog(edit folder, changed)
     @catalog = changed
-    remove_unused_files(@folder, @catalog)
-  } catch e {
-    fail_if_removed(@folder)
-    fail e
-  }
+    remove_unused_files(edit folder, @catalog)
+  })
 }
 
-fn remove_unused_files(folder: StoreFolder, catalog: Catalog) {
+// Clears up after a change that failed, since the disk may be full of what it wrote. If that can't
+// be done, the next writer tries. This fails only for a restore, which the change may have taken
+// for damage.
+fn Store.abandon_change(edit self) {
+  @folder.fail_if_replaced() catch io.Error(_) {}
+  remove_unused_files(edit @folder, @catalog) catch _ {}
+}
+
+fn remove_unused_files(edit folder: StoreFolder, catalog: Catalog) {
   claim before DataFolder.remove(_, file) {
     io.Folder.lock(shared: false) returned _ and not catalog.needs(file)
   }
 
-  // A reader may be using files that an earlier catalog named, so leave those to a later commit.
-  files = DataFolder(folder)
-  _no_readers = files.folder.lock(wait: 0s) catch io.Error { reason: :busy, .. } { return }
-  in_use = catalog.files_in_use()
-  for file in files.list() {
-    if not in_use.has(file) { files.remove(file) }
-  }
+  folder.with_data(files => {
+    // A reader may be using files that an earlier catalog named, so leave those to a later commit.
+    _no_readers = files.folder.lock(wait: 0s) catch io.Error { reason: :busy, .. } { return }
+    in_use = catalog.files_in_use()
+    for file in files.list() {
+      if not in_use.has(file) { files.remove(file) }
+    }
+  })
 }

@@ -1,9 +1,16 @@
-// A store's folder, held open so that a command keeps to it whatever happens to its name.
+// A store's folder, held open so that a command keeps to it if it's moved or relinked.
 //
-// That's no help if a backup is restored into the folder itself, so it also remembers what it found
-// there, and `fail_if_replaced` is called before each change.
+// That's no help if the store is removed, or a backup is restored into the folder itself. A command
+// that changes the store has four checks for those, and each fails with `replaced`:
+// - `fail_if_replaced` comes before each change to a file. It catches a catalog or a data folder
+//   that isn't as this command left it.
+// - `watch_for_removal` explains a failure, if the store or its data folder has gone.
+// - `Writer.fail_if_file_replaced`, in data_files.stet, catches a restore over the file that's
+//   being written, even if the catalog is the same.
+// - `wait_for_turn`, in store.stet, catches a restore while the command waits for the lock.
 import file_details
 import io
+import ./data_files { DataFolder }
 import ./problems { Problem }
 
 // A new catalog is written here first. One that a killed run left is replaced.
@@ -13,7 +20,7 @@ pub type StoreFolder {
   pub readonly top: io.Folder,
   pub readonly catalog_name: Text,
   pub readonly data_name: Text,
-  data: io.Folder? = none,
+  data: io.Folder? = none,         // Once opened, it stays open.
   seen_catalog: List<u8>? = none,  // As this command last read or saved it.
 }
 
@@ -37,13 +44,16 @@ fn followed(path: Path, top: io.Folder, name: Str) -> Text {
 }
 
 // Opens the data folder if there is one, unless it's open already.
-pub fn StoreFolder.hold_data(edit self) {
+fn StoreFolder.hold_data(edit self) {
   if @data is not none { return }
   @data = @top.subfolder(@data_name) catch io.Error { reason: :missing, .. } { return }
 }
 
-pub fn StoreFolder.data_folder(self) -> read io.Folder {
-  @data else fail @top.error("{@data_name}/", :missing)
+// The data folder is opened when it's first needed, since `init` may only just have made it.
+pub fn StoreFolder.with_data<R: Owned, E>(edit self, use: fn(DataFolder) -> R fails E) -> R {
+  @hold_data()
+  data = @data else fail @top.error("{@data_name}/", :missing)
+  use(DataFolder(self, data))
 }
 
 fn StoreFolder.catalog_on_disk(self) -> List<u8>? {
@@ -103,7 +113,21 @@ fn StoreFolder.has_lost_data(self) -> Bool {
   not (data.stat() is some(held) and held.is_same_file(named))
 }
 
-pub fn StoreFolder.is_removed(self) -> Bool {
+// Runs `work`. If that fails and the store has been removed, it gives this cause in place of
+// whichever file was missed first. It doesn't compare catalogs, since `work` may fail before it has
+// the lock, or just after it has renamed a new one into place.
+pub fn StoreFolder.watch_for_removal<R: Owned, E>(
+  edit self,
+  work: fn(edit StoreFolder) -> R fails E,
+) -> R {
+  @hold_data()  // To tell it from one that takes its place.
+  work(edit self) catch e {
+    if @is_removed() catch _ { false } { fail @replaced() }
+    fail e
+  }
+}
+
+fn StoreFolder.is_removed(self) -> Bool {
   file_details.metadata_of(@top).links == 0 or @has_lost_data()
 }
 
