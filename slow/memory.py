@@ -49,7 +49,7 @@ SHAPES = {
 
 
 def crowd(count):
-    """Tables in which every record of the first is waiting when the second's arrives."""
+    """Tables in which every record of the first is active when the second's arrives."""
     return [nested(count), [(count, count + 1)], [(0, 2 * count)]]
 
 

@@ -1,22 +1,22 @@
 // Narrows down the values that a combination can have, by tables whose rows are yet to be chosen.
 import ./matching { Rows, Values, agree, are_within, keeps_shared }
 import ./spans { Instant }
-import ./waiting { Waiting }
+import ./active_rows { ActiveRows }
 
-// It isn't worth looking ahead to save less than this. Costs are as in `Waiting.cost_of`.
+// It isn't worth looking ahead to save less than this. Costs are as in `ActiveRows.cost_of`.
 pub const small_cost = 8
 
-// Whether the rows of the tables after `table`, apart from `fixed`, are waiting and in reach.
+// Whether the rows of the tables after `table`, apart from `fixed`, are active and in reach.
 pub spec fn are_ahead(
-  waiting: [Waiting],
+  active: [ActiveRows],
   fixed: Size,
   table: Size,
   rows: [Size],
   now: Int,
 ) -> Bool {
-  rows.size == waiting.size and every later in table + 1..waiting.size {
+  rows.size == active.size and every later in table + 1..active.size {
     later == fixed
-      or (waiting[later].added.has(rows[later]) and waiting[later].is_in_reach(rows[later], now))
+      or (active[later].added.has(rows[later]) and active[later].is_in_reach(rows[later], now))
   }
 }
 
@@ -28,60 +28,60 @@ pub spec fn are_ahead(
 pub fn narrow(
   edit wanted: List<Values>,
   cells: [Rows],
-  edit waiting: [Waiting],
+  edit active: [ActiveRows],
   fixed: Size,
   table: Size,
   now: Instant,
   expected_waste: Int = 0,
 ) -> Int {
-  proved require table < waiting.size, cells.size == waiting.size
-  proved require every t in 0..waiting.size {
-    waiting[t].is_intact(now)
-      and identical(waiting[t].cells, cells[t])
+  proved require table < active.size, cells.size == active.size
+  proved require every t in 0..active.size {
+    active[t].is_intact(now)
+      and identical(active[t].cells, cells[t])
       and cells[t].positions.size == wanted.size
   }
 
   // No value is lost that the rows of an agreeing combination share.
   claim are_within(wanted, old wanted)
   claim every rows: List<Size> {
-    if are_ahead(old waiting, fixed, table, rows, now)
+    if are_ahead(old active, fixed, table, rows, now)
         and agree(cells, rows)
         and keeps_shared(old wanted, cells, rows) {
       keeps_shared(wanted, cells, rows)
     }
   }
 
-  claim every t in 0..waiting.size {
-    waiting[t].is_intact(now)
-      and waiting[t].has_same_rows((old waiting)[t])
-      and if t <= table or t == fixed { identical(waiting[t], (old waiting)[t]) }
+  claim every t in 0..active.size {
+    active[t].is_intact(now)
+      and active[t].has_same_rows((old active)[t])
+      and if t <= table or t == fixed { identical(active[t], (old active)[t]) }
   }
 
   var unread = List<Size>(), spent = 0
-  for later in table + 1..waiting.size {
-    if later != fixed and waiting[later].is_matched() { unread.push(later) }
+  for later in table + 1..active.size {
+    if later != fixed and active[later].is_matched() { unread.push(later) }
   }
 
   while not unread.is_empty() {
-    invariant every later in unread { table < later < waiting.size and later != fixed }
+    invariant every later in unread { table < later < active.size and later != fixed }
 
-    allowed = max(expected_waste - spent, waiting[table].cost_of(wanted) / 2)
+    allowed = max(expected_waste - spent, active[table].cost_of(wanted) / 2)
     if allowed < small_cost { break }
-    costs = unread.map(later => waiting[later].cost_of(wanted))
+    costs = unread.map(later => active[later].cost_of(wanted))
     cheapest = costs.find_min_by(cost => cost) else panic("there's a table")
     if costs[cheapest] > allowed { break }
     later = unread.remove(cheapest)
-    waiting[later].select(wanted, now)
-    left = cells[later].narrow_by_any(waiting[later].candidates(), wanted)
+    active[later].select(wanted, now)
+    left = cells[later].narrow_by_any(active[later].candidates(), wanted)
     prove every rows: List<Size> {
-      if are_ahead(old waiting, fixed, table, rows, now)
+      if are_ahead(old active, fixed, table, rows, now)
           and agree(cells, rows)
           and keeps_shared(wanted, cells, rows) {
         keeps_shared(left, cells, rows)
       }
     } by {
       matching.agreeing_rows_fit(cells, rows, wanted, later)
-      matching.shared_values_stay(cells, rows, wanted, later, waiting[later].candidates(), left)
+      matching.shared_values_stay(cells, rows, wanted, later, active[later].candidates(), left)
     }
 
     wanted = left

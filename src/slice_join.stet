@@ -7,7 +7,7 @@
 import ./catalog { Query }
 import ./data_files { DataFolder, FileNumber, NewFile }
 import ./matching { Mark, Rows }
-import ./periods { Periods }
+import ./instant_sets { InstantSet }
 import ./progress { Outcome, SliceSize, Work, load_of }
 import ./records { Record }
 import ./spans { MinLength, Span, timestamp }
@@ -34,8 +34,8 @@ fn Batch.add(edit self, record: Record, positions: [Size?]) {
 }
 
 // The instants of `starts` that some record of the batch reaches.
-fn Batch.reach_within(self, starts: Periods, min_length: MinLength) -> Periods {
-  starts.shared_with(Periods.of(@spans.filter_map(span => span.reach(min_length))))
+fn Batch.reach_within(self, starts: InstantSet, min_length: MinLength) -> InstantSet {
+  starts.shared_with(InstantSet.of(@spans.filter_map(span => span.reach(min_length))))
 }
 
 fn Batch.row(self, index: Size) -> [u8] { @rows[@row_bounds[index]..@row_bounds[index + 1]] }
@@ -73,14 +73,14 @@ type Passes {
 // Finds the windows for the batches in memory and every batch of the `unread` tables. Those have
 // `room` bytes between them, or one record each if that's more. No window of the batches in
 // memory starts outside `starts`.
-fn Passes.run(edit self, unread: [Size], starts: Periods, room: Int) {
+fn Passes.run(edit self, unread: [Size], starts: InstantSet, room: Int) {
   table = unread[0]
   share = room / unread.size
   files = copy @files
   for pile in @work.piles_of(table) {
     records.each_record(files, pile.records, record => {
       reach = record.span.reach(@min_length) else return
-      if not starts.meets(reach) { return }
+      if not starts.overlaps(reach) { return }
       if @batches[table].load + record.stored_size() > share {
         @use_batch(unread, starts, room, share)
       }
@@ -93,7 +93,7 @@ fn Passes.run(edit self, unread: [Size], starts: Periods, room: Int) {
 }
 
 // Joins the first unread table's batch with the other tables, and then empties it.
-fn Passes.use_batch(edit self, unread: [Size], starts: Periods, room: Int, share: Int) {
+fn Passes.use_batch(edit self, unread: [Size], starts: InstantSet, room: Int, share: Int) {
   table = unread[0]
   if @batches[table].spans.is_empty() { return }
   if unread.size == 1 {
@@ -150,7 +150,7 @@ pub fn join(
   // a slice that isn't overfull takes one pass.
   tables = List.filled_by(query.tables.size, table => Size(table))
   lightest_first = tables.sorted_by(table => load_of(work.piles_of(table)))
-  passes.run(lightest_first, Periods.of([work.span]), slice_size)
+  passes.run(lightest_first, InstantSet.of([work.span]), slice_size)
   passes.output.end_frame()
   Outcome {
     own_load: load_of(work.own),

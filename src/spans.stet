@@ -1,4 +1,4 @@
-// Periods of time, and what it means for them to overlap.
+// Spans of time, and what it means for them to overlap.
 import time
 
 // Microseconds since 1970. The range is that of RFC 3339, the years 0 to 9999.

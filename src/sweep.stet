@@ -4,7 +4,7 @@ part proofs/sweep
 import ./looking_ahead { small_cost }
 import ./matching { Rows, Values, agree, are_within, keeps_shared }
 import ./spans { Instant, MinLength, Span }
-import ./waiting { Waiting }
+import ./active_rows { ActiveRows }
 
 // Waste counts towards tidying the tables, but only at this rate, since that may gain nothing.
 const waste_per_tidying = 64
@@ -109,32 +109,32 @@ pub fn each_window<E>(
   }
 
   all = arrivals(tables, min_length)
-  var waiting =
-    List.filled_by(tables.size, table => Waiting(tables[table], cells[table], min_length))
+  var active =
+    List.filled_by(tables.size, table => ActiveRows(tables[table], cells[table], min_length))
   var rows = List.filled(tables.size, Size(0))
   everything = Values.everything()
   var reports: ProofOnly<List<Report>> = proof_only([])
   spec var swept_to: Int = spans.all_time.start
   for at, arrival in all {
-    // The rows that have arrived are waiting, and the combinations of them have been reported.
+    // The rows that have arrived are active, and the combinations of them have been reported.
     invariant every later in at..all.size { swept_to <= start_of(tables, all[later]) }
-    invariant are_waiting(tables, cells, waiting, all[..at], swept_to, min_length)
+    invariant are_active(tables, cells, active, all[..at], swept_to, min_length)
     invariant are_windows(tables, reports, swept_to)  // Not needed, but it's why they're in order.
     invariant are_reported(tables, cells, reports, slice, min_length, all[..at])
 
     window = tables[arrival.table][arrival.row]
     spec arrived = all[..at]
     prove all[..at + 1] == arrived + [arrival]
-    proof time_passes(tables, cells, waiting, arrived, swept_to, window.start, min_length)
+    proof time_passes(tables, cells, active, arrived, swept_to, window.start, min_length)
     spec swept_to = window.start
     values = cells[arrival.table].all_values(arrival.row, everything) else {
-      proof blank_changes_nothing(tables, cells, waiting, arrived, arrival, slice, min_length)
+      proof blank_changes_nothing(tables, cells, active, arrived, arrival, slice, min_length)
       continue
     }
 
-    if slice.has(window.start) and has_partners(waiting, arrival.table, window.start, min_length) {
+    if slice.has(window.start) and has_partners(active, arrival.table, window.start, min_length) {
       rows[arrival.table] = arrival.row
-      proof choices_become_due(tables, cells, waiting, arrived, arrival, slice, min_length, rows)
+      proof choices_become_due(tables, cells, active, arrived, arrival, slice, min_length, rows)
       proof own_values_are_common(
         tables, cells, arrived, window.start, min_length, rows, arrival.table, values,
       )
@@ -143,7 +143,7 @@ pub fn each_window<E>(
         cells,
         min_length,
         proof_only(arrived),
-        edit waiting,
+        edit active,
         arrival.table,
         0,
         window,
@@ -155,15 +155,15 @@ pub fn each_window<E>(
 
       // Rows that have ended could make a table seem too costly to look ahead to, for good.
       if wasted >= waste_per_tidying {
-        for edit table in waiting { table.tidy_if_due(wasted / waste_per_tidying, window.start) }
+        for edit table in active { table.tidy_if_due(wasted / waste_per_tidying, window.start) }
       }
     } else {
-      proof nothing_becomes_due(tables, cells, waiting, arrived, arrival, slice, min_length)
+      proof nothing_becomes_due(tables, cells, active, arrived, arrival, slice, min_length)
     }
 
-    spec before = waiting
-    waiting[arrival.table].add(arrival.row, values)
-    proof arrival_waits(tables, cells, before, waiting, arrived, arrival, min_length)
+    spec before = active
+    active[arrival.table].add(arrival.row, values)
+    proof arrival_becomes_active(tables, cells, before, active, arrived, arrival, min_length)
   }
 
   prove every other: List<Size> {
@@ -223,11 +223,11 @@ fn arrivals(tables: [[Span]], min_length: MinLength) -> List<Arrival> {
 }
 
 // Whether every other table has a record in reach as one of `own` arrives.
-fn has_partners(waiting: [Waiting], own: Size, now: Instant, min_length: MinLength) -> Bool {
-  every table in 0..waiting.size { table == own or waiting[table].last_end - now >= min_length }
+fn has_partners(active: [ActiveRows], own: Size, now: Instant, min_length: MinLength) -> Bool {
+  every table in 0..active.size { table == own or active[table].last_end - now >= min_length }
 }
 
-// Reports each way to choose a waiting row of every table from `first` on, apart from `fixed`, so
+// Reports each way to choose a active row of every table from `first` on, apart from `fixed`, so
 // that they all agree. `rows` has the other tables' rows already. Those share the time `window` and
 // the values `common`, which may lack some that no choice has. Returns roughly what it spent on
 // rows that led to nothing.
@@ -239,7 +239,7 @@ fn each_choice<E>(
   cells: [Rows],
   min_length: MinLength,
   arrived: ProofOnly<List<Arrival>>,
-  edit waiting: [Waiting],
+  edit active: [ActiveRows],
   fixed: Size,
   first: Size,
   window: Span,
@@ -254,17 +254,17 @@ fn each_choice<E>(
   proved require suit_choices(
     tables, cells, arrived, window.start, min_length, fixed, first, rows, common,
   )
-  proved require are_waiting(tables, cells, waiting, arrived, window.start, min_length)
+  proved require are_active(tables, cells, active, arrived, window.start, min_length)
   proved require are_windows(tables, reports, window.start)
 
   claim every table in 0..rows.size {
     if table < first or table == fixed {
-      rows[table] == (old rows)[table] and identical(waiting[table], (old waiting)[table])
+      rows[table] == (old rows)[table] and identical(active[table], (old active)[table])
     }
   }
 
   claim if succeeds {
-    are_waiting(tables, cells, waiting, arrived, window.start, min_length)
+    are_active(tables, cells, active, arrived, window.start, min_length)
   }
 
   claim if succeeds { are_windows(tables, reports, window.start) }
@@ -289,22 +289,22 @@ fn each_choice<E>(
     return 0
   }
 
-  proof choices_fit(tables, cells, waiting, arrived, now, min_length, fixed, first, rows, common)
+  proof choices_fit(tables, cells, active, arrived, now, min_length, fixed, first, rows, common)
 
   // Without this, crowded tables would be combined before a later one was found to have nothing.
   for later in table + 1..tables.size {
-    if later != fixed and not waiting[later].may_agree(common) { return 1 }
+    if later != fixed and not active[later].may_agree(common) { return 1 }
   }
 
   var wanted = common.list()
-  var spent = looking_ahead.narrow(edit wanted, cells, edit waiting, fixed, table, now)
-  proof choices_fit(tables, cells, waiting, arrived, now, min_length, fixed, first, rows, wanted)
+  var spent = looking_ahead.narrow(edit wanted, cells, edit active, fixed, table, now)
+  proof choices_fit(tables, cells, active, arrived, now, min_length, fixed, first, rows, wanted)
 
-  waiting[table].select(wanted, now)
-  row_count = waiting[table].candidates().size
-  own_cost = row_count * waiting[table].row_cost()
+  active[table].select(wanted, now)
+  row_count = active[table].candidates().size
+  own_cost = row_count * active[table].row_cost()
   var wasted = 0, look_again_at = max(own_cost, small_cost)
-  spec selected = waiting[table]
+  spec selected = active[table]
   spec found = selected.candidates()
   prove every other: List<Size> {
     if is_choice(tables, cells, arrived, now, min_length, fixed, first, rows, other) {
@@ -313,8 +313,8 @@ fn each_choice<E>(
   }
 
   for at in 0..row_count {
-    invariant identical(waiting[table], selected)
-    invariant are_waiting(tables, cells, waiting, arrived, now, min_length)
+    invariant identical(active[table], selected)
+    invariant are_active(tables, cells, active, arrived, now, min_length)
     invariant are_within(wanted, common)
     invariant suit_choices(tables, cells, arrived, now, min_length, fixed, first, given, wanted)
     invariant every other: List<Size> {
@@ -329,36 +329,29 @@ fn each_choice<E>(
     if wasted >= look_again_at {
       expected_waste = wasted / at * (row_count - at)
       if expected_waste > 2 * own_cost {
-        narrowed = cells[table].narrow_by_any(waiting[table].candidates(), wanted)
+        narrowed = cells[table].narrow_by_any(active[table].candidates(), wanted)
         proof narrowed_suit_choices(
           tables, cells, arrived, now, min_length, fixed, first, table, given, found, wanted,
           narrowed,
         )
         wanted = narrowed
         proof choices_fit(
-          tables, cells, waiting, arrived, now, min_length, fixed, first, given, wanted,
+          tables, cells, active, arrived, now, min_length, fixed, first, given, wanted,
         )
-        spent += own_cost + looking_ahead.narrow(
-          edit wanted,
-          cells,
-          edit waiting,
-          fixed,
-          table,
-          now,
-          expected_waste,
-        )
+        spent += own_cost
+          + looking_ahead.narrow(edit wanted, cells, edit active, fixed, table, now, expected_waste)
       }
 
       look_again_at = 2 * (wasted + spent)
     }
 
-    proof choices_fit(tables, cells, waiting, arrived, now, min_length, fixed, first, given, wanted)
-    row = waiting[table].candidates()[at]
+    proof choices_fit(tables, cells, active, arrived, now, min_length, fixed, first, given, wanted)
+    row = active[table].candidates()[at]
     prove row == found[at] and not found[..at].has(row)
     prove selected.added.has(row) and selected.is_in_reach(row, now)
     prove times_arrived(arrived, table, row) > 0 and tables[table][row].start <= now
     left = cells[table].narrow(row, wanted) else {
-      spent += waiting[table].row_cost()
+      spent += active[table].row_cost()
       continue
     }
 
@@ -374,7 +367,7 @@ fn each_choice<E>(
       cells,
       min_length,
       arrived,
-      edit waiting,
+      edit active,
       fixed,
       table + 1,
       shared,

@@ -114,23 +114,23 @@ spec fn suit_choices(
 }
 
 // The rows that have been added are those that have arrived, apart from any with a blank cell.
-spec fn are_waiting(
+spec fn are_active(
   tables: [[Span]],
   cells: [Rows],
-  waiting: [Waiting],
+  active: [ActiveRows],
   arrived: [Arrival],
   now: Int,
   min_length: Int,
 ) -> Bool {
-  waiting.size == tables.size and cells.size == tables.size and every table in 0..tables.size {
-    waiting[table].is_of(tables[table], cells[table], min_length)
-      and waiting[table].is_intact(now)
+  active.size == tables.size and cells.size == tables.size and every table in 0..tables.size {
+    active[table].is_of(tables[table], cells[table], min_length)
+      and active[table].is_intact(now)
       and every row in 0..tables[table].size {
         if times_arrived(arrived, table, row) == 0 {
-          not waiting[table].added.has(row)
+          not active[table].added.has(row)
         } else {
           tables[table][row].start <= now
-            and (waiting[table].added.has(row) or cells[table].has_blank(row))
+            and (active[table].added.has(row) or cells[table].has_blank(row))
         }
       }
   }
@@ -165,15 +165,15 @@ spec fn is_due(
 proof fn time_passes(
   tables: [[Span]],
   cells: [Rows],
-  waiting: [Waiting],
+  active: [ActiveRows],
   arrived: [Arrival],
   now: Int,
   later: Int,
   min_length: Int,
 ) {
-  require are_waiting(tables, cells, waiting, arrived, now, min_length), now <= later
+  require are_active(tables, cells, active, arrived, now, min_length), now <= later
 
-  claim are_waiting(tables, cells, waiting, arrived, later, min_length)
+  claim are_active(tables, cells, active, arrived, later, min_length)
 }
 
 proof fn agreeing_rows_have_no_blank(tables: [[Span]], cells: [Rows], rows: [Size], table: Size) {
@@ -185,11 +185,11 @@ proof fn agreeing_rows_have_no_blank(tables: [[Span]], cells: [Rows], rows: [Siz
   claim not cells[table].has_blank(rows[table])
 }
 
-// A combination that this arrival makes due starts now, and has its other rows waiting.
-proof fn newly_due_is_waiting(
+// A combination that this arrival makes due starts now, and has its other rows active.
+proof fn newly_due_is_active(
   tables: [[Span]],
   cells: [Rows],
-  waiting: [Waiting],
+  active: [ActiveRows],
   arrived: [Arrival],
   arrival: Arrival,
   slice: Span,
@@ -197,13 +197,13 @@ proof fn newly_due_is_waiting(
   rows: [Size],
 ) {
   require have_same_columns(tables, cells), is_arrival(tables, arrival, min_length)
-  require are_waiting(tables, cells, waiting, arrived, start_of(tables, arrival), min_length)
+  require are_active(tables, cells, active, arrived, start_of(tables, arrival), min_length)
   require is_due(tables, cells, rows, slice, min_length, arrived + [arrival])
   require not is_due(tables, cells, rows, slice, min_length, arrived)
 
   claim rows[arrival.table] == arrival.row and slice.has(start_of(tables, arrival))
   claim every table in 0..tables.size {
-    table == arrival.table or waiting[table].last_end - start_of(tables, arrival) >= min_length
+    table == arrival.table or active[table].last_end - start_of(tables, arrival) >= min_length
   } by {
     agreeing_rows_have_no_blank(tables, cells, rows, table)
   }
@@ -227,7 +227,7 @@ spec fn are_reported(
 proof fn choices_are_newly_due(
   tables: [[Span]],
   cells: [Rows],
-  waiting: [Waiting],
+  active: [ActiveRows],
   arrived: [Arrival],
   arrival: Arrival,
   slice: Span,
@@ -236,7 +236,7 @@ proof fn choices_are_newly_due(
   rows: [Size],
 ) {
   require have_same_columns(tables, cells), is_arrival(tables, arrival, min_length)
-  require are_waiting(tables, cells, waiting, arrived, start_of(tables, arrival), min_length)
+  require are_active(tables, cells, active, arrived, start_of(tables, arrival), min_length)
   require times_arrived(arrived, arrival.table, arrival.row) == 0,
     slice.has(start_of(tables, arrival))
   require given.size == tables.size, given[arrival.table] == arrival.row
@@ -259,7 +259,7 @@ proof fn choices_are_newly_due(
 proof fn choices_become_due(
   tables: [[Span]],
   cells: [Rows],
-  waiting: [Waiting],
+  active: [ActiveRows],
   arrived: [Arrival],
   arrival: Arrival,
   slice: Span,
@@ -267,7 +267,7 @@ proof fn choices_become_due(
   given: [Size],
 ) {
   require have_same_columns(tables, cells), is_arrival(tables, arrival, min_length)
-  require are_waiting(tables, cells, waiting, arrived, start_of(tables, arrival), min_length)
+  require are_active(tables, cells, active, arrived, start_of(tables, arrival), min_length)
   require times_arrived(arrived, arrival.table, arrival.row) == 0,
     slice.has(start_of(tables, arrival))
   require given.size == tables.size, given[arrival.table] == arrival.row
@@ -288,24 +288,24 @@ proof fn choices_become_due(
         )
       )
   } by {
-    choices_are_newly_due(tables, cells, waiting, arrived, arrival, slice, min_length, given, rows)
+    choices_are_newly_due(tables, cells, active, arrived, arrival, slice, min_length, given, rows)
   }
 }
 
 proof fn nothing_becomes_due(
   tables: [[Span]],
   cells: [Rows],
-  waiting: [Waiting],
+  active: [ActiveRows],
   arrived: [Arrival],
   arrival: Arrival,
   slice: Span,
   min_length: MinLength,
 ) {
   require have_same_columns(tables, cells), is_arrival(tables, arrival, min_length)
-  require are_waiting(tables, cells, waiting, arrived, start_of(tables, arrival), min_length)
+  require are_active(tables, cells, active, arrived, start_of(tables, arrival), min_length)
   require cells[arrival.table].has_blank(arrival.row)
     or not (slice.has(start_of(tables, arrival))
-      and has_partners(waiting, arrival.table, start_of(tables, arrival), min_length))
+      and has_partners(active, arrival.table, start_of(tables, arrival), min_length))
 
   claim every rows: List<Size> {
     is_due(tables, cells, rows, slice, min_length, arrived + [arrival])
@@ -313,7 +313,7 @@ proof fn nothing_becomes_due(
   } by {
     if is_due(tables, cells, rows, slice, min_length, arrived + [arrival])
         and not is_due(tables, cells, rows, slice, min_length, arrived) {
-      newly_due_is_waiting(tables, cells, waiting, arrived, arrival, slice, min_length, rows)
+      newly_due_is_active(tables, cells, active, arrived, arrival, slice, min_length, rows)
       agreeing_rows_have_no_blank(tables, cells, rows, arrival.table)
     }
   }
@@ -322,20 +322,20 @@ proof fn nothing_becomes_due(
 proof fn blank_changes_nothing(
   tables: [[Span]],
   cells: [Rows],
-  waiting: [Waiting],
+  active: [ActiveRows],
   arrived: [Arrival],
   arrival: Arrival,
   slice: Span,
   min_length: MinLength,
 ) {
   require have_same_columns(tables, cells), is_arrival(tables, arrival, min_length)
-  require are_waiting(tables, cells, waiting, arrived, start_of(tables, arrival), min_length)
+  require are_active(tables, cells, active, arrived, start_of(tables, arrival), min_length)
   require cells[arrival.table].has_blank(arrival.row)
 
-  claim are_waiting(
+  claim are_active(
     tables,
     cells,
-    waiting,
+    active,
     arrived + [arrival],
     start_of(tables, arrival),
     min_length,
@@ -345,20 +345,20 @@ proof fn blank_changes_nothing(
       == is_due(tables, cells, rows, slice, min_length, arrived)
   }
 
-  nothing_becomes_due(tables, cells, waiting, arrived, arrival, slice, min_length)
+  nothing_becomes_due(tables, cells, active, arrived, arrival, slice, min_length)
 }
 
-proof fn arrival_waits(
+proof fn arrival_becomes_active(
   tables: [[Span]],
   cells: [Rows],
-  before: [Waiting],
-  after: [Waiting],
+  before: [ActiveRows],
+  after: [ActiveRows],
   arrived: [Arrival],
   arrival: Arrival,
   min_length: Int,
 ) {
   require is_arrival(tables, arrival, min_length), after.size == before.size
-  require are_waiting(tables, cells, before, arrived, start_of(tables, arrival), min_length)
+  require are_active(tables, cells, before, arrived, start_of(tables, arrival), min_length)
   require every table in 0..tables.size {
     table == arrival.table or identical(after[table], before[table])
   }
@@ -367,14 +367,7 @@ proof fn arrival_waits(
   require after[arrival.table].is_intact(start_of(tables, arrival))
   require after[arrival.table].added == before[arrival.table].added + [arrival.row]
 
-  claim are_waiting(
-    tables,
-    cells,
-    after,
-    arrived + [arrival],
-    start_of(tables, arrival),
-    min_length,
-  )
+  claim are_active(tables, cells, after, arrived + [arrival], start_of(tables, arrival), min_length)
 }
 
 proof fn own_values_are_common(
@@ -449,7 +442,7 @@ proof fn only_choice(
 proof fn choices_fit(
   tables: [[Span]],
   cells: [Rows],
-  waiting: [Waiting],
+  active: [ActiveRows],
   arrived: [Arrival],
   now: Int,
   min_length: Int,
@@ -460,14 +453,14 @@ proof fn choices_fit(
 ) {
   require have_same_columns(tables, cells), given.size == tables.size, fixed < tables.size
   require suit_choices(tables, cells, arrived, now, min_length, fixed, first, given, common)
-  require are_waiting(tables, cells, waiting, arrived, now, min_length)
+  require are_active(tables, cells, active, arrived, now, min_length)
 
   claim every rows: List<Size> {
     every table in first..tables.size {
       if table != fixed
           and is_choice(tables, cells, arrived, now, min_length, fixed, first, given, rows) {
-        waiting[table].added.has(rows[table])
-          and waiting[table].is_in_reach(rows[table], now)
+        active[table].added.has(rows[table])
+          and active[table].is_in_reach(rows[table], now)
           and cells[table].fits(rows[table], common)
       }
     }

@@ -7,14 +7,14 @@ fn Column.add(edit self, length: Int, cell: Str) {
   @bounds.push(@text.size)
 }
 
-fn with_all_added(column: Column, check: fn(edit Waiting)) {
+fn with_all_added(column: Column, check: fn(edit ActiveRows)) {
   cells = Rows { text: column.text, bounds: column.bounds, positions: [0] }
-  var waiting = Waiting(column.spans, cells, 1)
-  for row in 0..column.spans.size { waiting.add(row, [Values.of(cells.cell(row, 0))]) }
-  check(edit waiting)
+  var active = ActiveRows(column.spans, cells, 1)
+  for row in 0..column.spans.size { active.add(row, [Values.of(cells.cell(row, 0))]) }
+  check(edit active)
 }
 
-fn Waiting.found(edit self, cell: Str, now: Instant) -> List<Size> {
+fn ActiveRows.found(edit self, cell: Str, now: Instant) -> List<Size> {
   @select([Values.of(cell)], now)
   @candidates().list()
 }
@@ -24,18 +24,18 @@ test "a search gives the rows with its values or *, once each and in order of ar
   for cell in ["b", "a;b", "*", "a"] { column.add(100, cell) }
   column.add(1, "a")
   for _ in 0..20 { column.add(100, "c") }
-  with_all_added(column, (edit waiting) => {
-    expect waiting.found("a", 25) == [1, 2, 3]
-    expect waiting.found("a;b", 25) == [0, 1, 2, 3]
-    expect waiting.found("*", 25).size == 24
+  with_all_added(column, (edit active) => {
+    expect active.found("a", 25) == [1, 2, 3]
+    expect active.found("a;b", 25) == [0, 1, 2, 3]
+    expect active.found("*", 25).size == 24
   })
 }
 
 test "a value that no row has is ruled out without reading any" {
   var column = Column {}
   column.add(100, "a")
-  with_all_added(column, (edit waiting) => {
-    expect waiting.may_agree([Values.of("a")]) and not waiting.may_agree([Values.of("b")])
+  with_all_added(column, (edit active) => {
+    expect active.may_agree([Values.of("a")]) and not active.may_agree([Values.of("b")])
   })
 }
 
@@ -43,17 +43,17 @@ test "a value is ruled out once a search has found that its rows have ended" {
   var column = Column {}
   column.add(100, "b")
   for _ in 0..3 { column.add(1, "a") }
-  with_all_added(column, (edit waiting) => {
-    expect waiting.found("a", 50).is_empty() and not waiting.may_agree([Values.of("a")])
+  with_all_added(column, (edit active) => {
+    expect active.found("a", 50).is_empty() and not active.may_agree([Values.of("a")])
   })
 }
 
 test "the index keeps little more than the rows that are in reach" {
   var column = Column {}
   for row in 0..5000 { column.add(10, "{row}") }
-  with_all_added(column, (edit waiting) => {
-    expect waiting.rows.size < 300 and waiting.buckets.size < 300
-    for row in 4990..5000 { expect waiting.found("{row}", 4999).has(row) }
+  with_all_added(column, (edit active) => {
+    expect active.rows.size < 300 and active.buckets.size < 300
+    for row in 4990..5000 { expect active.found("{row}", 4999).has(row) }
   })
 }
 
@@ -64,12 +64,12 @@ test "rows that the index has no room for are still found" {
   }
 
   column.add(1000, List.filled_by(2000, i => "x{i}").join(";"))
-  with_all_added(column, (edit waiting) => {
-    expect waiting.rows_of(bucket_for(0, wildcard, waiting.hash_count)).has(500)
-    expect waiting.buckets.values().sum(rows => rows.size)
+  with_all_added(column, (edit active) => {
+    expect active.rows_of(bucket_for(0, wildcard, active.hash_count)).has(500)
+    expect active.buckets.values().sum(rows => rows.size)
       <= min_entries + column.text.size / bytes_per_entry + 500
-    for row in 0..500 { expect waiting.found("{100 * row + 99}", 500).has(row) }
-    expect waiting.found("x0", 500).has(500) and waiting.found("x0", 500).size < 100
+    for row in 0..500 { expect active.found("{100 * row + 99}", 500).has(row) }
+    expect active.found("x0", 500).has(500) and active.found("x0", 500).size < 100
   })
 }
 
@@ -81,14 +81,14 @@ test "rows that the index has no room for in any column are still found" {
   bounds = List.filled_by(row_count + 1, row => Size(row * line.size))
   cells = Rows { text, bounds, positions: List.filled_by(column_count, at => some(Size(at))) }
   values = List.filled(column_count, Values.of("a"))
-  var waiting = Waiting(spans, cells, 1)
-  for row in 0..row_count { waiting.add(row, values) }
+  var active = ActiveRows(spans, cells, 1)
+  for row in 0..row_count { active.add(row, values) }
 
-  expect waiting.buckets.has(unfiled)
-  expect waiting.buckets.values().sum(rows => rows.size)
+  expect active.buckets.has(unfiled)
+  expect active.buckets.values().sum(rows => rows.size)
     <= 3 * (min_entries + text.size / bytes_per_entry) / 2 + row_count
-  waiting.select(values, 0)
-  expect waiting.candidates().size == row_count
+  active.select(values, 0)
+  expect active.candidates().size == row_count
 }
 
 // Rows that each list `value_count` values in one column, and have one of 50 sites in each of the
@@ -112,12 +112,12 @@ fn Lists.most_checked(self, column: Size) -> Size {
 
   cells = Rows { text, bounds, positions: List.filled_by(@column_count, at => some(Size(at))) }
   wanted = List.filled_by(@column_count, at => Values.of(if at == column { "7" } else { "*" }))
-  var waiting = Waiting(spans, cells, 1), most = Size(0)
+  var active = ActiveRows(spans, cells, 1), most = Size(0)
   for row, span in spans {
-    waiting.add(row, cells.all_values(row, Values.everything()) else panic("no cell is blank"))
+    active.add(row, cells.all_values(row, Values.everything()) else panic("no cell is blank"))
     if (row + 1) % @row_count != 0 { continue }
-    waiting.select(wanted, span.start)
-    most = max(most, waiting.candidates().size)
+    active.select(wanted, span.start)
+    most = max(most, active.candidates().size)
   }
 
   most

@@ -2,10 +2,10 @@
 import ./spans { Span }
 
 // The spans are in order of time, and none is empty or overlaps another.
-pub type Periods { spans: List<Span> }
+pub type InstantSet { spans: List<Span> }
 
 // The instants that any of the spans has.
-pub fn Periods.of(take spans: List<Span>) -> Periods {
+pub fn InstantSet.of(take spans: List<Span>) -> InstantSet {
   spans.sort_by_int(span => span.start)
   var merged = List<Span>()
   for span in spans {
@@ -17,22 +17,22 @@ pub fn Periods.of(take spans: List<Span>) -> Periods {
     }
   }
 
-  Periods { spans: merged }
+  InstantSet { spans: merged }
 }
 
 // Whether any instant of the span is in the set.
-pub fn Periods.meets(self, span: Span) -> Bool {
-  next = @spans.partition_point(period => period.end <= span.start)
-  @spans.get(next) is some(period) and period.shared_with(span) is not none
+pub fn InstantSet.overlaps(self, span: Span) -> Bool {
+  next = @spans.partition_point(held => held.end <= span.start)
+  @spans.get(next) is some(held) and held.shared_with(span) is not none
 }
 
 // The instants that are in both sets.
-pub fn Periods.shared_with(self, other: Periods) -> Periods {
+pub fn InstantSet.shared_with(self, other: InstantSet) -> InstantSet {
   var shared = List<Span>(), i = 0, j = 0
   while i < @spans.size and j < other.spans.size {
     if @spans[i].shared_with(other.spans[j]) is some(both) { shared.push(both) }
     if @spans[i].end < other.spans[j].end { i += 1 } else { j += 1 }
   }
 
-  Periods { spans: shared }
+  InstantSet { spans: shared }
 }

@@ -1,5 +1,5 @@
 // The rows of one table that a sweep has passed the start of, indexed by their matched values.
-part proofs/waiting
+part proofs/active_rows
 
 import crc
 import ./matching { Rows, Values, wildcard }
@@ -29,7 +29,7 @@ type HashCount = Int where it >= 1
 data Search { buckets: List<Bucket>, size: Int }
 
 // Rows that are out of reach stay until a search or a tidying meets them.
-pub type Waiting {
+pub type ActiveRows {
   pub readonly spans: [Span],
   pub readonly cells: Rows,
   pub readonly min_length: MinLength,
@@ -46,31 +46,31 @@ pub type Waiting {
 }
 
 // Whether the row could still be in a window that starts now.
-pub spec fn Waiting.is_in_reach(self, row: Size, now: Int) -> Bool {
+pub spec fn ActiveRows.is_in_reach(self, row: Size, now: Int) -> Bool {
   row < @spans.size and @spans[row].end - now >= @min_length
 }
 
 // Whether it holds only rows that were added, and a search can find all those that are in reach.
-pub spec fn Waiting.is_intact(self, now: Int) -> Bool {
+pub spec fn ActiveRows.is_intact(self, now: Int) -> Bool {
   opaque
   @has_rows(now) and @has_index(now)
 }
 
-pub spec fn Waiting.is_of(self, records: [Span], cells: Rows, min_length: Int) -> Bool {
+pub spec fn ActiveRows.is_of(self, records: [Span], cells: Rows, min_length: Int) -> Bool {
   @spans == records and identical(@cells, cells) and @min_length == min_length
 }
 
-pub spec fn Waiting.has_same_rows(self, other: Waiting) -> Bool {
+pub spec fn ActiveRows.has_same_rows(self, other: ActiveRows) -> Bool {
   @is_of(other.spans, other.cells, other.min_length) and @added == other.added
 }
 
-pub fn Waiting.new(records: [Span], cells: Rows, min_length: MinLength) -> Waiting {
+pub fn ActiveRows.new(records: [Span], cells: Rows, min_length: MinLength) -> ActiveRows {
   claim result.is_of(records, cells, min_length) and result.added.size == 0
   claim every now: Int { result.is_intact(now) }
 
   bucket_count = min_buckets + cells.text.size / bytes_per_bucket
   hash_count = 1 + bucket_count / max(cells.positions.size, 1)
-  Waiting { spans: records, cells, min_length, hash_count }
+  ActiveRows { spans: records, cells, min_length, hash_count }
 }
 
 fn bucket_for(column: Int, value: [u8], hash_count: HashCount) -> Bucket {
@@ -78,7 +78,7 @@ fn bucket_for(column: Int, value: [u8], hash_count: HashCount) -> Bucket {
 }
 
 // Adds a row as the sweep comes to its start. `values` are its own.
-pub inline fn Waiting.add(edit self, row: Size, values: [Values]) {
+pub inline fn ActiveRows.add(edit self, row: Size, values: [Values]) {
   proved require row < @spans.size, @is_intact(@spans[row].start), not @added.has(row)
   proved require @cells.has_just(row, values)
 
@@ -94,9 +94,9 @@ pub inline fn Waiting.add(edit self, row: Size, values: [Values]) {
   if not values.is_empty() { @index(row, values) }
 }
 
-fn Waiting.room(self) -> Int { min_entries + @cells.text.size / bytes_per_entry }
+fn ActiveRows.room(self) -> Int { min_entries + @cells.text.size / bytes_per_entry }
 
-fn Waiting.index(edit self, row: Size, values: [Values]) {
+fn ActiveRows.index(edit self, row: Size, values: [Values]) {
   proved require @cells.has_just(row, values)
 
   claim gains_only(old @buckets, @buckets, row) and is_filed(@buckets, @cells, @hash_count, row)
@@ -126,7 +126,7 @@ fn Waiting.index(edit self, row: Size, values: [Values]) {
   }
 }
 
-fn Waiting.file(edit self, row: Size, bucket: Bucket) {
+fn ActiveRows.file(edit self, row: Size, bucket: Bucket) {
   claim gains_only(old @buckets, @buckets, row) and holds(@buckets, bucket, row)
 
   @buckets.get_or_insert(bucket, []).push(row)
@@ -146,7 +146,7 @@ fn prune(edit rows: List<Size>, records: [Span], now: Instant, min_length: MinLe
 }
 
 // Tidies once enough work has been done that it adds little.
-pub fn Waiting.tidy_if_due(edit self, work: Int, now: Instant) {
+pub fn ActiveRows.tidy_if_due(edit self, work: Int, now: Instant) {
   proved require @is_intact(now)
 
   claim @is_intact(now)
@@ -156,7 +156,7 @@ pub fn Waiting.tidy_if_due(edit self, work: Int, now: Instant) {
 }
 
 // Frees room in the index, and keeps its buckets' sizes near enough to choose between them.
-fn Waiting.tidy(edit self, now: Instant) {
+fn ActiveRows.tidy(edit self, now: Instant) {
   proved require @is_intact(now)
 
   claim @is_intact(now)
@@ -182,7 +182,7 @@ fn Waiting.tidy(edit self, now: Instant) {
 // rule no row out. Any one column's would do, so this takes the column with the fewest entries. It
 // passes over one that has more than `max_values`, or whose values would cost more to look up than
 // they could save.
-fn Waiting.search_for(self, common: [Values], max_values: Int = Int.max_value()) -> Search? {
+fn ActiveRows.search_for(self, common: [Values], max_values: Int = Int.max_value()) -> Search? {
   proved require common.size == @cells.positions.size
 
   claim if result is some(search) { @is_covered(search, common) }
@@ -205,26 +205,28 @@ fn Waiting.search_for(self, common: [Values], max_values: Int = Int.max_value())
   best
 }
 
-fn Waiting.rows_of(self, bucket: Bucket) -> [Size] {
+fn ActiveRows.rows_of(self, bucket: Bucket) -> [Size] {
   if @buckets.get(bucket) is some(rows) { rows } else { [] }
 }
 
-pub fn Waiting.is_matched(self) -> Bool { @cells.positions.any(position => position is not none) }
+pub fn ActiveRows.is_matched(self) -> Bool {
+  @cells.positions.any(position => position is not none)
+}
 
 // Roughly what it costs to check a row, which is 1 if its cells each have one value.
-pub fn Waiting.row_cost(self) -> Int {
+pub fn ActiveRows.row_cost(self) -> Int {
   max(1, @value_count / max(1, @row_count * @cells.positions.size))
 }
 
 // Roughly what it would cost to check the rows that `select` would pick out.
-pub fn Waiting.cost_of(self, common: [Values]) -> Int {
+pub fn ActiveRows.cost_of(self, common: [Values]) -> Int {
   proved require common.size == @cells.positions.size
 
   @row_cost() * min(@search_for(common)?.size else @rows.size, @rows.size)
 }
 
 // False if it's plain, without reading any rows, that none agrees with the values.
-pub inline fn Waiting.may_agree(self, common: [Values]) -> Bool {
+pub inline fn ActiveRows.may_agree(self, common: [Values]) -> Bool {
   proved require common.size == @cells.positions.size
 
   claim every now: Int {
@@ -237,7 +239,7 @@ pub inline fn Waiting.may_agree(self, common: [Values]) -> Bool {
 }
 
 // Whether `found` are different rows in reach, among which are all those that fit the values.
-pub spec fn Waiting.are_candidates(self, found: [Size], common: [Values], now: Int) -> Bool {
+pub spec fn ActiveRows.are_candidates(self, found: [Size], common: [Values], now: Int) -> Bool {
   are_distinct(found)
     and (every row in found { @added.has(row) and @is_in_reach(row, now) })
     and every row in @added {
@@ -252,7 +254,7 @@ pub spec fn are_distinct(rows: [Size]) -> Bool {
 }
 
 // Picks out the rows in reach that may agree with the values, for `candidates` to give.
-pub inline fn Waiting.select(edit self, common: [Values], now: Instant) {
+pub inline fn ActiveRows.select(edit self, common: [Values], now: Instant) {
   proved require @is_intact(now), common.size == @cells.positions.size
 
   claim @is_intact(now) and @are_candidates(@candidates(), common, now)
@@ -262,12 +264,12 @@ pub inline fn Waiting.select(edit self, common: [Values], now: Instant) {
 }
 
 // The rows that were last selected, once each, in the order that they arrived.
-pub fn Waiting.candidates(self) -> [Size] {
+pub fn ActiveRows.candidates(self) -> [Size] {
   if @selected is some(rows) { rows } else { @rows }
 }
 
 // None if the index rules out so few rows that it's cheaper to go through them all.
-fn Waiting.look_up(edit self, common: [Values], now: Instant) -> List<Size>? {
+fn ActiveRows.look_up(edit self, common: [Values], now: Instant) -> List<Size>? {
   proved require @is_intact(now), common.size == @cells.positions.size
 
   claim loses_only_ended(old @buckets, @buckets, @spans, now, @min_length)

@@ -1,5 +1,5 @@
 // Why a search misses no row: each that's in reach is filed under all its values, or as unfiled.
-part of waiting
+part of active_rows
 
 spec fn holds(buckets: Map<Bucket, List<Size>>, bucket: Bucket, row: Size) -> Bool {
   buckets.get(bucket) is some(rows) and rows.has(row)
@@ -32,7 +32,7 @@ spec fn is_filed(
   }
 }
 
-spec fn Waiting.has_rows(self, now: Int) -> Bool {
+spec fn ActiveRows.has_rows(self, now: Int) -> Bool {
   are_distinct(@rows) and (every row in @rows { @added.has(row) }) and every row in @added {
     row < @spans.size
       and @spans[row].end <= @last_end
@@ -40,7 +40,7 @@ spec fn Waiting.has_rows(self, now: Int) -> Bool {
   }
 }
 
-spec fn Waiting.has_index(self, now: Int) -> Bool {
+spec fn ActiveRows.has_index(self, now: Int) -> Bool {
   (every bucket: Bucket {
     every row: Size {
       if holds(@buckets, bucket, row) { @added.has(row) }
@@ -83,7 +83,7 @@ spec fn loses_only_ended(
   }
 }
 
-spec fn Waiting.has_buckets_for(self, buckets: [Bucket], column: Size, values: Values) -> Bool {
+spec fn ActiveRows.has_buckets_for(self, buckets: [Bucket], column: Size, values: Values) -> Bool {
   buckets.has(unfiled)
     and buckets.has(bucket_for(column, wildcard, @hash_count))
     and every value: List<u8> {
@@ -92,7 +92,7 @@ spec fn Waiting.has_buckets_for(self, buckets: [Bucket], column: Size, values: V
 }
 
 // Every filed row that fits the values is in one of the search's buckets.
-spec fn Waiting.is_covered(self, search: Search, common: [Values]) -> Bool {
+spec fn ActiveRows.is_covered(self, search: Search, common: [Values]) -> Bool {
   every row in 0..@spans.size {
     if is_filed(@buckets, @cells, @hash_count, row) and @cells.fits(row, common) {
       search.size > 0 and any bucket in search.buckets { holds(@buckets, bucket, row) }

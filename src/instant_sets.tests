@@ -9,11 +9,11 @@ test "a span meets what two sets share if one of its instants is in a span of ea
   second: List<Interval>,
 ) {
   (a, b) = (first.map(row => span_of(row)), second.map(row => span_of(row)))
-  shared = Periods.of(a).shared_with(Periods.of(b))
+  shared = InstantSet.of(a).shared_with(InstantSet.of(b))
   in_both = List.filled_by(64, at => a.any(span => span.has(at)) and b.any(span => span.has(at)))
   for start in 0..60 {
     for end in start..start + 4 {
-      expect shared.meets(Span { start, end }) == in_both[start..end].has(true)
+      expect shared.overlaps(Span { start, end }) == in_both[start..end].has(true)
     }
   }
 }
