@@ -9,8 +9,8 @@ import ./spans { Instant, MinLength, Span }
 const min_buckets = 4096
 const bytes_per_bucket = 768
 
-// The index has room for this many entries, and for one more for every so many bytes of rows. Cells
-// that take only one entry have half as much again, so that long lists can't crowd them out.
+// The index has room for this many entries, and for one more for every so many bytes of lines.
+// Cells that take only one entry have half as much again, so that long lists can't crowd them out.
 const min_entries = 1 << 15
 const bytes_per_entry = 16
 

@@ -120,7 +120,7 @@ pub fn Catalog.join_named(self, name: Name) -> read Join {
   @joins.get(name) else fail Problem.refused("there's no join {name}")
 }
 
-// A join keeps its windows when its tables are dropped, since it has its own copy of their rows.
+// A join keeps its windows when its tables are dropped, since it has its own copy of their lines.
 pub fn Catalog.remove(edit self, name: Name) {
   if not @tables.has(name) and not @joins.has(name) {
     fail Problem.refused("there's no table or join {name}")

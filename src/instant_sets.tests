@@ -4,7 +4,7 @@ fn span_of(interval: Interval) -> Span {
   Span { start: 2 * interval.start, end: 2 * interval.start + interval.length / 3 }
 }
 
-test "a span meets what two sets share if one of its instants is in a span of each" (
+test "a span overlaps what two sets share if one of its instants is in a span of each" (
   first: List<Interval>,
   second: List<Interval>,
 ) {

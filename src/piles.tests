@@ -16,14 +16,14 @@ pub fn with_data_folder<R: Owned, E>(use: fn(DataFolder) -> R fails E) -> R {
   store.with_data(use)
 }
 
-// Each table gets a file, and each record's row is its position in its table.
+// Each table gets a file, and each record's line is its position in its table.
 pub fn write_piles(files: DataFolder, tables: [List<Interval>]) -> List<Pile> {
   var piles = List<Pile>(), body = List<u8>()
   for table, intervals in tables {
     var writer = files.create(NewFile(table))
     for row, interval in intervals {
       span = Span { start: interval.start, end: interval.start + interval.length }
-      Record { span, row: "{row}" }.encode(edit body)
+      Record { span, line: "{row}" }.encode(edit body)
       writer.add_frame(body)
     }
 

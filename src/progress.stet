@@ -20,7 +20,7 @@ pub data LongPile { span: Span, pile: Pile }
 pub data Outcome {
   own_load: Size,
   long_load: Size,
-  pass_count: Size,
+  pass_count: Size,  // The number of sweeps, which `explain` prints as "passes".
   window_count: Size,
   windows: Extent,
 }

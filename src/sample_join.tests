@@ -4,7 +4,7 @@ import server/scenarios { kill, power_loss, run_command }
 import ./commands { load_all, with_store }
 import ./model { Interval }
 
-// With this slice size there are several slices, long records, and a slice with several passes.
+// With this slice size there are several slices, long records, and a slice with several sweeps.
 pub const join_command = "db join plan t0 t1 t2 --min 1m --slice-size 400"
 
 pub const tables: List<List<Interval>> = [

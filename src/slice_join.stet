@@ -1,8 +1,8 @@
 // Joins one slice, from its records on disk to a file of windows.
 //
-// A slice that's overfull and can't be split is joined in several passes. Each table is read in
+// A slice that's overfull and can't be split is joined in several sweeps. Each table is read in
 // batches that fit, and each choice of one batch from every table is swept once. A record is in one
-// batch, so a combination is in one pass. A batch leaves out the records that can't share a window
+// batch, so a combination is in one sweep. A batch leaves out the records that can't share a window
 // with the batches before it, so crowded tables aren't swept against each other for nothing.
 import ./catalog { Query }
 import ./data_files { DataFolder, FileNumber, NewFile }
@@ -16,20 +16,21 @@ import ./sweep
 // Windows are saved as lines of CSV. A frame has about this many bytes of them, in whole lines.
 const frame_bytes = 64 << 10
 
-// One table's records, in memory. The rows lie end to end, so that each needs no allocation.
+// One table's records, in memory. A record's row is its position here. The lines lie end to end, so
+// that each needs no allocation.
 type Batch {
   spans: List<Span> = [],
-  rows: List<u8> = [],
-  row_bounds: List<Size> = [0],
+  lines: List<u8> = [],
+  line_bounds: List<Size> = [0],
   marks: List<Mark> = [],
   load: Int = 0,
 }
 
 fn Batch.add(edit self, record: Record, positions: [Size?]) {
-  matching.add_marks(edit @marks, @spans.size, record.row, positions)
+  matching.add_marks(edit @marks, @spans.size, record.line, positions)
   @spans.push(record.span)
-  @rows.extend(record.row)
-  @row_bounds.push(@rows.size)
+  @lines.extend(record.line)
+  @line_bounds.push(@lines.size)
   @load += record.stored_size()
 }
 
@@ -38,7 +39,7 @@ fn Batch.reach_within(self, starts: InstantSet, min_length: MinLength) -> Instan
   starts.shared_with(InstantSet.of(@spans.filter_map(span => span.reach(min_length))))
 }
 
-fn Batch.row(self, index: Size) -> [u8] { @rows[@row_bounds[index]..@row_bounds[index + 1]] }
+fn Batch.line(self, row: Size) -> [u8] { @lines[@line_bounds[row]..@line_bounds[row + 1]] }
 
 type Output { writer: data_files.Writer, lines: List<u8> = [], window_count: Size = 0 }
 
@@ -46,7 +47,7 @@ fn Output.add(edit self, window: Span, batches: [Batch], rows: [Size]) {
   @lines.extend("{timestamp(window.start)},{timestamp(window.end)}")
   for table, row in rows {
     @lines.push(',')
-    @lines.extend(batches[table].row(row))
+    @lines.extend(batches[table].line(row))
   }
 
   @lines.push('\n')
@@ -59,7 +60,7 @@ fn Output.end_frame(edit self) {
   @lines.clear()
 }
 
-type Passes {
+type SliceJoin {
   work: Work,
   is_overfull: Bool,
   min_length: MinLength,
@@ -67,13 +68,13 @@ type Passes {
   files: DataFolder,
   batches: List<Batch>,
   output: Output,
-  count: Size = 0,
+  sweep_count: Size = 0,
 }
 
 // Finds the windows for the batches in memory and every batch of the `unread` tables. Those have
 // `room` bytes between them, or one record each if that's more. No window of the batches in
 // memory starts outside `starts`.
-fn Passes.run(edit self, unread: [Size], starts: InstantSet, room: Int) {
+fn SliceJoin.run(edit self, unread: [Size], starts: InstantSet, room: Int) {
   table = unread[0]
   share = room / unread.size
   files = copy @files
@@ -93,13 +94,13 @@ fn Passes.run(edit self, unread: [Size], starts: InstantSet, room: Int) {
 }
 
 // Joins the first unread table's batch with the other tables, and then empties it.
-fn Passes.use_batch(edit self, unread: [Size], starts: InstantSet, room: Int, share: Int) {
+fn SliceJoin.use_batch(edit self, unread: [Size], starts: InstantSet, room: Int, share: Int) {
   table = unread[0]
   if @batches[table].spans.is_empty() { return }
   if unread.size == 1 {
     @sweep_batches()
   } else {
-    // A slice that fits takes one pass anyway, so there this would only cost time and memory.
+    // A slice that fits takes one sweep anyway, so there this would only cost time and memory.
     narrowed = if @is_overfull { @batches[table].reach_within(starts, @min_length) } else { starts }
     @run(unread[1..], narrowed, room - min(@batches[table].load, share))
   }
@@ -107,12 +108,12 @@ fn Passes.use_batch(edit self, unread: [Size], starts: InstantSet, room: Int, sh
   @batches[table] = Batch {}
 }
 
-fn Passes.sweep_batches(edit self) {
-  @count += 1
+fn SliceJoin.sweep_batches(edit self) {
+  @sweep_count += 1
   tables = @batches.map(batch => batch.spans[..])
   cells = List.filled_by(@batches.size, table => Rows {
-    text: @batches[table].rows,
-    bounds: @batches[table].row_bounds,
+    text: @batches[table].lines,
+    bounds: @batches[table].line_bounds,
     positions: @positions[table],
     marks: @batches[table].marks,
   })
@@ -136,7 +137,7 @@ pub fn join(
   files: DataFolder,
   file: FileNumber,
 ) -> Outcome {
-  var passes = Passes {
+  var joining = SliceJoin {
     work,
     is_overfull: work.load() > slice_size,
     min_length: query.min_length,
@@ -147,16 +148,16 @@ pub fn join(
   }
 
   // Each table leaves the room that it doesn't need to those after it. So with the lightest first,
-  // a slice that isn't overfull takes one pass.
+  // a slice that isn't overfull takes one sweep.
   tables = List.filled_by(query.tables.size, table => Size(table))
   lightest_first = tables.sorted_by(table => load_of(work.piles_of(table)))
-  passes.run(lightest_first, InstantSet.of([work.span]), slice_size)
-  passes.output.end_frame()
+  joining.run(lightest_first, InstantSet.of([work.span]), slice_size)
+  joining.output.end_frame()
   Outcome {
     own_load: load_of(work.own),
     long_load: load_of(work.long),
-    pass_count: passes.count,
-    window_count: passes.output.window_count,
-    windows: files.finish(take passes.output.writer)[0],
+    pass_count: joining.sweep_count,
+    window_count: joining.output.window_count,
+    windows: files.finish(take joining.output.writer)[0],
   }
 }

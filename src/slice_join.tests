@@ -6,23 +6,23 @@ import ./progress { Pile }
 
 with Fs, Disk, FileInfo, FileControl = FakeDisk.new()
 
-const record_size = 22  // With a row of one letter.
+const record_size = 22  // With a line of one letter.
 
 fn join_by_time(work: Work, query: Query, slice_size: SliceSize, files: DataFolder) -> Outcome {
   join(work, query, query.tables.map(_ => List<Size?>()), slice_size, files, 99)
 }
 
-// A table of `count` records over the same span, whose rows are a, b, c and so on.
+// A table of `count` records over the same span, whose lines are a, b, c and so on.
 data Crowd { count: u8, span: Span = Span { start: 0, end: 10 } }
 
-// Returns the number of passes, and each window's rows, such as "ab".
+// Returns the number of sweeps, and each window's records, such as "ab".
 fn joined(crowds: [Crowd], slice_size: SliceSize) -> (Size, List<Text>) {
   with_data_folder(files => {
     var own = List<Pile>(), body = List<u8>(), found = List<Text>()
     for table, crowd in crowds {
       var writer = files.create(NewFile(table))
       for id in 0..crowd.count {
-        Record { span: crowd.span, row: ['a' + u8(id)] }.encode(edit body)
+        Record { span: crowd.span, line: ['a' + u8(id)] }.encode(edit body)
         writer.add_frame(body)
       }
 
@@ -39,13 +39,13 @@ fn joined(crowds: [Crowd], slice_size: SliceSize) -> (Size, List<Text>) {
   })
 }
 
-test "each combination is found once, whatever the number of passes" {
+test "each combination is found once, whatever the number of sweeps" {
   (records_that_fit, pass_count) = each((6, 1), (5, 2), (4, 2), (3, 4), (2, 8), (1, 8))
   expect joined([Crowd { count: 4 }, Crowd { count: 2 }], records_that_fit * record_size)
     == (pass_count, ["aa", "ab", "ba", "bb", "ca", "cb", "da", "db"])
 }
 
-test "crowded tables take no passes when a third has nothing for them" {
+test "crowded tables take no sweeps when a third has nothing for them" {
   crowd = Crowd { count: 20 }
   third = each(Crowd { count: 0 }, Crowd { count: 1, span: Span { start: 10, end: 20 } })
   expect joined([crowd, crowd, third], 3 * record_size) == (0, [])
@@ -58,15 +58,15 @@ fn outcome_of(tables: [List<Interval>], min_length: MinLength, slice_size: Slice
   })
 }
 
-test "crowded tables take no passes when a third has records only on either side of them" {
+test "crowded tables take no sweeps when a third has records only on either side of them" {
   crowd = List.filled(20, Interval { start: 10, length: 2 })
   around: List<Interval> = [Interval { start: 0, length: 1 }, Interval { start: 20, length: 1 }]
   expect outcome_of([crowd, crowd, crowd, around], 1, 8 * record_size).pass_count == 0
 }
 
-// This slice has all of time. In another, a pass may find only windows that began in an earlier
+// This slice has all of time. In another, a sweep may find only windows that began in an earlier
 // one.
-test "an overfull slice takes no more passes than it has windows" (
+test "an overfull slice takes no more sweeps than it has windows" (
   seed: Int,
   extra_length: Tick,
   slice_size: u8,
@@ -105,7 +105,7 @@ fn expect_model_lines(frames: [Text], windows: [model.Window]) {
   expect all.lines().map(line => "{line}").sorted() == expected.sorted()
 }
 
-test "a slice's passes match the model, to the microsecond" (
+test "a slice's sweeps match the model, to the microsecond" (
   generated: Tables,
   ends: (Tick, Tick),
   extra_length: Tick,

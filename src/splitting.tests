@@ -4,14 +4,14 @@ import ./piles { Tables, with_data_folder, write_piles }
 
 with Fs, Disk, FileInfo, FileControl = FakeDisk.new()
 
-// The table and row of each record in the piles.
+// The table and line of each record in the piles.
 fn contents(files: DataFolder, piles: [Pile]) -> List<Text> {
   var found = List<Text>()
   for pile in piles {
     records.each_record(
       files,
       pile.records,
-      record => found.push("{pile.table}:{record.row.utf8_lossy()}"),
+      record => found.push("{pile.table}:{record.line.utf8_lossy()}"),
     )
   }
 
