@@ -2,7 +2,7 @@
 part proofs/active_rows
 
 import crc
-import ./matching { Rows, Values, wildcard }
+import ./matching { MatchedCells, Values, wildcard }
 import ./spans { Instant, MinLength, Span }
 
 // Values share buckets by their hash, so that a million different ones don't take a million lists.
@@ -31,7 +31,7 @@ data Search { buckets: List<Bucket>, size: Int }
 // Rows that are out of reach stay until a search or a tidying meets them.
 pub type ActiveRows {
   pub readonly spans: [Span],
-  pub readonly cells: Rows,
+  pub readonly cells: MatchedCells,
   pub readonly min_length: MinLength,
   pub readonly added: ProofOnly<List<Size>> = proof_only([]),
   hash_count: HashCount,
@@ -56,7 +56,7 @@ pub spec fn ActiveRows.is_intact(self, now: Int) -> Bool {
   @has_rows(now) and @has_index(now)
 }
 
-pub spec fn ActiveRows.is_of(self, records: [Span], cells: Rows, min_length: Int) -> Bool {
+pub spec fn ActiveRows.is_of(self, records: [Span], cells: MatchedCells, min_length: Int) -> Bool {
   @spans == records and identical(@cells, cells) and @min_length == min_length
 }
 
@@ -64,11 +64,11 @@ pub spec fn ActiveRows.has_same_rows(self, other: ActiveRows) -> Bool {
   @is_of(other.spans, other.cells, other.min_length) and @added == other.added
 }
 
-pub fn ActiveRows.new(records: [Span], cells: Rows, min_length: MinLength) -> ActiveRows {
+pub fn ActiveRows.new(records: [Span], cells: MatchedCells, min_length: MinLength) -> ActiveRows {
   claim result.is_of(records, cells, min_length) and result.added.size == 0
   claim every now: Int { result.is_intact(now) }
 
-  bucket_count = min_buckets + cells.text.size / bytes_per_bucket
+  bucket_count = min_buckets + cells.lines.byte_count() / bytes_per_bucket
   hash_count = 1 + bucket_count / max(cells.positions.size, 1)
   ActiveRows { spans: records, cells, min_length, hash_count }
 }
@@ -94,7 +94,7 @@ pub inline fn ActiveRows.add(edit self, row: Size, values: [Values]) {
   if not values.is_empty() { @index(row, values) }
 }
 
-fn ActiveRows.room(self) -> Int { min_entries + @cells.text.size / bytes_per_entry }
+fn ActiveRows.room(self) -> Int { min_entries + @cells.lines.byte_count() / bytes_per_entry }
 
 fn ActiveRows.index(edit self, row: Size, values: [Values]) {
   proved require @cells.has_just(row, values)

@@ -1,14 +1,15 @@
+import ./csv_lines { CsvLines }
+
 // A table whose only column is matched. Row i starts at i.
-data Column { spans: List<Span> = [], text: Text = "", bounds: List<Size> = [0] }
+data Column { spans: List<Span> = [], lines: CsvLines = CsvLines() }
 
 fn Column.add(edit self, length: Int, cell: Str) {
   @spans.push(Span { start: @spans.size, end: @spans.size + length })
-  @text.add(cell)
-  @bounds.push(@text.size)
+  @lines.add(cell)
 }
 
 fn with_all_added(column: Column, check: fn(edit ActiveRows)) {
-  cells = Rows { text: column.text, bounds: column.bounds, positions: [0] }
+  cells = MatchedCells { lines: column.lines, positions: [0] }
   var active = ActiveRows(column.spans, cells, 1)
   for row in 0..column.spans.size { active.add(row, [Values.of(cells.cell(row, 0))]) }
   check(edit active)
@@ -67,7 +68,7 @@ test "rows that the index has no room for are still found" {
   with_all_added(column, (edit active) => {
     expect active.rows_of(bucket_for(0, wildcard, active.hash_count)).has(500)
     expect active.buckets.values().sum(rows => rows.size)
-      <= min_entries + column.text.size / bytes_per_entry + 500
+      <= min_entries + column.lines.byte_count() / bytes_per_entry + 500
     for row in 0..500 { expect active.found("{100 * row + 99}", 500).has(row) }
     expect active.found("x0", 500).has(500) and active.found("x0", 500).size < 100
   })
@@ -77,16 +78,17 @@ test "rows that the index has no room for in any column are still found" {
   (row_count, column_count) = (4000, 20)
   line = List.filled(column_count, "a").join(",")
   spans = List.filled(row_count, Span { start: 0, end: 1 })
-  text = line.repeat(row_count)
-  bounds = List.filled_by(row_count + 1, row => Size(row * line.size))
-  cells = Rows { text, bounds, positions: List.filled_by(column_count, at => some(Size(at))) }
+  var lines = CsvLines()
+  for _ in 0..row_count { lines.add(line) }
+  cells = MatchedCells { lines, positions: List.filled_by(column_count, at => some(Size(at))) }
+
   values = List.filled(column_count, Values.of("a"))
   var active = ActiveRows(spans, cells, 1)
   for row in 0..row_count { active.add(row, values) }
 
   expect active.buckets.has(unfiled)
   expect active.buckets.values().sum(rows => rows.size)
-    <= 3 * (min_entries + text.size / bytes_per_entry) / 2 + row_count
+    <= 3 * (min_entries + lines.byte_count() / bytes_per_entry) / 2 + row_count
   active.select(values, 0)
   expect active.candidates().size == row_count
 }
@@ -98,19 +100,19 @@ data Lists { row_count: Size, value_count: Size, days: Size, list_at: Size, colu
 // The most rows that a search has to check, whenever a day's rows have all arrived. It gives a
 // site or a listed value, and leaves the other columns open.
 fn Lists.most_checked(self, column: Size) -> Size {
-  var spans = List<Span>(), text = "", bounds: List<Size> = [0]
+  var spans = List<Span>(), lines = CsvLines()
   for row in 0..@days * @row_count {
     spans.push(Span { start: row / @row_count, end: row / @row_count + 1 })
     list = List.filled_by(@value_count, i => "{row * @value_count + i}").join(";")
-    text.add(
+    lines.add(
       List
         .filled_by(@column_count, at => if at == @list_at { list } else { "{row % 50}" })
         .join(",")
     )
-    bounds.push(text.size)
   }
 
-  cells = Rows { text, bounds, positions: List.filled_by(@column_count, at => some(Size(at))) }
+  cells = MatchedCells { lines, positions: List.filled_by(@column_count, at => some(Size(at))) }
+
   wanted = List.filled_by(@column_count, at => Values.of(if at == column { "7" } else { "*" }))
   var active = ActiveRows(spans, cells, 1), most = Size(0)
   for row, span in spans {

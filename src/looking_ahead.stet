@@ -1,5 +1,5 @@
 // Narrows down the values that a combination can have, by tables whose rows are yet to be chosen.
-import ./matching { Rows, Values, agree, are_within, keeps_shared }
+import ./matching { MatchedCells, Values, agree, are_within, keeps_shared }
 import ./spans { Instant }
 import ./active_rows { ActiveRows }
 
@@ -27,7 +27,7 @@ pub spec fn are_ahead(
 // between them cost less than the waste that's expected without it.
 pub fn narrow(
   edit wanted: List<Values>,
-  cells: [Rows],
+  cells: [MatchedCells],
   edit active: [ActiveRows],
   fixed: Size,
   table: Size,

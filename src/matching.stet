@@ -1,4 +1,5 @@
 // What it means for records to agree on the matched columns.
+import ./csv_lines { CsvLines }
 
 const separator = ';'
 const space = ascii_set(" ")
@@ -143,54 +144,24 @@ proof fn listed_value_appears(cell: [u8], value: [u8]) {
   }
 }
 
-// One table's rows, as the lines of CSV that `load` stored. Each runs from one of the `bounds` to
-// the next. `positions` says where each matched column is, if the table has it.
-pub data Rows { text: [u8], bounds: [Size], positions: [Size?], marks: [Mark] = [] }
-
-// Where in its row a matched cell begins. These are in order, and there are just enough that no
-// cell is `mark_spacing` bytes past the last mark or the row's start. Short rows need none.
-pub data Mark { row: Size, position: Size, offset: Size }
-
-const mark_spacing = 128
-
-pub fn add_marks(edit marks: List<Mark>, row: Size, line: [u8], positions: [Size?]) {
-  if line.size < mark_spacing { return }
-  var passed = Size(0), offset = Size(0), marked = Size(0)
-  for position in positions.filter_map(position => position).sorted() {
-    offset += cells_size(line[offset..], position - passed)
-    passed = position
-    if offset - marked < mark_spacing { continue }
-    marks.push(Mark { row, position, offset })
-    marked = offset
-  }
-}
+// One table's cells in the matched columns. `positions` says where in a line each of those columns
+// is, if the table has it.
+pub data MatchedCells { lines: read CsvLines, positions: [Size?] }
 
 // A table that doesn't have the column takes no part in it, just as if its cells were all `*`.
 // Cells are read as they're needed, since parsed values take many times the memory of their text.
-pub fn Rows.cell(self, row: Size, column: Size) -> [u8] {
+pub fn MatchedCells.cell(self, row: Size, column: Size) -> [u8] {
   position = @positions[column] else return wildcard
-  line = @text[@bounds[row]..@bounds[row + 1]]
-  if line.size >= mark_spacing and @mark_before(row, position) is some(mark) {
-    return cell_at(line[mark.offset..], position - mark.position)
-  }
-
-  cell_at(line, position)
+  @lines.cell(row, position)
 }
 
-// The row's last mark that isn't past the cell at `position`.
-fn Rows.mark_before(self, row: Size, position: Size) -> Mark? {
-  count = @marks.partition_point(mark => (mark.row, mark.position) <= (row, position))
-  mark = try @marks[..count].last()
-  if mark.row == row { mark } else { none }
-}
-
-pub spec fn Rows.has(self, row: Size, column: Size, value: [u8]) -> Bool {
+pub spec fn MatchedCells.has(self, row: Size, column: Size, value: [u8]) -> Bool {
   cell_has(@cell(row, column), value)
 }
 
 // Whether, in every matched column, there's one value that all the rows have. There's a row for
 // each table.
-pub spec fn agree(tables: [Rows], rows: [Size]) -> Bool {
+pub spec fn agree(tables: [MatchedCells], rows: [Size]) -> Bool {
   opaque
   every column in 0..tables[0].positions.size {
     any value: List<u8> {
@@ -200,7 +171,7 @@ pub spec fn agree(tables: [Rows], rows: [Size]) -> Bool {
 }
 
 // Whether `values` has every value that all the rows share.
-pub spec fn keeps_shared(values: [Values], tables: [Rows], rows: [Size]) -> Bool {
+pub spec fn keeps_shared(values: [Values], tables: [MatchedCells], rows: [Size]) -> Bool {
   opaque
   every column in 0..values.size {
     every value: List<u8> {
@@ -219,7 +190,12 @@ pub spec fn are_within(part: [Values], whole: [Values]) -> Bool {
   }
 }
 
-pub proof fn agreeing_rows_fit(tables: [Rows], rows: [Size], values: [Values], table: Size) {
+pub proof fn agreeing_rows_fit(
+  tables: [MatchedCells],
+  rows: [Size],
+  values: [Values],
+  table: Size,
+) {
   require rows.size == tables.size, table < tables.size, values.size == tables[0].positions.size
   require agree(tables, rows), keeps_shared(values, tables, rows)
 
@@ -227,7 +203,7 @@ pub proof fn agreeing_rows_fit(tables: [Rows], rows: [Size], values: [Values], t
 }
 
 pub proof fn shared_values_stay(
-  tables: [Rows],
+  tables: [MatchedCells],
   rows: [Size],
   values: [Values],
   table: Size,
@@ -250,28 +226,28 @@ pub proof fn plain_cells_share_only_themselves(a: [u8], b: [u8], value: [u8]) {
 }
 
 // Whether the row has one of the `common` values in every column.
-pub spec fn Rows.fits(self, row: Size, common: [Values]) -> Bool {
+pub spec fn MatchedCells.fits(self, row: Size, common: [Values]) -> Bool {
   every column in 0..common.size {
     any value: List<u8> { common[column].has(value) and @has(row, column, value) }
   }
 }
 
 // Whether one of the row's matched cells has no value.
-pub spec fn Rows.has_blank(self, row: Size) -> Bool {
+pub spec fn MatchedCells.has_blank(self, row: Size) -> Bool {
   any column in 0..@positions.size {
     every value: List<u8> { not @has(row, column, value) }
   }
 }
 
 // Whether `all` are just the row's values, column by column.
-pub spec fn Rows.has_just(self, row: Size, all: [Values]) -> Bool {
+pub spec fn MatchedCells.has_just(self, row: Size, all: [Values]) -> Bool {
   all.size == @positions.size and every column in 0..all.size {
     every value: List<u8> { all[column].has(value) == @has(row, column, value) }
   }
 }
 
 // The row's values in each matched column, or none if it has a cell with no value.
-pub inline fn Rows.all_values(self, row: Size, everything: Values) -> List<Values>? {
+pub inline fn MatchedCells.all_values(self, row: Size, everything: Values) -> List<Values>? {
   proved require everything.is_everything()
 
   claim if result is none { @has_blank(row) }
@@ -290,7 +266,7 @@ pub inline fn Rows.all_values(self, row: Size, everything: Values) -> List<Value
 }
 
 // Whether `left` are just the `common` values that the row has, with one or more in each column.
-pub spec fn Rows.leaves(self, row: Size, common: [Values], left: [Values]) -> Bool {
+pub spec fn MatchedCells.leaves(self, row: Size, common: [Values], left: [Values]) -> Bool {
   left.size == common.size and every column in 0..common.size {
     not left[column].listed.is_empty() and every value: List<u8> {
       left[column].has(value) == (common[column].has(value) and @has(row, column, value))
@@ -299,7 +275,7 @@ pub spec fn Rows.leaves(self, row: Size, common: [Values], left: [Values]) -> Bo
 }
 
 // What's left of the `common` values of each column once the row joins in, or none if it disagrees.
-pub inline fn Rows.narrow(self, row: Size, common: [Values]) -> List<Values>? {
+pub inline fn MatchedCells.narrow(self, row: Size, common: [Values]) -> List<Values>? {
   proved require common.size == @positions.size
 
   claim if result is none { not @fits(row, common) }
@@ -330,7 +306,7 @@ pub inline fn Rows.narrow(self, row: Size, common: [Values]) -> List<Values>? {
 }
 
 // Whether the row has one of the `common` values in each of its columns that can't have just any.
-fn Rows.meets_all(self, row: Size, common: [Values]) -> Bool {
+fn MatchedCells.meets_all(self, row: Size, common: [Values]) -> Bool {
   proved require common.size == @positions.size
 
   claim result == every column in 0..common.size { @meets(row, column, common[column]) }
@@ -343,14 +319,19 @@ fn Rows.meets_all(self, row: Size, common: [Values]) -> Bool {
   true
 }
 
-spec fn Rows.meets(self, row: Size, column: Size, values: Values) -> Bool {
+spec fn MatchedCells.meets(self, row: Size, column: Size, values: Values) -> Bool {
   @positions[column] is none
     or values.listed.has(wildcard)
     or any value: List<u8> { values.has(value) and @has(row, column, value) }
 }
 
 // Whether none of the rows that fit the `common` values leaves one that isn't in `left`.
-pub spec fn Rows.leave_no_more(self, rows: [Size], common: [Values], left: [Values]) -> Bool {
+pub spec fn MatchedCells.leave_no_more(
+  self,
+  rows: [Size],
+  common: [Values],
+  left: [Values],
+) -> Bool {
   every row in rows {
     if @fits(row, common) {
       every column in 0..common.size {
@@ -364,7 +345,7 @@ pub spec fn Rows.leave_no_more(self, rows: [Size], common: [Values], left: [Valu
 
 // What's left of the `common` values once some one of the rows joins in. A column may keep more
 // than that, as it does if the rows have too many values to hold.
-pub fn Rows.narrow_by_any(self, rows: [Size], common: [Values]) -> List<Values> {
+pub fn MatchedCells.narrow_by_any(self, rows: [Size], common: [Values]) -> List<Values> {
   proved require common.size == @positions.size
 
   claim are_within(result, common) and @leave_no_more(rows, common, result)
@@ -408,7 +389,7 @@ pub fn Rows.narrow_by_any(self, rows: [Size], common: [Values]) -> List<Values> 
   narrowed
 }
 
-spec fn Rows.are_gathered(
+spec fn MatchedCells.are_gathered(
   self,
   rows: [Size],
   common: [Values],
@@ -429,33 +410,4 @@ spec fn Rows.are_gathered(
   } else {
     true
   }
-}
-
-// A quote inside the cell is left doubled. Every stored cell is written that way, so two values are
-// still equal just if they were when they were loaded.
-fn cell_at(line: [u8], position: Size) -> [u8] {
-  rest = line[cells_size(line, position)..]
-  cell = rest[..first_cell_size(rest)]
-  if cell.starts_with("\"") { cell[1..cell.size - 1] } else { cell }
-}
-
-// The bytes that the first `count` cells take, with the comma after each.
-fn cells_size(line: [u8], count: Size) -> Size {
-  var size = Size(0)
-  for _ in 0..count { size += first_cell_size(line[size..]) + 1 }
-  size
-}
-
-fn first_cell_size(line: [u8]) -> Size {
-  if not line.starts_with("\"") { return line.find_or_end(',') }
-
-  // It ends at the first quote and comma that leave no quote open.
-  var size = Size(0), quote_count = 0
-  while line[size..].find_bytes("\",") is some(at) {
-    quote_count += line[size..size + at + 1].count(byte => byte == '"')
-    size += at + 1
-    if quote_count % 2 == 0 { return size }
-  }
-
-  line.size
 }

@@ -1,11 +1,11 @@
-import csv
 import ./model
+import ./odd_cells { Cell, stored_line, text_of }
 
-// The cell at `position` of a row that's been stored as `load` would store it.
+// The cell at `position` of a line that's been stored as `load` would store it.
 fn with_stored<R: Owned>(cells: [Text], position: Size, use: fn([u8]) -> R) -> R {
-  var line = ""
-  csv.add_exact_row(edit line, cells, ',', line_ending: :lf)
-  use(Rows { text: line, bounds: [0, line.size - 1], positions: [position] }.cell(0, 0))
+  var lines = CsvLines()
+  lines.add(stored_line(cells))
+  use(MatchedCells { lines, positions: [position] }.cell(0, 0))
 }
 
 fn cells_agree(cells: [Text]) -> Bool {
@@ -31,22 +31,6 @@ test "a cell with no value agrees with nothing" {
   expect not cells_agree([empty, other]) and not cells_agree([other, empty])
 }
 
-table Piece  | text: Str {
-  a          | "a"
-  b          | "b"
-  separator  | ";"
-  star       | "*"
-  space      | " "
-  quote      | "\""
-  comma      | ","
-  line_break | "\n"
-  order_mark | "\u{feff}"
-}
-
-type Cell = List<Piece> where it.size <= 5
-
-fn text_of(cell: Cell) -> Text { cell.map(piece => "{piece.text}").join("") }
-
 test "cells agree just when the model says so" (a: Cell, b: Cell, c: Cell) {
   cells = [a, b, c].map(cell => text_of(cell))
   expect cells_agree(cells) == model.agree(cells)
@@ -70,35 +54,9 @@ test "stored cells agree as they did when loaded, whatever is quoted around them
 }
 
 test "a table without the column agrees with any value" {
-  expect Values.of(Rows { text: "a", bounds: [0, 1], positions: [none] }.cell(0, 0)).is_everything()
-}
-
-type Width = Int where 0 <= it <= 200
-type WideCells = [(Cell, Width); 5]
-type Position = Int where 0 <= it < 5
-
-test "marks lead to the same cells as reading each row from its start, and are few" (
-  rows: [WideCells; 3],
-  matched: [Position?; 3],
-) {
-  positions = matched.map(position => position.map(at => Size(at)))
-  var text = "", bounds: List<Size> = [0], marks = List<Mark>()
-  for row, cells in rows {
-    var line = ""
-    texts = cells.map(((cell, width)) => text_of(cell) + "x".repeat(width))
-    csv.add_exact_row(edit line, texts, ',', line_ending: :lf)
-    add_marks(edit marks, row, line.trim_suffix("\n"), positions)
-    text.add(line.trim_suffix("\n"))
-    bounds.push(text.size)
-  }
-
-  expect marks.size <= text.size / mark_spacing
-  for row in 0..rows.size {
-    for column in 0..positions.size {
-      expect Rows { text, bounds, positions, marks }.cell(row, column)
-        == Rows { text, bounds, positions }.cell(row, column)
-    }
-  }
+  var lines = CsvLines()
+  lines.add("a")
+  expect Values.of(MatchedCells { lines, positions: [none] }.cell(0, 0)).is_everything()
 }
 
 test "a long cell agrees just when the model says so" (a: Cell, b: Cell) {
@@ -109,13 +67,9 @@ test "a long cell agrees just when the model says so" (a: Cell, b: Cell) {
 
 test "rows narrow down a column only if their values are few enough to hold" {
   (row_count, is_held) = each((max_gathered_values, true), (max_gathered_values + 1, false))
-  var text = "", bounds: List<Size> = [0]
-  for row in 0..row_count {
-    text.add("{row}")
-    bounds.push(text.size)
-  }
-
+  var lines = CsvLines()
+  for row in 0..row_count { lines.add("{row}") }
   all = List.filled_by(row_count, row => Size(row))
-  left = Rows { text, bounds, positions: [0] }.narrow_by_any(all, [Values.everything()])
+  left = MatchedCells { lines, positions: [0] }.narrow_by_any(all, [Values.everything()])
   expect if is_held { left[0].listed.size == row_count } else { left[0].is_everything() }
 }

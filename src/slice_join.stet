@@ -5,8 +5,9 @@
 // batch, so a combination is in one sweep. A batch leaves out the records that can't share a window
 // with the batches before it, so crowded tables aren't swept against each other for nothing.
 import ./catalog { Query }
+import ./csv_lines { CsvLines }
 import ./data_files { DataFolder, FileNumber, NewFile }
-import ./matching { Mark, Rows }
+import ./matching { MatchedCells }
 import ./instant_sets { InstantSet }
 import ./progress { Outcome, SliceSize, Work, load_of }
 import ./records { Record }
@@ -16,21 +17,12 @@ import ./sweep
 // Windows are saved as lines of CSV. A frame has about this many bytes of them, in whole lines.
 const frame_bytes = 64 << 10
 
-// One table's records, in memory. A record's row is its position here. The lines lie end to end, so
-// that each needs no allocation.
-type Batch {
-  spans: List<Span> = [],
-  lines: List<u8> = [],
-  line_bounds: List<Size> = [0],
-  marks: List<Mark> = [],
-  load: Int = 0,
-}
+// One table's records, in memory. A record's row is its position here.
+type Batch { spans: List<Span> = [], lines: CsvLines = CsvLines(), load: Int = 0 }
 
 fn Batch.add(edit self, record: Record, positions: [Size?]) {
-  matching.add_marks(edit @marks, @spans.size, record.line, positions)
   @spans.push(record.span)
-  @lines.extend(record.line)
-  @line_bounds.push(@lines.size)
+  @lines.add(record.line, positions)
   @load += record.stored_size()
 }
 
@@ -39,15 +31,13 @@ fn Batch.reach_within(self, starts: InstantSet, min_length: MinLength) -> Instan
   starts.shared_with(InstantSet.of(@spans.filter_map(span => span.reach(min_length))))
 }
 
-fn Batch.line(self, row: Size) -> [u8] { @lines[@line_bounds[row]..@line_bounds[row + 1]] }
-
 type Output { writer: data_files.Writer, lines: List<u8> = [], window_count: Size = 0 }
 
 fn Output.add(edit self, window: Span, batches: [Batch], rows: [Size]) {
   @lines.extend("{timestamp(window.start)},{timestamp(window.end)}")
   for table, row in rows {
     @lines.push(',')
-    @lines.extend(batches[table].line(row))
+    @lines.extend(batches[table].lines.line(row))
   }
 
   @lines.push('\n')
@@ -111,11 +101,9 @@ fn SliceJoin.use_batch(edit self, unread: [Size], starts: InstantSet, room: Int,
 fn SliceJoin.sweep_batches(edit self) {
   @sweep_count += 1
   tables = @batches.map(batch => batch.spans[..])
-  cells = List.filled_by(@batches.size, table => Rows {
-    text: @batches[table].lines,
-    bounds: @batches[table].line_bounds,
+  cells = List.filled_by(@batches.size, table => MatchedCells {
+    lines: @batches[table].lines,
     positions: @positions[table],
-    marks: @batches[table].marks,
   })
 
   _ = sweep.each_window(

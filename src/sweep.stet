@@ -2,7 +2,7 @@
 part proofs/sweep
 
 import ./looking_ahead { small_cost }
-import ./matching { Rows, Values, agree, are_within, keeps_shared }
+import ./matching { MatchedCells, Values, agree, are_within, keeps_shared }
 import ./spans { Instant, MinLength, Span }
 import ./active_rows { ActiveRows }
 
@@ -62,7 +62,7 @@ pub proof fn window_starts_in_every_reach(
 // the last of its records arrives.
 pub fn each_window<E>(
   tables: [[Span]],
-  cells: [Rows],
+  cells: [MatchedCells],
   slice: Span,
   min_length: MinLength,
   report: fn(Span, [Size]) fails E,
@@ -182,7 +182,7 @@ pub fn each_window<E>(
   reports
 }
 
-fn have_same_columns(tables: [[Span]], cells: [Rows]) -> Bool {
+fn have_same_columns(tables: [[Span]], cells: [MatchedCells]) -> Bool {
   cells.size == tables.size
     and every table in 0..cells.size { cells[table].positions.size == cells[0].positions.size }
 }
@@ -236,7 +236,7 @@ fn has_partners(active: [ActiveRows], own: Size, now: Instant, min_length: MinLe
 // together. So where that's costly, it first has the later tables narrow down the values.
 fn each_choice<E>(
   tables: [[Span]],
-  cells: [Rows],
+  cells: [MatchedCells],
   min_length: MinLength,
   arrived: ProofOnly<List<Arrival>>,
   edit active: [ActiveRows],

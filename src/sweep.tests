@@ -1,28 +1,30 @@
 import random
 import ./commands { random_cells, random_tables }
+import ./csv_lines { CsvLines }
 import ./model { Cells, Interval, Tick, Window }
 import ./piles { Intervals }
 
 type UpToFourTables = List<Intervals> where 2 <= it.size <= 4
 
 // One table's cells, as lines of CSV.
-data Lines { text: Text = "", bounds: List<Size> = [0], positions: List<Size?> = [] }
+data Stored { lines: CsvLines = CsvLines(), positions: List<Size?> = [] }
 
-fn lines_of(columns: [Cells], table: Size, row_count: Size) -> Lines {
-  var lines = Lines {}
+fn store_cells(columns: [Cells], table: Size, row_count: Size) -> Stored {
+  var stored = Stored {}
   for column, cells in columns {
-    lines.positions.push(if cells[table] is none { none } else { column })
+    stored.positions.push(if cells[table] is none { none } else { column })
   }
 
   for row in 0..row_count {
+    var line = ""
     for cells in columns {
-      lines.text.add(if cells[table] is some(all) { "{all[row]}," } else { "," })
+      line.add(if cells[table] is some(all) { "{all[row]}," } else { "," })
     }
 
-    lines.bounds.push(lines.text.size)
+    stored.lines.add(line)
   }
 
-  lines
+  stored
 }
 
 fn swept(
@@ -31,9 +33,8 @@ fn swept(
   min_length: MinLength,
   columns: [Cells] = [],
 ) -> List<Window> {
-  lines = List.filled_by(tables.size, table => lines_of(columns, table, tables[table].size))
-  cells =
-    lines.map(each => Rows { text: each.text, bounds: each.bounds, positions: each.positions })
+  stored = List.filled_by(tables.size, table => store_cells(columns, table, tables[table].size))
+  cells = stored.map(each => MatchedCells { lines: each.lines, positions: each.positions })
   as_spans =
     tables.map(table => table.map(row => Span { start: row.start, end: row.start + row.length }))
   var found = List<Window>()

@@ -7,7 +7,7 @@ spec fn holds(buckets: Map<Bucket, List<Size>>, bucket: Bucket, row: Size) -> Bo
 
 spec fn is_filed_in(
   buckets: Map<Bucket, List<Size>>,
-  cells: Rows,
+  cells: MatchedCells,
   hash_count: HashCount,
   row: Size,
   column: Size,
@@ -23,7 +23,7 @@ spec fn is_filed_in(
 
 spec fn is_filed(
   buckets: Map<Bucket, List<Size>>,
-  cells: Rows,
+  cells: MatchedCells,
   hash_count: HashCount,
   row: Size,
 ) -> Bool {

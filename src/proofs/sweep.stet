@@ -46,7 +46,13 @@ spec fn is_window_so_far(
 
 // `common` are values that the rows of `fixed` and of the tables before `first` all have, and
 // there's at least one in every column.
-spec fn are_common(cells: [Rows], rows: [Size], fixed: Size, first: Int, common: [Values]) -> Bool {
+spec fn are_common(
+  cells: [MatchedCells],
+  rows: [Size],
+  fixed: Size,
+  first: Int,
+  common: [Values],
+) -> Bool {
   opaque
   common.size == cells[0].positions.size and every column in 0..common.size {
     not common[column].listed.is_empty() and every value: List<u8> {
@@ -56,7 +62,7 @@ spec fn are_common(cells: [Rows], rows: [Size], fixed: Size, first: Int, common:
 }
 
 spec fn all_have(
-  cells: [Rows],
+  cells: [MatchedCells],
   rows: [Size],
   fixed: Size,
   first: Int,
@@ -72,7 +78,7 @@ spec fn all_have(
 // arrived and are still in reach.
 spec fn is_choice(
   tables: [[Span]],
-  cells: [Rows],
+  cells: [MatchedCells],
   arrived: [Arrival],
   now: Int,
   min_length: Int,
@@ -97,7 +103,7 @@ spec fn is_choice(
 // `values` has every value that the rows of a choice share.
 spec fn suit_choices(
   tables: [[Span]],
-  cells: [Rows],
+  cells: [MatchedCells],
   arrived: [Arrival],
   now: Int,
   min_length: Int,
@@ -116,7 +122,7 @@ spec fn suit_choices(
 // The rows that have been added are those that have arrived, apart from any with a blank cell.
 spec fn are_active(
   tables: [[Span]],
-  cells: [Rows],
+  cells: [MatchedCells],
   active: [ActiveRows],
   arrived: [Arrival],
   now: Int,
@@ -151,7 +157,7 @@ spec fn qualifies(tables: [[Span]], rows: [Size], slice: Span, min_length: Int) 
 // It qualifies and agrees, and all its records have arrived.
 spec fn is_due(
   tables: [[Span]],
-  cells: [Rows],
+  cells: [MatchedCells],
   rows: [Size],
   slice: Span,
   min_length: Int,
@@ -164,7 +170,7 @@ spec fn is_due(
 
 proof fn time_passes(
   tables: [[Span]],
-  cells: [Rows],
+  cells: [MatchedCells],
   active: [ActiveRows],
   arrived: [Arrival],
   now: Int,
@@ -176,7 +182,12 @@ proof fn time_passes(
   claim are_active(tables, cells, active, arrived, later, min_length)
 }
 
-proof fn agreeing_rows_have_no_blank(tables: [[Span]], cells: [Rows], rows: [Size], table: Size) {
+proof fn agreeing_rows_have_no_blank(
+  tables: [[Span]],
+  cells: [MatchedCells],
+  rows: [Size],
+  table: Size,
+) {
   require have_same_columns(tables, cells),
     rows.size == tables.size,
     table < tables.size,
@@ -188,7 +199,7 @@ proof fn agreeing_rows_have_no_blank(tables: [[Span]], cells: [Rows], rows: [Siz
 // A combination that this arrival makes due starts now, and has its other rows active.
 proof fn newly_due_is_active(
   tables: [[Span]],
-  cells: [Rows],
+  cells: [MatchedCells],
   active: [ActiveRows],
   arrived: [Arrival],
   arrival: Arrival,
@@ -212,7 +223,7 @@ proof fn newly_due_is_active(
 // Each combination that's due has been reported once, and no other has.
 spec fn are_reported(
   tables: [[Span]],
-  cells: [Rows],
+  cells: [MatchedCells],
   reports: [Report],
   slice: Span,
   min_length: Int,
@@ -226,7 +237,7 @@ spec fn are_reported(
 // The choices are just the combinations that this arrival makes due.
 proof fn choices_are_newly_due(
   tables: [[Span]],
-  cells: [Rows],
+  cells: [MatchedCells],
   active: [ActiveRows],
   arrived: [Arrival],
   arrival: Arrival,
@@ -258,7 +269,7 @@ proof fn choices_are_newly_due(
 
 proof fn choices_become_due(
   tables: [[Span]],
-  cells: [Rows],
+  cells: [MatchedCells],
   active: [ActiveRows],
   arrived: [Arrival],
   arrival: Arrival,
@@ -294,7 +305,7 @@ proof fn choices_become_due(
 
 proof fn nothing_becomes_due(
   tables: [[Span]],
-  cells: [Rows],
+  cells: [MatchedCells],
   active: [ActiveRows],
   arrived: [Arrival],
   arrival: Arrival,
@@ -321,7 +332,7 @@ proof fn nothing_becomes_due(
 
 proof fn blank_changes_nothing(
   tables: [[Span]],
-  cells: [Rows],
+  cells: [MatchedCells],
   active: [ActiveRows],
   arrived: [Arrival],
   arrival: Arrival,
@@ -350,7 +361,7 @@ proof fn blank_changes_nothing(
 
 proof fn arrival_becomes_active(
   tables: [[Span]],
-  cells: [Rows],
+  cells: [MatchedCells],
   before: [ActiveRows],
   after: [ActiveRows],
   arrived: [Arrival],
@@ -372,7 +383,7 @@ proof fn arrival_becomes_active(
 
 proof fn own_values_are_common(
   tables: [[Span]],
-  cells: [Rows],
+  cells: [MatchedCells],
   arrived: [Arrival],
   now: Int,
   min_length: Int,
@@ -389,7 +400,7 @@ proof fn own_values_are_common(
 }
 
 proof fn common_narrows(
-  cells: [Rows],
+  cells: [MatchedCells],
   given: [Size],
   rows: [Size],
   fixed: Size,
@@ -414,7 +425,7 @@ proof fn common_narrows(
 // Once every table has its row, that's the one choice.
 proof fn only_choice(
   tables: [[Span]],
-  cells: [Rows],
+  cells: [MatchedCells],
   arrived: [Arrival],
   now: Int,
   min_length: Int,
@@ -441,7 +452,7 @@ proof fn only_choice(
 // So a search for the common values misses no choice.
 proof fn choices_fit(
   tables: [[Span]],
-  cells: [Rows],
+  cells: [MatchedCells],
   active: [ActiveRows],
   arrived: [Arrival],
   now: Int,
@@ -472,7 +483,7 @@ proof fn choices_fit(
 // The choices that are left once `table` has its row are those that had that row.
 proof fn choices_split(
   tables: [[Span]],
-  cells: [Rows],
+  cells: [MatchedCells],
   arrived: [Arrival],
   now: Int,
   min_length: Int,
@@ -501,7 +512,7 @@ proof fn choices_split(
 
 proof fn left_suit_choices(
   tables: [[Span]],
-  cells: [Rows],
+  cells: [MatchedCells],
   arrived: [Arrival],
   now: Int,
   min_length: Int,
@@ -527,7 +538,7 @@ proof fn left_suit_choices(
 
 proof fn narrowed_suit_choices(
   tables: [[Span]],
-  cells: [Rows],
+  cells: [MatchedCells],
   arrived: [Arrival],
   now: Int,
   min_length: Int,
