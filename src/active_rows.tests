@@ -1,4 +1,5 @@
 import ./csv_lines { CsvLines }
+import ./sample_cells { values_of }
 
 // A table whose only column is matched. Row i starts at i.
 data Column { spans: List<Span> = [], lines: CsvLines = CsvLines() }
@@ -11,12 +12,12 @@ fn Column.add(edit self, length: Int, cell: Str) {
 fn with_all_added(column: Column, check: fn(edit ActiveRows)) {
   cells = MatchedCells { lines: column.lines, positions: [0] }
   var active = ActiveRows(column.spans, cells, 1)
-  for row in 0..column.spans.size { active.add(row, [Values.of(cells.cell(row, 0))]) }
+  for row in 0..column.spans.size { active.add(row, [values_of(cells.cell(row, 0))]) }
   check(edit active)
 }
 
 fn ActiveRows.found(edit self, cell: Str, now: Instant) -> List<Size> {
-  @select([Values.of(cell)], now)
+  @select([values_of(cell)], now)
   @candidates().list()
 }
 
@@ -36,7 +37,7 @@ test "a value that no row has is ruled out without reading any" {
   var column = Column {}
   column.add(100, "a")
   with_all_added(column, (edit active) => {
-    expect active.may_agree([Values.of("a")]) and not active.may_agree([Values.of("b")])
+    expect active.may_agree([values_of("a")]) and not active.may_agree([values_of("b")])
   })
 }
 
@@ -45,7 +46,7 @@ test "a value is ruled out once a search has found that its rows have ended" {
   column.add(100, "b")
   for _ in 0..3 { column.add(1, "a") }
   with_all_added(column, (edit active) => {
-    expect active.found("a", 50).is_empty() and not active.may_agree([Values.of("a")])
+    expect active.found("a", 50).is_empty() and not active.may_agree([values_of("a")])
   })
 }
 
@@ -82,7 +83,7 @@ test "rows that the index has no room for in any column are still found" {
   for _ in 0..row_count { lines.add(line) }
   cells = MatchedCells { lines, positions: List.filled_by(column_count, at => some(Size(at))) }
 
-  values = List.filled(column_count, Values.of("a"))
+  values = List.filled(column_count, values_of("a"))
   var active = ActiveRows(spans, cells, 1)
   for row in 0..row_count { active.add(row, values) }
 
@@ -113,7 +114,7 @@ fn Lists.most_checked(self, column: Size) -> Size {
 
   cells = MatchedCells { lines, positions: List.filled_by(@column_count, at => some(Size(at))) }
 
-  wanted = List.filled_by(@column_count, at => Values.of(if at == column { "7" } else { "*" }))
+  wanted = List.filled_by(@column_count, at => values_of(if at == column { "7" } else { "*" }))
   var active = ActiveRows(spans, cells, 1), most = Size(0)
   for row, span in spans {
     active.add(row, cells.all_values(row, Values.everything()) else panic("no cell is blank"))

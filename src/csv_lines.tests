@@ -1,4 +1,4 @@
-import ./odd_cells { Cell, stored_line, text_of }
+import ./sample_cells { Cell, stored_line, text_of }
 
 type Width = Int where 0 <= it <= 200
 type WideCells = [(Cell, Width); 5]

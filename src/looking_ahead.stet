@@ -1,4 +1,5 @@
 // Narrows down the values that a combination can have, by tables whose rows are yet to be chosen.
+import ./gathering
 import ./matching { MatchedCells, Values, agree, are_within, keeps_shared }
 import ./spans { Instant }
 import ./active_rows { ActiveRows }
@@ -72,7 +73,7 @@ pub fn narrow(
     if costs[cheapest] > allowed { break }
     later = unread.remove(cheapest)
     active[later].select(wanted, now)
-    left = cells[later].narrow_by_any(active[later].candidates(), wanted)
+    left = gathering.gather(cells[later], active[later].candidates(), wanted)
     prove every rows: List<Size> {
       if are_ahead(old active, fixed, table, rows, now)
           and agree(cells, rows)
@@ -81,7 +82,7 @@ pub fn narrow(
       }
     } by {
       matching.agreeing_rows_fit(cells, rows, wanted, later)
-      matching.shared_values_stay(cells, rows, wanted, later, active[later].candidates(), left)
+      gathering.shared_values_stay(cells, rows, wanted, later, active[later].candidates(), left)
     }
 
     wanted = left

@@ -7,9 +7,6 @@ const space = ascii_set(" ")
 const min_searched_size = 64
 const max_searches = 8
 
-// This limits the memory that `narrow_by_any` takes, over all the columns.
-const max_gathered_values = 1 << 14
-
 // The value that stands for every value.
 pub const wildcard: [u8] = "*"
 
@@ -29,13 +26,11 @@ pub spec fn cell_has(cell: [u8], value: [u8]) -> Bool { lists(cell, value) or li
 
 pub spec fn Values.has(self, value: [u8]) -> Bool { @listed.has(value) or @listed.has(wildcard) }
 
-fn Values.new(take listed: Set<List<u8>>) -> Values {
+pub fn Values.new(take listed: Set<List<u8>>) -> Values {
   Values { has_wildcard: listed.has(wildcard), listed: Frozen.of(listed) }
 }
 
 pub fn Values.everything() -> Values { Values(Set.of([wildcard.list()])) }
-
-pub fn Values.of(cell: [u8]) -> Values { Values.everything().shared_with(cell) }
 
 pub fn Values.is_everything(self) -> Bool { @has_wildcard }
 
@@ -48,7 +43,7 @@ pub fn Values.shared_with(self, cell: [u8]) -> Values {
 }
 
 // Adds those of the values that the cell lists to `listed`. Returns false if it stopped at a `*`.
-fn Values.add_listed(self, cell: [u8], edit listed: Set<List<u8>>) -> Bool {
+pub fn Values.add_listed(self, cell: [u8], edit listed: Set<List<u8>>) -> Bool {
   claim result == not lists(cell, "*")
   claim if result {
     every value: List<u8> {
@@ -78,7 +73,7 @@ fn Values.add_listed(self, cell: [u8], edit listed: Set<List<u8>>) -> Bool {
 }
 
 // Whether the cell has one of the values. Most cells don't, so this allocates nothing.
-fn Values.meets(self, cell: [u8]) -> Bool {
+fn Values.has_any_of(self, cell: [u8]) -> Bool {
   proved require not @is_everything()
 
   claim result == any value: List<u8> { @has(value) and cell_has(cell, value) }
@@ -202,21 +197,6 @@ pub proof fn agreeing_rows_fit(
   claim tables[table].fits(rows[table], values)
 }
 
-pub proof fn shared_values_stay(
-  tables: [MatchedCells],
-  rows: [Size],
-  values: [Values],
-  table: Size,
-  found: [Size],
-  narrowed: [Values],
-) {
-  require rows.size == tables.size, table < tables.size, narrowed.size == values.size
-  require keeps_shared(values, tables, rows), tables[table].fits(rows[table], values)
-  require found.has(rows[table]), tables[table].leave_no_more(found, values, narrowed)
-
-  claim keeps_shared(narrowed, tables, rows)
-}
-
 // Two records that each name one site are never put together unless it's the same site.
 pub proof fn plain_cells_share_only_themselves(a: [u8], b: [u8], value: [u8]) {
   require every byte in a + b { byte != ';' and byte != ' ' and byte != '*' }
@@ -275,13 +255,13 @@ pub spec fn MatchedCells.leaves(self, row: Size, common: [Values], left: [Values
 }
 
 // What's left of the `common` values of each column once the row joins in, or none if it disagrees.
-pub inline fn MatchedCells.narrow(self, row: Size, common: [Values]) -> List<Values>? {
+pub inline fn MatchedCells.values_left(self, row: Size, common: [Values]) -> List<Values>? {
   proved require common.size == @positions.size
 
   claim if result is none { not @fits(row, common) }
   claim if result is some(left) { @leaves(row, common, left) }
 
-  if not @meets_all(row, common) { return none }
+  if not @may_fit(row, common) { return none }
   var left = List<Values>()
   left.reserve(common.size)
   for column, values in common {
@@ -290,7 +270,7 @@ pub inline fn MatchedCells.narrow(self, row: Size, common: [Values]) -> List<Val
     is_settled =
       @positions[column] is none or (values.listed.size == 1 and not values.is_everything())
     shared = if is_settled { values } else { values.shared_with(@cell(row, column)) }
-    prove @meets(row, column, values)
+    prove @may_fit_column(row, column, values)
     prove every value: List<u8> {
       shared.has(value) == (values.has(value) and @has(row, column, value))
     } by {
@@ -306,108 +286,21 @@ pub inline fn MatchedCells.narrow(self, row: Size, common: [Values]) -> List<Val
 }
 
 // Whether the row has one of the `common` values in each of its columns that can't have just any.
-fn MatchedCells.meets_all(self, row: Size, common: [Values]) -> Bool {
+pub fn MatchedCells.may_fit(self, row: Size, common: [Values]) -> Bool {
   proved require common.size == @positions.size
 
-  claim result == every column in 0..common.size { @meets(row, column, common[column]) }
+  claim result == every column in 0..common.size { @may_fit_column(row, column, common[column]) }
 
   for column, values in common {
     if @positions[column] is none or values.is_everything() { continue }
-    if not values.meets(@cell(row, column)) { return false }
+    if not values.has_any_of(@cell(row, column)) { return false }
   }
 
   true
 }
 
-spec fn MatchedCells.meets(self, row: Size, column: Size, values: Values) -> Bool {
+pub spec fn MatchedCells.may_fit_column(self, row: Size, column: Size, values: Values) -> Bool {
   @positions[column] is none
     or values.listed.has(wildcard)
     or any value: List<u8> { values.has(value) and @has(row, column, value) }
-}
-
-// Whether none of the rows that fit the `common` values leaves one that isn't in `left`.
-pub spec fn MatchedCells.leave_no_more(
-  self,
-  rows: [Size],
-  common: [Values],
-  left: [Values],
-) -> Bool {
-  every row in rows {
-    if @fits(row, common) {
-      every column in 0..common.size {
-        every value: List<u8> {
-          if common[column].has(value) and @has(row, column, value) { left[column].has(value) }
-        }
-      }
-    }
-  }
-}
-
-// What's left of the `common` values once some one of the rows joins in. A column may keep more
-// than that, as it does if the rows have too many values to hold.
-pub fn MatchedCells.narrow_by_any(self, rows: [Size], common: [Values]) -> List<Values> {
-  proved require common.size == @positions.size
-
-  claim are_within(result, common) and @leave_no_more(rows, common, result)
-
-  var gathered = common.map(_ => some(Set<List<u8>>()))
-  for at, row in rows {
-    invariant every column in 0..common.size {
-      @are_gathered(rows[..at], common, column, gathered[column])
-    }
-
-    if not @meets_all(row, common) { continue }
-    for column, values in common {
-      invariant every c in 0..common.size {
-        @are_gathered(rows[..if c < column { at + 1 } else { at }], common, c, gathered[c])
-      }
-
-      edit listed = gathered[column] else continue
-      is_narrower = values.add_listed(@cell(row, column), edit listed)
-        and listed.size <= max_gathered_values / common.size
-        and (values.is_everything() or listed.size < values.listed.size)
-      if not is_narrower { gathered[column] = none }
-    }
-
-    if gathered.all(listed => listed is none) { return common.list() }
-  }
-
-  spec all = gathered
-  var narrowed = List<Values>()
-  for column, found in take gathered {
-    invariant narrowed.size == column and every done in 0..column {
-      if all[done] is some(listed) {
-        narrowed[done].listed.value == listed
-      } else {
-        identical(narrowed[done], common[done])
-      }
-    }
-
-    narrowed.push(if take found is some(listed) { Values(listed) } else { common[column] })
-  }
-
-  narrowed
-}
-
-spec fn MatchedCells.are_gathered(
-  self,
-  rows: [Size],
-  common: [Values],
-  column: Size,
-  gathered: Set<List<u8>>?,
-) -> Bool {
-  if gathered is some(listed) {
-    (every value: List<u8> {
-      if listed.has(value) { common[column].has(value) and value != wildcard }
-    })
-      and every row in rows {
-        if @fits(row, common) {
-          every value: List<u8> {
-            if common[column].has(value) and @has(row, column, value) { listed.has(value) }
-          }
-        }
-      }
-  } else {
-    true
-  }
 }

@@ -1,5 +1,5 @@
 import ./model
-import ./odd_cells { Cell, stored_line, text_of }
+import ./sample_cells { Cell, stored_line, text_of, values_of }
 
 // The cell at `position` of a line that's been stored as `load` would store it.
 fn with_stored<R: Owned>(cells: [Text], position: Size, use: fn([u8]) -> R) -> R {
@@ -46,7 +46,7 @@ test "stored cells agree as they did when loaded, whatever is quoted around them
   second = each(text_of(b), "{first};,")
   agrees = with_stored([first, text_of(neighbor)], 0, left => {
     with_stored([text_of(neighbor), "", second], 2, right => {
-      not Values.of(left).shared_with(right).listed.is_empty()
+      not values_of(left).shared_with(right).listed.is_empty()
     })
   })
 
@@ -56,20 +56,11 @@ test "stored cells agree as they did when loaded, whatever is quoted around them
 test "a table without the column agrees with any value" {
   var lines = CsvLines()
   lines.add("a")
-  expect Values.of(MatchedCells { lines, positions: [none] }.cell(0, 0)).is_everything()
+  expect values_of(MatchedCells { lines, positions: [none] }.cell(0, 0)).is_everything()
 }
 
 test "a long cell agrees just when the model says so" (a: Cell, b: Cell) {
   padding = ";".repeat(min_searched_size)
   cells = [text_of(a), each("{padding}{text_of(b)}", "{text_of(b)}{padding}")]
   expect cells_agree(cells) == model.agree(cells)
-}
-
-test "rows narrow down a column only if their values are few enough to hold" {
-  (row_count, is_held) = each((max_gathered_values, true), (max_gathered_values + 1, false))
-  var lines = CsvLines()
-  for row in 0..row_count { lines.add("{row}") }
-  all = List.filled_by(row_count, row => Size(row))
-  left = MatchedCells { lines, positions: [0] }.narrow_by_any(all, [Values.everything()])
-  expect if is_held { left[0].listed.size == row_count } else { left[0].is_everything() }
 }

@@ -1,6 +1,7 @@
 // The join of one slice's records, in memory.
 part proofs/sweep
 
+import ./gathering
 import ./looking_ahead { small_cost }
 import ./matching { MatchedCells, Values, agree, are_within, keeps_shared }
 import ./spans { Instant, MinLength, Span }
@@ -329,7 +330,7 @@ fn each_choice<E>(
     if wasted >= look_again_at {
       expected_waste = wasted / at * (row_count - at)
       if expected_waste > 2 * own_cost {
-        narrowed = cells[table].narrow_by_any(active[table].candidates(), wanted)
+        narrowed = gathering.gather(cells[table], active[table].candidates(), wanted)
         proof narrowed_suit_choices(
           tables, cells, arrived, now, min_length, fixed, first, table, given, found, wanted,
           narrowed,
@@ -350,7 +351,7 @@ fn each_choice<E>(
     prove row == found[at] and not found[..at].has(row)
     prove selected.added.has(row) and selected.is_in_reach(row, now)
     prove times_arrived(arrived, table, row) > 0 and tables[table][row].start <= now
-    left = cells[table].narrow(row, wanted) else {
+    left = cells[table].values_left(row, wanted) else {
       spent += active[table].row_cost()
       continue
     }

@@ -552,7 +552,8 @@ proof fn narrowed_suit_choices(
 ) {
   require have_same_columns(tables, cells), table < tables.size
   require suit_choices(tables, cells, arrived, now, min_length, fixed, first, given, wanted)
-  require are_within(narrowed, wanted), cells[table].leave_no_more(found, wanted, narrowed)
+  require are_within(narrowed, wanted),
+    gathering.leave_no_more(cells[table], found, wanted, narrowed)
   require every rows: List<Size> {
     if is_choice(tables, cells, arrived, now, min_length, fixed, first, given, rows) {
       found.has(rows[table])
