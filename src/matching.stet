@@ -26,6 +26,32 @@ pub spec fn cell_has(cell: [u8], value: [u8]) -> Bool { lists(cell, value) or li
 
 pub spec fn Values.has(self, value: [u8]) -> Bool { @listed.has(value) or @listed.has(wildcard) }
 
+// Goes through the values that a cell lists.
+type ValueReader { unread: [u8] }
+
+fn values_in(cell: [u8]) -> ValueReader { ValueReader { unread: cell } }
+
+ValueReader is Iterator {
+  fn next(edit self) -> [u8]? {
+    claim every value: List<u8> {
+      lists(old @unread, value)
+        == (result is some(next) and (value == next or lists(@unread, value)))
+    }
+
+    while not @unread.is_empty() {
+      invariant every other: List<u8> { lists(@unread, other) == lists(old @unread, other) }
+
+      (part, rest) = @unread.cut(separator)
+      proof first_or_later(@unread, part, rest else [])
+      @unread = rest else []
+      value = part.trim_chars(space)
+      if not value.is_empty() { return value }
+    }
+
+    none
+  }
+}
+
 pub fn Values.new(take listed: Set<List<u8>>) -> Values {
   Values { has_wildcard: listed.has(wildcard), listed: Frozen.of(listed) }
 }
@@ -52,21 +78,20 @@ pub fn Values.add_listed(self, cell: [u8], edit listed: Set<List<u8>>) -> Bool {
   }
 
   is_everything = @is_everything()
-  spec parts = cell.parts(';')
-  spec var done = 0
-  for part in cell.split(separator) {
-    invariant 0 <= done <= parts.size and _rest.remaining() == parts[done..]
-    invariant not is_among(parts[..done], "*")
+  spec var passed: List<List<u8>> = []
+  for value in values_in(cell) {
     invariant every other: List<u8> {
-      listed.has(other)
-        == ((old listed).has(other) or (@has(other) and is_among(parts[..done], other)))
+      lists(cell, other) == (passed.has(other) or lists(_rest.unread, other))
     }
 
-    prove part == parts[done]
-    spec done += 1
-    value = part.trim_chars(space)
+    invariant not passed.has(wildcard)
+    invariant every other: List<u8> {
+      listed.has(other) == ((old listed).has(other) or (@has(other) and passed.has(other)))
+    }
+
+    spec passed += [value]
     if value == wildcard { return false }
-    if not value.is_empty() and (is_everything or @listed.has(value)) { listed.add(value) }
+    if is_everything or @listed.has(value) { listed.add(value) }
   }
 
   true
@@ -79,23 +104,14 @@ fn Values.has_any_of(self, cell: [u8]) -> Bool {
   claim result == any value: List<u8> { @has(value) and cell_has(cell, value) }
 
   if @listed.is_empty() or @are_missing_from(cell) { return false }
-  spec parts = cell.parts(';')
-  spec var done = 0
-  for part in cell.split(separator) {
-    invariant 0 <= done <= parts.size and _rest.remaining() == parts[done..]
-    invariant not is_among(parts[..done], "*")
-    invariant every other: List<u8> { not (@has(other) and is_among(parts[..done], other)) }
-
-    prove part == parts[done]
-    spec done += 1
-    value = part.trim_chars(space)
-    if value == wildcard {
-      prove @has(@listed.key_at(0)) and cell_has(cell, @listed.key_at(0))
-      return true
+  for value in values_in(cell) {
+    invariant every other: List<u8> {
+      if other == wildcard or @has(other) { lists(cell, other) == lists(_rest.unread, other) }
     }
 
-    if not value.is_empty() and @listed.has(value) {
-      prove @has(value) and cell_has(cell, value)
+    if value == wildcard or @listed.has(value) {
+      spec shared = if value == wildcard { @listed.key_at(0) } else { value }
+      prove @has(shared) and cell_has(cell, shared)
       return true
     }
   }
@@ -122,6 +138,17 @@ fn Values.are_missing_from(self, cell: [u8]) -> Bool {
     and @listed.size <= max_searches
     and not @listed.any(value => cell.contains(value))
     and not cell.contains(wildcard)
+}
+
+proof fn first_or_later(cell: [u8], first: [u8], rest: [u8]) {
+  require first == cell[..cell.find_or_end(';')], rest == cell[min(first.size + 1, cell.size)..]
+
+  claim every value: List<u8> {
+    lists(cell, value)
+      == ((value.size > 0 and value == first.trim_chars(space)) or lists(rest, value))
+  }
+
+  prove cell.parts(';')[0] == first
 }
 
 proof fn listed_value_appears(cell: [u8], value: [u8]) {
