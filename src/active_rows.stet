@@ -50,6 +50,10 @@ pub spec fn ActiveRows.is_in_reach(self, row: Size, now: Int) -> Bool {
   row < @spans.size and @spans[row].end - now >= @min_length
 }
 
+pub spec fn ActiveRows.has(self, row: Size, now: Int) -> Bool {
+  @added.has(row) and @is_in_reach(row, now)
+}
+
 // Whether it holds only rows that were added, and a search can find all those that are in reach.
 pub spec fn ActiveRows.is_intact(self, now: Int) -> Bool {
   opaque
@@ -247,6 +251,10 @@ pub spec fn ActiveRows.are_candidates(self, found: [Size], common: [Values], now
     }
 }
 
+pub spec fn ActiveRows.has_selected(self, common: [Values], now: Int) -> Bool {
+  @are_candidates(@candidates(), common, now)
+}
+
 pub spec fn are_distinct(rows: [Size]) -> Bool {
   every j in 0..rows.size {
     every i in 0..j { rows[i] != rows[j] }
@@ -257,7 +265,7 @@ pub spec fn are_distinct(rows: [Size]) -> Bool {
 pub inline fn ActiveRows.select(edit self, common: [Values], now: Instant) {
   proved require @is_intact(now), common.size == @cells.positions.size
 
-  claim @is_intact(now) and @are_candidates(@candidates(), common, now)
+  claim @is_intact(now) and @has_selected(common, now)
 
   @selected = if common.is_empty() { none } else { @look_up(common, now) }
   if @selected is none { prune(edit @rows, @spans, now, @min_length) }

@@ -1,14 +1,11 @@
 // The join of one slice's records, in memory.
 part proofs/sweep
 
-import ./gathering
-import ./looking_ahead { small_cost }
+import ./active_rows { ActiveRows }
+import ./looking_ahead { Cost, dead_end_waste, no_waste }
 import ./matching { MatchedCells, Values, agree, are_within, keeps_shared }
 import ./spans { Instant, MinLength, Span }
-import ./active_rows { ActiveRows }
-
-// Waste counts towards tidying the tables, but only at this rate, since that may gain nothing.
-const waste_per_tidying = 64
+import ./turns { Turn }
 
 // Sorting these is most of a sweep's memory, so they don't hold their times.
 data Arrival { table: Size, row: Size }
@@ -154,10 +151,7 @@ pub fn each_window<E>(
         report,
       )
 
-      // Rows that have ended could make a table seem too costly to look ahead to, for good.
-      if wasted >= waste_per_tidying {
-        for edit table in active { table.tidy_if_due(wasted / waste_per_tidying, window.start) }
-      }
+      looking_ahead.tidy_after_waste(edit active, wasted, window.start)
     } else {
       proof nothing_becomes_due(tables, cells, active, arrived, arrival, slice, min_length)
     }
@@ -248,7 +242,7 @@ fn each_choice<E>(
   edit rows: [Size],
   edit reports: ProofOnly<List<Report>>,
   report: fn(Span, [Size]) fails E,
-) -> Int {
+) -> Cost {
   proved require have_same_columns(tables, cells), first <= tables.size
   proved require is_window_so_far(tables, rows, fixed, first, window)
   proved require are_common(cells, rows, fixed, first, common)
@@ -287,24 +281,19 @@ fn each_choice<E>(
     // The claims are about `reports`, so this has to stay the only call of `report`.
     report(window, rows)
     reports = proof_only(reports + [Report { window, rows }])
-    return 0
+    return no_waste
   }
 
   proof choices_fit(tables, cells, active, arrived, now, min_length, fixed, first, rows, common)
 
-  // Without this, crowded tables would be combined before a later one was found to have nothing.
-  for later in table + 1..tables.size {
-    if later != fixed and not active[later].may_agree(common) { return 1 }
-  }
+  turn = Turn { table, fixed, now }
+  if looking_ahead.is_dead_end(active, turn, common) { return dead_end_waste }
+  var ahead = looking_ahead.begin_turn(cells, edit active, turn, common)
+  proof choices_fit(
+    tables, cells, active, arrived, now, min_length, fixed, first, rows, ahead.wanted,
+  )
 
-  var wanted = common.list()
-  var spent = looking_ahead.narrow(edit wanted, cells, edit active, fixed, table, now)
-  proof choices_fit(tables, cells, active, arrived, now, min_length, fixed, first, rows, wanted)
-
-  active[table].select(wanted, now)
   row_count = active[table].candidates().size
-  own_cost = row_count * active[table].row_cost()
-  var wasted = 0, look_again_at = max(own_cost, small_cost)
   spec selected = active[table]
   spec found = selected.candidates()
   prove every other: List<Size> {
@@ -316,8 +305,10 @@ fn each_choice<E>(
   for at in 0..row_count {
     invariant identical(active[table], selected)
     invariant are_active(tables, cells, active, arrived, now, min_length)
-    invariant are_within(wanted, common)
-    invariant suit_choices(tables, cells, arrived, now, min_length, fixed, first, given, wanted)
+    invariant are_within(ahead.wanted, common)
+    invariant suit_choices(
+      tables, cells, arrived, now, min_length, fixed, first, given, ahead.wanted,
+    )
     invariant every other: List<Size> {
       times_reported(reports, other)
         == times_reported(old reports, other) + Int(
@@ -326,44 +317,27 @@ fn each_choice<E>(
         )
     }
 
-    // If the rows so far have wasted a lot, costlier tables may be worth reading after all.
-    if wasted >= look_again_at {
-      expected_waste = wasted / at * (row_count - at)
-      if expected_waste > 2 * own_cost {
-        narrowed = gathering.gather(cells[table], active[table].candidates(), wanted)
-        proof narrowed_suit_choices(
-          tables, cells, arrived, now, min_length, fixed, first, table, given, found, wanted,
-          narrowed,
-        )
-        wanted = narrowed
-        proof choices_fit(
-          tables, cells, active, arrived, now, min_length, fixed, first, given, wanted,
-        )
-        spent += own_cost
-          + looking_ahead.narrow(edit wanted, cells, edit active, fixed, table, now, expected_waste)
-      }
-
-      look_again_at = 2 * (wasted + spent)
-    }
-
-    proof choices_fit(tables, cells, active, arrived, now, min_length, fixed, first, given, wanted)
+    ahead.look_again_if_due(cells, edit active, at)
+    proof choices_fit(
+      tables, cells, active, arrived, now, min_length, fixed, first, given, ahead.wanted,
+    )
     row = active[table].candidates()[at]
     prove row == found[at] and not found[..at].has(row)
     prove selected.added.has(row) and selected.is_in_reach(row, now)
     prove times_arrived(arrived, table, row) > 0 and tables[table][row].start <= now
-    left = cells[table].values_left(row, wanted) else {
-      spent += active[table].row_cost()
+    left = cells[table].values_left(row, ahead.wanted) else {
+      ahead.count_disagreeing_row()
       continue
     }
 
     rows[table] = row
-    proof common_narrows(cells, given, rows, fixed, first, table, common, wanted, left)
+    proof common_narrows(cells, given, rows, fixed, first, table, common, ahead.wanted, left)
     proof choices_split(tables, cells, arrived, now, min_length, fixed, first, table, given, rows)
     proof left_suit_choices(
-      tables, cells, arrived, now, min_length, fixed, first, table, given, rows, wanted, left,
+      tables, cells, arrived, now, min_length, fixed, first, table, given, rows, ahead.wanted, left,
     )
     shared = Span { start: now, end: min(window.end, tables[table][row].end) }
-    wasted += each_choice(
+    waste = each_choice(
       tables,
       cells,
       min_length,
@@ -377,7 +351,8 @@ fn each_choice<E>(
       edit reports,
       report,
     )
+    ahead.count_later_waste(waste)
   }
 
-  spent + wasted + Int(row_count == 0)
+  ahead.waste(row_count)
 }

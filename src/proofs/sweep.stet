@@ -535,38 +535,3 @@ proof fn left_suit_choices(
 
   claim suit_choices(tables, cells, arrived, now, min_length, fixed, table + 1, chosen, left)
 }
-
-proof fn narrowed_suit_choices(
-  tables: [[Span]],
-  cells: [MatchedCells],
-  arrived: [Arrival],
-  now: Int,
-  min_length: Int,
-  fixed: Size,
-  first: Size,
-  table: Size,
-  given: [Size],
-  found: [Size],
-  wanted: [Values],
-  narrowed: [Values],
-) {
-  require have_same_columns(tables, cells), table < tables.size
-  require suit_choices(tables, cells, arrived, now, min_length, fixed, first, given, wanted)
-  require are_within(narrowed, wanted),
-    gathering.leave_no_more(cells[table], found, wanted, narrowed)
-  require every rows: List<Size> {
-    if is_choice(tables, cells, arrived, now, min_length, fixed, first, given, rows) {
-      found.has(rows[table])
-    }
-  }
-
-  claim suit_choices(tables, cells, arrived, now, min_length, fixed, first, given, narrowed)
-
-  prove every rows: List<Size> {
-    if is_choice(tables, cells, arrived, now, min_length, fixed, first, given, rows) {
-      keeps_shared(narrowed, cells, rows)
-    }
-  } by {
-    matching.agreeing_rows_fit(cells, rows, wanted, table)
-  }
-}
