@@ -10,6 +10,19 @@ import ./turns { Turn }
 // Sorting these is most of a sweep's memory, so they don't hold their times.
 data Arrival { table: Size, row: Size }
 
+// What a sweep is given. A record's row is its position in its table here.
+data Input { tables: [[Span]], cells: [MatchedCells], slice: Span, min_length: MinLength }
+  where have_same_columns(tables, cells)
+
+// A sweep that's under way. `rows` is the combination that's being chosen.
+type Sweep {
+  input: Input,
+  active: List<ActiveRows>,
+  rows: List<Size>,
+  arrived: ProofOnly<List<Arrival>> = proof_only([]),
+  reports: ProofOnly<List<Report>> = proof_only([]),
+}
+
 // One call of `report`. Only proofs keep these.
 pub spec data Report { window: Span, rows: List<Size> }
 
@@ -107,63 +120,57 @@ pub fn each_window<E>(
   }
 
   all = arrivals(tables, min_length)
-  var active =
-    List.filled_by(tables.size, table => ActiveRows(tables[table], cells[table], min_length))
-  var rows = List.filled(tables.size, Size(0))
+  input = Input { tables, cells, slice, min_length }
+  var sweep = Sweep {
+    input,
+    active: List.filled_by(
+      tables.size,
+      table => ActiveRows(tables[table], cells[table], min_length),
+    ),
+    rows: List.filled(tables.size, Size(0)),
+  }
+
   everything = Values.everything()
-  var reports: ProofOnly<List<Report>> = proof_only([])
   spec var swept_to: Int = spans.all_time.start
   for at, arrival in all {
     // The rows that have arrived are active, and the combinations of them have been reported.
+    invariant identical(sweep.input, input) and sweep.rows.size == tables.size
     invariant every later in at..all.size { swept_to <= start_of(tables, all[later]) }
-    invariant are_active(tables, cells, active, all[..at], swept_to, min_length)
-    invariant are_windows(tables, reports, swept_to)  // Not needed, but it's why they're in order.
-    invariant are_reported(tables, cells, reports, slice, min_length, all[..at])
+    invariant input.are_active(sweep.active, all[..at], swept_to)
+    invariant input.are_reported(sweep.reports, all[..at])
+    invariant are_windows(tables, sweep.reports, swept_to)  // This is why they're in order.
 
-    window = tables[arrival.table][arrival.row]
-    spec arrived = all[..at]
-    prove all[..at + 1] == arrived + [arrival]
-    proof time_passes(tables, cells, active, arrived, swept_to, window.start, min_length)
-    spec swept_to = window.start
+    span = tables[arrival.table][arrival.row]
+    now = span.start
+    sweep.arrived = proof_only(all[..at])
+    spec step = Step { input, active: sweep.active, arrived: all[..at], arrival }
+    prove all[..at + 1] == step.arrived + [arrival]
+    proof time_moves_on(step, swept_to)
+    spec swept_to = now
     values = cells[arrival.table].all_values(arrival.row, everything) else {
-      proof blank_changes_nothing(tables, cells, active, arrived, arrival, slice, min_length)
+      proof blank_changes_nothing(step)
       continue
     }
 
-    if slice.has(window.start) and has_partners(active, arrival.table, window.start, min_length) {
-      rows[arrival.table] = arrival.row
-      proof choices_become_due(tables, cells, active, arrived, arrival, slice, min_length, rows)
-      proof own_values_are_common(
-        tables, cells, arrived, window.start, min_length, rows, arrival.table, values,
-      )
-      wasted = each_choice(
-        tables,
-        cells,
-        min_length,
-        proof_only(arrived),
-        edit active,
-        arrival.table,
-        0,
-        window,
-        values,
-        edit rows,
-        edit reports,
-        report,
-      )
-
-      looking_ahead.tidy_after_waste(edit active, wasted, window.start)
+    if slice.has(now) and has_partners(sweep.active, arrival.table, now, min_length) {
+      sweep.rows[arrival.table] = arrival.row
+      turn = Turn.first(arrival.table, now)
+      proof choices_become_due(step, sweep.choices(turn))
+      proof own_values_are_common(sweep.choices(turn), values)
+      waste = sweep.each_choice(turn, span.end, values, report)
+      looking_ahead.tidy_after_waste(edit sweep.active, waste, now)
     } else {
-      proof nothing_becomes_due(tables, cells, active, arrived, arrival, slice, min_length)
+      proof nothing_becomes_due(step)
     }
 
-    spec before = active
-    active[arrival.table].add(arrival.row, values)
-    proof arrival_becomes_active(tables, cells, before, active, arrived, arrival, min_length)
+    spec before = sweep.active
+    sweep.active[arrival.table].add(arrival.row, values)
+    proof arrival_becomes_active(Step { ..step, active: before }, sweep.active)
   }
 
+  reports = sweep.reports
   prove every other: List<Size> {
-    is_due(tables, cells, other, slice, min_length, all)
-      == (qualifies(tables, other, slice, min_length) and agree(cells, other))
+    input.is_due(other, all) == (input.qualifies(other) and agree(cells, other))
   }
 
   prove every made in reports {
@@ -222,135 +229,91 @@ fn has_partners(active: [ActiveRows], own: Size, now: Instant, min_length: MinLe
   every table in 0..active.size { table == own or active[table].last_end - now >= min_length }
 }
 
-// Reports each way to choose a active row of every table from `first` on, apart from `fixed`, so
-// that they all agree. `rows` has the other tables' rows already. Those share the time `window` and
-// the values `common`, which may lack some that no choice has. Returns roughly what it spent on
-// rows that led to nothing.
+// Reports each way to choose an active row in this turn and the later ones, so that they all agree.
+// The rows that are already chosen share the time until `end`, and the values `common`, which may
+// lack some that no choice has.
 //
-// The tables are gone through in the join's order, since that's the order of windows that start
-// together. So where that's costly, it first has the later tables narrow down the values.
-fn each_choice<E>(
-  tables: [[Span]],
-  cells: [MatchedCells],
-  min_length: MinLength,
-  arrived: ProofOnly<List<Arrival>>,
-  edit active: [ActiveRows],
-  fixed: Size,
-  first: Size,
-  window: Span,
+// What it returns, and all that it asks of looking_ahead, is only for speed.
+fn Sweep.each_choice<E>(
+  edit self,
+  turn: Turn,
+  end: Instant,
   common: [Values],
-  edit rows: [Size],
-  edit reports: ProofOnly<List<Report>>,
   report: fn(Span, [Size]) fails E,
 ) -> Cost {
-  proved require have_same_columns(tables, cells), first <= tables.size
-  proved require is_window_so_far(tables, rows, fixed, first, window)
-  proved require are_common(cells, rows, fixed, first, common)
-  proved require suit_choices(
-    tables, cells, arrived, window.start, min_length, fixed, first, rows, common,
-  )
-  proved require are_active(tables, cells, active, arrived, window.start, min_length)
-  proved require are_windows(tables, reports, window.start)
+  spec choices = (old self).choices(turn)
+  proved require @is_sound(turn.now), choices.share_time_until(end)
+  proved require choices.share(common), choices.share_no_more_than(common)
 
-  claim every table in 0..rows.size {
-    if table < first or table == fixed {
-      rows[table] == (old rows)[table] and identical(active[table], (old active)[table])
+  claim @rows.size == (old @rows).size and @active.size == (old @active).size
+  claim every table in 0..@rows.size {
+    if turn.has_chosen(table) {
+      @rows[table] == (old @rows)[table] and identical(@active[table], (old @active)[table])
     }
   }
 
-  claim if succeeds {
-    are_active(tables, cells, active, arrived, window.start, min_length)
-  }
-
-  claim if succeeds { are_windows(tables, reports, window.start) }
+  claim if succeeds { @is_sound(turn.now) }
   claim if succeeds {
     every other: List<Size> {
-      times_reported(reports, other)
-        == times_reported(old reports, other) + Int(
-          is_choice(tables, cells, arrived, window.start, min_length, fixed, first, old rows, other)
-        )
+      times_reported(@reports, other)
+        == times_reported(old @reports, other) + Int(choices.has(other))
     }
   }
 
-  now = window.start
-  spec given = rows
-  table = if first == fixed { first + 1 } else { first }
-  if table == tables.size {
-    proof only_choice(tables, cells, arrived, now, min_length, fixed, first, rows, common)
+  table = turn.table
+  cells = @input.cells
+  if table == @input.tables.size {
+    proof only_choice(choices, common)
+    window = Span { start: turn.now, end }
 
     // The claims are about `reports`, so this has to stay the only call of `report`.
-    report(window, rows)
-    reports = proof_only(reports + [Report { window, rows }])
+    report(window, @rows)
+    @reports = proof_only(@reports + [Report { window, rows: @rows }])
     return no_waste
   }
 
-  proof choices_fit(tables, cells, active, arrived, now, min_length, fixed, first, rows, common)
+  proof choices_fit(choices, @active, common)
+  if looking_ahead.is_dead_end(@active, turn, common) { return dead_end_waste }
+  var ahead = looking_ahead.begin_turn(cells, edit @active, turn, common)
+  proof choices_survive(choices, old @active, common, ahead.wanted)
+  proof choices_fit(choices, @active, ahead.wanted)
 
-  turn = Turn { table, fixed, now }
-  if looking_ahead.is_dead_end(active, turn, common) { return dead_end_waste }
-  var ahead = looking_ahead.begin_turn(cells, edit active, turn, common)
-  proof choices_fit(
-    tables, cells, active, arrived, now, min_length, fixed, first, rows, ahead.wanted,
-  )
-
-  row_count = active[table].candidates().size
-  spec selected = active[table]
+  row_count = @active[table].candidates().size
+  spec selected = @active[table]
   spec found = selected.candidates()
   prove every other: List<Size> {
-    if is_choice(tables, cells, arrived, now, min_length, fixed, first, rows, other) {
-      found.has(other[table])
-    }
+    if choices.has(other) { found.has(other[table]) }
   }
 
   for at in 0..row_count {
-    invariant identical(active[table], selected)
-    invariant are_active(tables, cells, active, arrived, now, min_length)
-    invariant are_within(ahead.wanted, common)
-    invariant suit_choices(
-      tables, cells, arrived, now, min_length, fixed, first, given, ahead.wanted,
-    )
+    invariant identical(@active[table], selected) and @is_sound(turn.now)
+    invariant ahead.turn == turn and selected.has_selected(ahead.wanted, turn.now)
+    invariant are_within(ahead.wanted, common) and choices.share_no_more_than(ahead.wanted)
     invariant every other: List<Size> {
-      times_reported(reports, other)
-        == times_reported(old reports, other) + Int(
-          is_choice(tables, cells, arrived, now, min_length, fixed, first, given, other)
-            and found[..at].has(other[table])
-        )
+      times_reported(@reports, other)
+        == times_reported(old @reports, other)
+          + Int(choices.has(other) and found[..at].has(other[table]))
     }
 
-    ahead.look_again_if_due(cells, edit active, at)
-    proof choices_fit(
-      tables, cells, active, arrived, now, min_length, fixed, first, given, ahead.wanted,
-    )
-    row = active[table].candidates()[at]
+    spec active_before = @active
+    spec wanted_before = ahead.wanted
+    ahead.look_again_if_due(cells, edit @active, at)
+    proof choices_survive(choices, active_before, wanted_before, ahead.wanted)
+    proof choices_fit(choices, @active, ahead.wanted)
+
+    row = @active[table].candidates()[at]
     prove row == found[at] and not found[..at].has(row)
-    prove selected.added.has(row) and selected.is_in_reach(row, now)
-    prove times_arrived(arrived, table, row) > 0 and tables[table][row].start <= now
+    prove selected.has(row, turn.now)
+    prove times_arrived(@arrived, table, row) > 0 and @input.tables[table][row].start <= turn.now
     left = cells[table].values_left(row, ahead.wanted) else {
       ahead.count_disagreeing_row()
       continue
     }
 
-    rows[table] = row
-    proof common_narrows(cells, given, rows, fixed, first, table, common, ahead.wanted, left)
-    proof choices_split(tables, cells, arrived, now, min_length, fixed, first, table, given, rows)
-    proof left_suit_choices(
-      tables, cells, arrived, now, min_length, fixed, first, table, given, rows, ahead.wanted, left,
-    )
-    shared = Span { start: now, end: min(window.end, tables[table][row].end) }
-    waste = each_choice(
-      tables,
-      cells,
-      min_length,
-      arrived,
-      edit active,
-      fixed,
-      table + 1,
-      shared,
-      left,
-      edit rows,
-      edit reports,
-      report,
-    )
+    @rows[table] = row
+    proof choices_split(choices, @choices(turn.next()))
+    proof common_narrows(choices, @choices(turn.next()), common, ahead.wanted, left)
+    waste = @each_choice(turn.next(), min(end, @input.tables[table][row].end), left, report)
     ahead.count_later_waste(waste)
   }
 
