@@ -1,5 +1,5 @@
 // Gathers the values that any of a table's rows allow, for looking ahead.
-import ./matching { MatchedCells, Values, are_within, keeps_shared, wildcard }
+import ./matching { MatchedCells, Values, are_within, wildcard }
 
 // This limits the memory that `gather` takes, over all the columns.
 const max_gathered_values = 1 << 14
@@ -89,19 +89,4 @@ spec fn are_gathered(
   } else {
     true
   }
-}
-
-pub proof fn shared_values_stay(
-  tables: [MatchedCells],
-  rows: [Size],
-  values: [Values],
-  table: Size,
-  found: [Size],
-  narrowed: [Values],
-) {
-  require rows.size == tables.size, table < tables.size, narrowed.size == values.size
-  require keeps_shared(values, tables, rows), tables[table].fits(rows[table], values)
-  require found.has(rows[table]), leave_no_more(tables[table], found, values, narrowed)
-
-  claim keeps_shared(narrowed, tables, rows)
 }

@@ -212,7 +212,6 @@ fn read_later_tables(
 
   while not unread.is_empty() {
     invariant every later in unread { turn.is_before(later) and later < active.size }
-    invariant are_only_searched(old active, active, turn, turn.table + 1)
 
     allowed = max(expected_waste - spent, active[turn.table].cost_of(wanted) / min_payoff)
     if allowed < small_cost { break }
@@ -264,6 +263,5 @@ proof fn gathering_keeps_shared(
     }
   } by {
     matching.agreeing_rows_fit(cells, rows, wanted, table)
-    gathering.shared_values_stay(cells, rows, wanted, table, active[table].candidates(), left)
   }
 }

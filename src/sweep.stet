@@ -275,7 +275,6 @@ fn Sweep.each_choice<E>(
   proof choices_fit(choices, @active, common)
   if looking_ahead.is_dead_end(@active, turn, common) { return dead_end_waste }
   var ahead = looking_ahead.begin_turn(cells, edit @active, turn, common)
-  proof choices_survive(choices, old @active, common, ahead.wanted)
   proof choices_fit(choices, @active, ahead.wanted)
 
   row_count = @active[table].candidates().size

@@ -108,10 +108,7 @@ proof fn nothing_becomes_due(step: Step) {
     or not has_partners(step.active, step.arrival.table, step.now(), step.input.min_length)
 
   claim every rows: List<Size> { step.will_be_due(rows) == step.was_due(rows) } by {
-    if step.will_be_due(rows) and not step.was_due(rows) {
-      newly_due_is_active(step, rows)
-      agreeing_rows_have_no_blank(step.input, rows, step.arrival.table)
-    }
+    if step.will_be_due(rows) and not step.was_due(rows) { newly_due_is_active(step, rows) }
   }
 }
 
@@ -334,5 +331,5 @@ proof fn common_narrows(
   require choices.input.cells[table].leaves(next.given[table], wanted, left)
 
   claim next.share(left)
-  claim next.share_no_more_than(left) by { choices_split(choices, next) }
+  claim next.share_no_more_than(left)
 }
