@@ -145,7 +145,7 @@ JoinOptions is cli.Cli {
 ShowOptions is cli.Cli { from as "--from TIME", until as "--until TIME" }
 
 fn load(folder: Path, name: Name, source: Path?) {
-  // The file is opened only once it's this command's turn, so it can't be older than the table.
+  // The file is opened only once this command has the lock, so it can't be older than the table.
   claim before io.reader_or_stdin(_) { store.open_to_change returned _ }
   claim never uses files except [
     io.reader_or_stdin,

@@ -97,7 +97,7 @@ pub fn Values.add_listed(self, cell: [u8], edit listed: Set<List<u8>>) -> Bool {
   true
 }
 
-// Whether the cell has one of the values. Most cells don't, so this allocates nothing.
+// Whether these have any of the cell's values. That's seldom so, and this allocates nothing.
 fn Values.has_any_of(self, cell: [u8]) -> Bool {
   proved require not @is_everything()
 
@@ -312,7 +312,8 @@ pub inline fn MatchedCells.values_left(self, row: Size, common: [Values]) -> Lis
   left
 }
 
-// Whether the row has one of the `common` values in each of its columns that can't have just any.
+// A quick test that's true of every row that `fits`. It reads only the cells that could lack the
+// `common` values, so it misses a blank one in a column where any value would do.
 pub fn MatchedCells.may_fit(self, row: Size, common: [Values]) -> Bool {
   proved require common.size == @positions.size
 

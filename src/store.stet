@@ -129,7 +129,7 @@ pub fn open_to_change(path: Path) -> Store {
 
   var opened = StoreFolder(path, top)
   (writer_lock, catalog) = opened.watch_for_removal((edit folder) => {
-    (lock, latest) = wait_for_turn(edit folder)
+    (lock, latest) = wait_for_lock(edit folder)
     remove_unused_files(edit folder, latest)
     (lock, latest)
   })
@@ -139,7 +139,7 @@ pub fn open_to_change(path: Path) -> Store {
 
 // Returns the writer's lock and the latest catalog. Other commands may commit during the wait, so a
 // catalog that has changed only shows a restore if no commits could have led to it.
-fn wait_for_turn(edit folder: StoreFolder) -> (io.Lock, Catalog) {
+fn wait_for_lock(edit folder: StoreFolder) -> (io.Lock, Catalog) {
   earlier = try_read_catalog(edit folder)
   lock = folder.top.lock()
   latest = read_catalog(edit folder)

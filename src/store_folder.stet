@@ -7,7 +7,7 @@
 // - `watch_for_removal` explains a failure, if the store or its data folder has gone.
 // - `Writer.fail_if_file_replaced`, in data_files.stet, catches a restore over the file that's
 //   being written, even if the catalog is the same.
-// - `wait_for_turn`, in store.stet, catches a restore while the command waits for the lock.
+// - `wait_for_lock`, in store.stet, catches a restore while the command waits for the lock.
 import file_details
 import io
 import ./data_files { DataFolder }
