@@ -113,8 +113,8 @@ backup safely, move the store aside and put the backup in its place.
 ### Plans
 - **A join that starts over gives up its old plan at once.** It starts over when it's run after one
   of its tables has been loaded again. To keep the old plan meanwhile, give the new one another name.
-- **A plan isn't always in order of start.** It can be out of order within a slice that took several
-  sweeps, and nothing warns of that.
+- **A plan isn't always in order of start.** It's in order except within a slice that took several
+  sweeps (see "How it works"), and nothing warns of that.
 - **`join`, `list` and `explain` don't notice a damaged plan.** `show` does, and the cure is to drop
   the plan and join again. `show` doesn't check the slices that start at or after its `--until`.
 
@@ -174,8 +174,8 @@ single record is near that size. It uses one core, and most joins take seconds:
   `--slice-size` bytes of records. Then a sample suggests boundaries, and an exact count says what
   each part would hold. It's split only if every part would be clearly lighter, and the parts are
   treated the same way.
-- **Long records.** A split copies a record to the parts where it begins and ends. For all the parts
-  that it runs right across, it's stored once, apart from the others.
+- **Long records.** A record is *long* if it runs right across a slice. A split copies a record to the
+  parts where it begins and ends. For all the parts between, it's stored once, apart from the others.
 - **Sweeps.** A *sweep* goes through a slice's records in memory, in order of start. It reports only
   the windows that start in that slice, so none is reported twice. An overfull slice that can't be
   split is read in batches, and takes several sweeps. `explain` counts the sweeps in its column
@@ -267,7 +267,8 @@ These things are only tested:
 
 ### Checked as it runs
 - Whatever is read has to match its checksum. In a data file, that covers its bytes, its place in
-  the file, and a random *salt* that the catalog keeps for that file.
+  the file, and a random *salt* that the catalog keeps for that file. Files from the earliest builds
+  have no salt, so only their bytes are checked.
 - A split has to write just as many bytes as it counted.
 - Slices and groups of long records have to line up, in each split and each catalog that's read.
 
